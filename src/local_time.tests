@@ -1,4 +1,4 @@
-fn at(text: Str) -> LocalTime { LocalTime.read(text) else panic("that's a time") }
+import ./helpers { at }
 
 fn local(timestamp: Str) -> LocalTime? {
   LocalTime.rounded_up(time.parse(timestamp) else panic("that's a timestamp"))

@@ -1,0 +1,73 @@
+// Decides when one site can give the services that a caller needs.
+import time
+import ./local_time { ClockTime, Minute, MinuteOfDay, Weekday, minutes_per_day, weekday_of }
+
+// Regular hours for some services. Sessions add up, so a service may be in several.
+pub data Session {
+  services: List<Text>,
+  days: List<Weekday>,
+  opens: ClockTime,
+  closes: ClockTime,
+  queue_cutoff: ClockTime? = none,  // From this time on, nobody may join the queue.
+}
+
+// All that decides what a site can do.
+pub data Schedule { sessions: [Session] }
+
+// The first minute of the day at which a new arrival is turned away.
+fn Session.admits_until(self) -> MinuteOfDay {
+  if @queue_cutoff is some(cutoff) { min(cutoff.minute, @closes.minute) } else { @closes.minute }
+}
+
+fn Session.is_held_on(self, day_number: time.DayNumber) -> Bool {
+  @days.has(weekday_of(day_number))
+}
+
+fn Session.admits(self, service: Str, at: Minute) -> Bool {
+  @opens.minute <= at % minutes_per_day < @admits_until()
+    and @is_held_on(at / minutes_per_day)
+    and @services.has(service)
+}
+
+fn Schedule.provides(self, service: Str, at: Minute) -> Bool {
+  @sessions.any(session => session.admits(service, at))
+}
+
+pub fn Schedule.provides_all(self, services: [Text], at: Minute) -> Bool {
+  services.all(service => @provides(service, at))
+}
+
+// Returns the next minute at which anything starts or ends, which is midnight at the latest.
+fn Schedule.next_change(self, at: Minute) -> Int {
+  midnight = at - at % minutes_per_day
+  var next = midnight + minutes_per_day
+  for session in @sessions {
+    next = next_edge(at, midnight + session.opens.minute, midnight + session.admits_until(), next)
+  }
+
+  next
+}
+
+// Returns the first of `from` and `until` that's after `at`, or `limit` if that's sooner.
+fn next_edge(at: Int, from: Int, until: Int, limit: Int) -> Int {
+  if from > at { min(from, limit) } else if until > at { min(until, limit) } else { limit }
+}
+
+// Returns the first minute in from..until at which `provides_all` is `wanted`.
+pub fn Schedule.find_minute(
+  self,
+  services: [Text],
+  from: Int,
+  until: Minute,
+  wanted: Bool,
+) -> Minute? {
+  require from >= 0
+
+  var at = from
+  while at < until {
+    if @provides_all(services, at) == wanted { return at }
+    at = @next_change(at)
+  }
+
+  none
+}
