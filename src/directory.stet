@@ -1,5 +1,7 @@
-// The operator's file: the clinics, and how long it takes to reach them.
+// The operator's file: the clinics, their schedules, and how long it takes to reach them.
 import json { Json }
+import ./local_time { LocalTime }
+import ./schedule { Schedule, Session }
 
 // A name for consoles to use, such as "hiv-test".
 pub type Code = Text where is_code(it), "must be 1 to 64 lower-case letters, digits or hyphens"
@@ -10,21 +12,35 @@ pub type Label = Text where is_label(it), "must be one line that isn't blank"
 pub type TravelMinutes = Int where 0 <= it <= 24 * 60
 
 // A place where a clinic sees people. It's offered only to the areas in `travel_minutes`.
-pub data Site { travel_minutes: Map<Text, TravelMinutes> }
+pub data Site { travel_minutes: Map<Text, TravelMinutes>, sessions: List<Session> }
 
 pub data Clinic { name: Label, sites: List<Site> }
 
-pub data Directory is Json { areas: Set<Code>, clinics: List<Clinic> }
+pub data Directory is Json {
+  valid_until: LocalTime,  // The schedules aren't known from this time on.
+  areas: Set<Code>,
+  services: Set<Code>,
+  clinics: List<Clinic>,
+}
 
 // What's wrong with a file that has the right shape.
 pub data Mistake { clinic: Text, problem: Problem }
 
-pub type Problem = unknown_area(Text)
+pub type Problem =
+  | unknown_area(Text)
+  | unknown_service(Text)
+  | no_services
+  | no_days
+  | hours_out_of_order
 
 pub Mistake is Shown {
   fn text(self) -> LogLine {
     match @problem {
       :unknown_area(area) => "{@clinic}: {area} isn't in areas"
+      :unknown_service(service) => "{@clinic}: {service} isn't in services"
+      :no_services => "{@clinic}: a list of services is empty"
+      :no_days => "{@clinic}: a session has no days"
+      :hours_out_of_order => "{@clinic}: a session needs opens < queue_cutoff <= closes"
     }
   }
 }
@@ -52,5 +68,25 @@ fn Directory.check_clinic(self, clinic: Clinic) {
     for area, _ in site.travel_minutes {
       if not @areas.has(area) { fail Problem.unknown_area(area) }
     }
+
+    for session in site.sessions { @check_session(session) }
   }
 }
+
+fn Directory.check_session(self, session: Session) {
+  @check_services(session.services)
+  if session.services.is_empty() { fail Problem.no_services }
+  if session.days.is_empty() { fail Problem.no_days }
+  cutoff = session.queue_cutoff else session.closes
+  if not (session.opens.minute < cutoff.minute <= session.closes.minute) {
+    fail Problem.hours_out_of_order
+  }
+}
+
+fn Directory.check_services(self, services: [Text]) {
+  for service in services {
+    if not @services.has(service) { fail Problem.unknown_service(service) }
+  }
+}
+
+pub fn Site.schedule(self) -> Schedule { Schedule { sessions: @sessions } }

@@ -5,8 +5,16 @@ with scenarios
 
 const sample = `
   {
+    "valid_until": "2027-03-01T00:00",
     "areas": ["river"],
-    "clinics": [{ "name": "Hill Clinic", "sites": [{ "travel_minutes": { "river": 45 } }] }]
+    "services": ["nurse"],
+    "clinics": [{
+      "name": "Hill Clinic",
+      "sites": [{
+        "travel_minutes": { "river": 45 },
+        "sessions": [{ "services": ["nurse"], "days": ["wed"], "opens": "07:00", "closes": "16:00" }]
+      }]
+    }]
   }
   `
 

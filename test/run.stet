@@ -17,7 +17,10 @@ fn ask(socket: net.Socket, request: Str) -> Text {
 fn main() {
   program = Env.get("PROGRAM") else panic("PROGRAM isn't set")
   port = settings.port("PORT") else panic("PORT isn't set")
-  io.save("clinics.json", `{ "areas": ["river"], "clinics": [] }`)
+  io.save(
+    "clinics.json",
+    `{ "valid_until": "2027-03-01T00:00", "areas": [], "services": [], "clinics": [] }`,
+  )
   command =
     exec.any_program(program, ["--listen", "127.0.0.1:{port}", "--directory", "clinics.json"])
   :started(server) = exec.start(command, exec.Start { output: :pipe, error: :inherit })

@@ -1,0 +1,47 @@
+const good = `
+  {
+    "valid_until": "2027-03-01T00:00",
+    "areas": ["river"],
+    "services": ["nurse", "xray"],
+    "clinics": [{
+      "name": "Hill Clinic",
+      "sites": [{
+        "travel_minutes": { "river": 45 },
+        "sessions": [{
+          "services": ["nurse"], "days": ["wed"],
+          "opens": "07:00", "queue_cutoff": "14:00", "closes": "16:00"
+        }]
+      }]
+    }]
+  }
+  `
+
+// Parses the good file with one piece of it replaced.
+fn parse_with(piece: Str, replacement: Str) -> Directory {
+  expect good.count(piece) == 1
+  parse(good.replace(piece, replacement))
+}
+
+expect parse(good).clinics[0].sites[0].travel_minutes.get("river") == 45
+
+test "a misspelled name is refused" {
+  expect parse_with(`"river":`, `"rivr":`) fails Mistake { problem: :unknown_area("rivr"), .. }
+  expect parse_with(`["nurse"]`, `["nurs"]`) fails Mistake { problem: :unknown_service("nurs"), .. }
+  expect parse_with("queue_cutoff", "cutoff") fails json.Error { .. }
+  expect parse_with("wed", "wednesday") fails json.Error { .. }
+}
+
+test "a session that could admit nobody is refused" {
+  expect parse_with(`["nurse"]`, "[]") fails Mistake { problem: :no_services, .. }
+  expect parse_with(`["wed"]`, "[]") fails Mistake { problem: :no_days, .. }
+  expect parse_with("14:00", each("07:00", "16:01")) fails Mistake {
+    problem: :hours_out_of_order,
+    ..,
+  }
+}
+
+test "a value that's out of range is refused" {
+  expect parse_with("45", each("-1", "1441")) fails json.Error { .. }
+  expect parse_with("Hill Clinic", each(" ", `Hill\nClinic`)) fails json.Error { .. }
+  expect parse_with(`"xray"`, each(`"x ray"`, `"x,ray"`, `""`)) fails json.Error { .. }
+}
