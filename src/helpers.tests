@@ -1,4 +1,5 @@
-// Short ways for tests to write times and sessions. 2027-01-04 is a Monday.
+// Short ways for tests to write times and clinics. 2027-01-04 is a Monday.
+import ./directory { Clinic, Directory, Label, Site, TravelMinutes }
 import ./local_time { ClockTime, LocalTime, Weekday }
 import ./schedule { Session }
 
@@ -8,4 +9,20 @@ pub fn clock(text: Str) -> ClockTime { ClockTime.read(text) else panic("that's a
 
 pub fn session(services: [Text], days: [Weekday], opens: Str, closes: Str) -> Session {
   Session { services, days, opens: clock(opens), closes: clock(closes) }
+}
+
+// A site that's this far from the area "river".
+pub fn site(travel: TravelMinutes, sessions: [Session]) -> Site {
+  Site { travel_minutes: Map.of_pairs([("river", travel)]), sessions }
+}
+
+pub fn clinic(name: Label, sites: [Site]) -> Clinic { Clinic { name, sites } }
+
+pub fn directory_of(clinics: [Clinic]) -> Directory {
+  Directory {
+    valid_until: at("2027-03-01T00:00"),
+    areas: Set.of(["river", "coast"]),
+    services: Set.of(["nurse", "xray", "dentist"]),
+    clinics,
+  }
 }

@@ -1,0 +1,55 @@
+import ./directory { Label, TravelMinutes }
+import ./helpers { at, clinic, directory_of, session, site }
+import ./local_time { LocalTime, Weekday }
+
+fn daily(name: Label, travel: TravelMinutes, opens: Str = "07:00") -> Clinic {
+  clinic(name, [site(travel, [session(["nurse"], Weekday.all, opens, "16:00")])])
+}
+
+fn nurse_trips(directory: Directory, departure: Str, area: Str = "river") -> List<Trip> {
+  best_trips(directory, Query {
+    area,
+    services: ["nurse"],
+    earliest_departure: at(departure).minute,
+  })
+}
+
+fn offers(directory: Directory, departure: Str) -> List<Text> {
+  nurse_trips(directory, departure)
+    .map(trip => "{directory.clinics[trip.clinic].name} {LocalTime { minute: trip.arrival }}")
+}
+
+test "a clinic that's open now, but not when the caller would arrive, is offered for later" {
+  directory = directory_of([daily("Hill", 45)])
+  expect offers(directory, "2027-01-06T15:14") == ["Hill 2027-01-06T15:59"]
+  expect nurse_trips(directory, "2027-01-06T15:15") == [
+    Trip {
+      clinic: 0,
+      site: 0,
+      departure: at("2027-01-07T06:15").minute,
+      arrival: at("2027-01-07T07:00").minute,
+      too_late: at("2027-01-07T16:00").minute,
+    },
+  ]
+}
+
+test "the three soonest arrivals are offered, and the shorter ride wins a tie" {
+  directory = directory_of([
+    daily("Late", 5, opens: "09:00"),
+    daily("Far", 50),
+    daily("Near", 20),
+    daily("Farthest", 90),
+  ])
+  expect offers(directory, "2027-01-06T06:00")
+    == ["Near 2027-01-06T07:00", "Far 2027-01-06T07:00", "Farthest 2027-01-06T07:30"]
+}
+
+test "a clinic isn't offered to an area that it has no travel time for" {
+  expect nurse_trips(directory_of([daily("Hill", 45)]), "2027-01-06T08:00", area: "coast") == []
+}
+
+test "nothing is offered for a time that the directory doesn't cover" {
+  directory = directory_of([daily("Hill", 45)])
+  expect offers(directory, "2027-02-28T15:00") == ["Hill 2027-02-28T15:45"]
+  expect offers(directory, each("2027-02-28T15:15", "9999-12-31T23:59")) == []
+}
