@@ -8,6 +8,7 @@ import serving
 import settings
 import tasks
 import ./directory { Directory }
+import ./local_time { LocalTime }
 import ./protocol
 
 data Options is cli.Cli {
@@ -32,7 +33,8 @@ fn next_datagram(socket: net.Socket) -> tasks.Next<Datagram> {
 }
 
 fn handle_datagram(socket: net.Socket, loaded: Directory, datagram: Datagram) {
-  reply = protocol.answer(loaded, datagram.bytes) else return
+  now = LocalTime.rounded_up(Clock.now()) else panic("the clock is between 1970 and 9999")
+  reply = protocol.answer(loaded, now, datagram.bytes) else return
   _ = Udp.reply(socket, datagram.sender, reply)  // If it's lost, the console asks again.
 }
 

@@ -1,5 +1,9 @@
 // These tests run the real main on a simulated network and clock.
-import server/scenarios { checkpoint, run_command, send_sigterm, udp_connect_to, write_bytes }
+import time
+import server/scenarios {
+  checkpoint, count_writes_containing, move_clock, run_command, send_sigterm, udp_connect_to,
+  write_bytes,
+}
 
 with scenarios
 
@@ -18,12 +22,17 @@ const sample = `
   }
   `
 
+// The scenario starts just before 08:00 on Wednesday 6 January, local time.
 fn with_server(scenario: fn()) {
+  start = time.parse("2027-01-06T05:59:01Z") else panic("that's a timestamp")
   scenarios.run(
     main,
     settings: ["--listen", "127.0.0.1:8090", "--directory", "clinics.json"],
     files: [("clinics.json", sample)],
-    scenario,
+    () => {
+      move_clock(start - Clock.now())
+      scenario()
+    },
   )
 }
 
@@ -33,17 +42,29 @@ fn ask(request: Str, console: Str = "console") -> Text {
   write_bytes(console, request, 1s).bytes().utf8_lossy()
 }
 
-test "a console is told of the clinics for its area" {
+test "a console is told when the caller can arrive, by the server's clock" {
   with_server(() => {
-    expect ask("FIND 7 river") == "OK 7 1\nHill Clinic\n"
-    expect ask("FIND 8 coast") == "ERROR 8 unknown-area\n"
+    expect ask("FIND 7 river nurse now") == "OK 7 1\nHill Clinic: arrive Wed 6 Jan 2027 08:45.\n"
+    move_clock(8h)
+    expect ask("FIND 8 river nurse now") == "OK 8 1\nHill Clinic: arrive Wed 13 Jan 2027 07:00.\n"
   })
 }
 
-test "a datagram that isn't a request gets no reply" {
+test "a datagram that isn't a request gets no reply, and the server carries on" {
   with_server(() => {
     expect ask("ERROR 8 unknown-area\n") == ""
-    expect ask("FIND thandi river") == ""
+    expect ask("FIND 9 {"x".repeat(protocol.max_request_size)}") == ""
+    expect ask("FIND 10 coast nurse now") == "ERROR 10 unknown-area\n"
+  })
+}
+
+test "nothing that a caller asked for is logged or saved" {
+  with_server(() => {
+    since = checkpoint()
+    expect ask("FIND 1 river nurse now").starts_with("OK")
+    expect ask("FIND 2 river nurse now Thandi").starts_with("ERROR")
+    expect since.log_lines() == [] and since.output() == ""
+    expect count_writes_containing("nurse") == 0
   })
 }
 

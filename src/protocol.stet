@@ -1,21 +1,62 @@
-// Turns a console's datagram into the datagram that answers it.
+// Turns a console's datagram into the datagram that answers it. README.md describes both.
 import ./directory { Directory }
+import ./local_time { LocalTime }
+import ./referral { Query }
+import ./wording
 
 pub const max_request_size = 1200
 
+table Refusal     | code: Str {
+  bad_request     | "bad-request"
+  unknown_area    | "unknown-area"
+  unknown_service | "unknown-service"
+  bad_time        | "bad-time"
+  no_schedule     | "no-schedule"
+}
+
 // Returns none for a datagram that isn't a request. Two servers that answered each other's errors
 // would never stop.
-pub fn answer(directory: Directory, datagram: [u8]) -> Text? {
-  ["FIND", id, area] = (try datagram.utf8()).words().list() else return none
+pub fn answer(directory: Directory, now: LocalTime, datagram: [u8]) -> Text? {
+  text = datagram.utf8_lossy()
+  words = text.words().list()
+  ["FIND", id, ..] = words else return none
   if not is_request_id(id) { return none }
-  if not directory.areas.has(area) { return "ERROR {id} unknown-area\n" }
 
-  clinics =
-    directory.clinics.filter(clinic => clinic.sites.any(site => site.travel_minutes.has(area)))
-  "OK {id} {clinics.size}\n{clinics.map(clinic => "{clinic.name}\n").join("")}"
+  query = read_query(directory, now, words[2..]) catch refusal {
+    return "ERROR {id} {refusal.code}\n"
+  }
+
+  trips = referral.best_trips(directory, query)
+  var reply = "OK {id} {trips.size}\n"
+  for trip in trips {
+    reply.add("{wording.message(directory.clinics[trip.clinic], trip)}\n")
+  }
+
+  reply
 }
 
 // An id is only digits, so that it has no room for a caller's name.
 fn is_request_id(word: Str) -> Bool {
   1 <= word.size <= 9 and word.bytes.all(byte => byte.is_digit())
+}
+
+fn read_query(directory: Directory, now: LocalTime, words: [Str]) -> Query fails Refusal {
+  [area, service_list, departure_text] = words else fail :bad_request
+  if not directory.areas.has(area) { fail :unknown_area }
+
+  var services = List<Text>()
+  for service in service_list.split(',') {
+    if not directory.services.has(service) { fail :unknown_service }
+    services.push_unique(service)
+  }
+
+  asked = if departure_text == "now" {
+    now
+  } else {
+    LocalTime.read(departure_text) else fail :bad_time
+  }
+
+  earliest_departure = max(asked.minute, now.minute)  // Nobody can leave in the past.
+  if earliest_departure >= directory.valid_until.minute { fail :no_schedule }
+  Query { area, services, earliest_departure }
 }

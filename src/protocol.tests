@@ -1,0 +1,57 @@
+import ./helpers { at, clinic, directory_of, session, site }
+
+// Answers at 08:00 on Wednesday 6 January.
+fn reply_to(request: [u8]) -> Text? {
+  sessions = [
+    session(["nurse"], [:wed, :thu], "07:00", "16:00"),
+    session(["xray"], [:thu], "09:00", "12:00"),
+  ]
+  answer(
+    directory_of([clinic("Hill Clinic", [site(45, sessions)])]),
+    at("2027-01-06T08:00"),
+    request,
+  )
+}
+
+fn expect_arrival(request: Str, arrival: Str) {
+  expect reply_to(request) is some(reply)
+    and reply.starts_with("OK 1 1\nHill Clinic: arrive {arrival}.")
+}
+
+test "a request names an area, the services and a departure" {
+  expect_arrival("FIND 1 river nurse now", "Wed 6 Jan 2027 08:45")
+  expect_arrival("FIND 1 river nurse 2027-01-06T10:00\r\n", "Wed 6 Jan 2027 10:45")
+  expect_arrival("FIND 1 river nurse,xray,nurse now", "Thu 7 Jan 2027 09:00")
+  expect reply_to("FIND 002 river dentist now") == "OK 002 0\n"
+}
+
+test "a departure that has passed counts as now" {
+  expect_arrival("FIND 1 river nurse 2027-01-06T07:00", "Wed 6 Jan 2027 08:45")
+}
+
+test "a request that can't be answered is told why" {
+  expect reply_to("FIND 1 river nurse") == "ERROR 1 bad-request\n"
+  expect reply_to("FIND 1 river nurse now Thandi") == "ERROR 1 bad-request\n"
+  expect reply_to("FIND 1 rivr nurse now") == "ERROR 1 unknown-area\n"
+  expect reply_to("FIND 1 river {each("nurse,xrya", "nurse,", ",")} now")
+    == "ERROR 1 unknown-service\n"
+  expect reply_to("FIND 1 river nurse 2027-02-30T08:00") == "ERROR 1 bad-time\n"
+  expect reply_to("FIND 1 river nurse 2027-03-01T00:00") == "ERROR 1 no-schedule\n"
+}
+
+test "a datagram that isn't a request gets no reply" {
+  datagram = each(
+    "",
+    "FIND",
+    "OK 1 0\n",
+    "ERROR 1 bad-request\n",
+    "FIND thandi river nurse now",
+    "FIND 0821234567 river nurse now",
+  )
+  expect reply_to(datagram) is none
+}
+
+test "whatever follows the id, the reply has that id" (rest: List<u8>) {
+  reply = reply_to(concat(["FIND 1 ", rest])) else ""
+  expect reply.starts_with("OK 1 ") or reply.starts_with("ERROR 1 ")
+}

@@ -1,0 +1,9 @@
+// Words a trip for the caller.
+import ./directory { Clinic }
+import ./local_time { LocalTime }
+import ./referral { Trip }
+
+pub fn message(clinic: Clinic, trip: Trip) -> Text {
+  arrival = LocalTime { minute: trip.arrival }
+  "{clinic.name}: arrive {arrival.date_in_words()} {arrival.clock()}."
+}
