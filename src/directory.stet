@@ -1,7 +1,7 @@
 // The operator's file: the clinics, their schedules, and how long it takes to reach them.
 import json { Json }
 import ./local_time { LocalTime }
-import ./schedule { Schedule, Session }
+import ./schedule { Closure, Schedule, Session }
 
 // A name for consoles to use, such as "hiv-test".
 pub type Code = Text where is_code(it), "must be 1 to 64 lower-case letters, digits or hyphens"
@@ -14,7 +14,11 @@ pub type TravelMinutes = Int where 0 <= it <= 24 * 60
 // A place where a clinic sees people. It's offered only to the areas in `travel_minutes`.
 pub data Site { travel_minutes: Map<Text, TravelMinutes>, sessions: List<Session> }
 
-pub data Clinic { name: Label, sites: List<Site> }
+pub data Clinic {
+  name: Label,
+  sites: List<Site>,
+  closures: List<Closure> = [],  // These apply at all of its sites.
+}
 
 pub data Directory is Json {
   valid_until: LocalTime,  // The schedules aren't known from this time on.
@@ -32,6 +36,7 @@ pub type Problem =
   | no_services
   | no_days
   | hours_out_of_order
+  | ends_before_start(LocalTime)
 
 pub Mistake is Shown {
   fn text(self) -> LogLine {
@@ -41,6 +46,7 @@ pub Mistake is Shown {
       :no_services => "{@clinic}: a list of services is empty"
       :no_days => "{@clinic}: a session has no days"
       :hours_out_of_order => "{@clinic}: a session needs opens < queue_cutoff <= closes"
+      :ends_before_start(from) => "{@clinic}: the period from {from} has to end after it starts"
     }
   }
 }
@@ -71,6 +77,14 @@ fn Directory.check_clinic(self, clinic: Clinic) {
 
     for session in site.sessions { @check_session(session) }
   }
+
+  for closure in clinic.closures {
+    check_period(closure.from, closure.until)
+    if closure.services is some(services) {
+      @check_services(services)
+      if services.is_empty() { fail Problem.no_services }
+    }
+  }
 }
 
 fn Directory.check_session(self, session: Session) {
@@ -89,4 +103,10 @@ fn Directory.check_services(self, services: [Text]) {
   }
 }
 
-pub fn Site.schedule(self) -> Schedule { Schedule { sessions: @sessions } }
+fn check_period(from: LocalTime, until: LocalTime) {
+  if until.minute <= from.minute { fail Problem.ends_before_start(from) }
+}
+
+pub fn Clinic.schedule_at(self, site: Site) -> Schedule {
+  Schedule { sessions: site.sessions, closures: @closures }
+}

@@ -5,6 +5,7 @@ const good = `
     "services": ["nurse", "xray"],
     "clinics": [{
       "name": "Hill Clinic",
+      "closures": [{ "from": "2027-01-13T00:00", "until": "2027-01-14T00:00", "services": ["xray"] }],
       "sites": [{
         "travel_minutes": { "river": 45 },
         "sessions": [{
@@ -43,5 +44,18 @@ test "a session that could admit nobody is refused" {
 test "a value that's out of range is refused" {
   expect parse_with("45", each("-1", "1441")) fails json.Error { .. }
   expect parse_with("Hill Clinic", each(" ", `Hill\nClinic`)) fails json.Error { .. }
-  expect parse_with(`"xray"`, each(`"x ray"`, `"x,ray"`, `""`)) fails json.Error { .. }
+  expect parse_with(`, "xray"`, each(`, "x ray"`, `, "x,ray"`, `, ""`)) fails json.Error { .. }
+}
+
+test "a closure that would close nothing is refused" {
+  expect parse_with("2027-01-14", each("2027-01-13", "2026-01-14")) fails Mistake {
+    problem: :ends_before_start(_),
+    ..,
+  }
+
+  expect parse_with(`["xray"]`, "[]") fails Mistake { problem: :no_services, .. }
+  expect parse_with(`["xray"]`, `["x-ray"]`) fails Mistake {
+    problem: :unknown_service("x-ray"),
+    ..,
+  }
 }

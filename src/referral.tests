@@ -1,6 +1,7 @@
 import ./directory { Label, TravelMinutes }
 import ./helpers { at, clinic, directory_of, session, site }
 import ./local_time { LocalTime, Weekday }
+import ./schedule { Closure }
 
 fn daily(name: Label, travel: TravelMinutes, opens: Str = "07:00") -> Clinic {
   clinic(name, [site(travel, [session(["nurse"], Weekday.all, opens, "16:00")])])
@@ -52,4 +53,18 @@ test "nothing is offered for a time that the directory doesn't cover" {
   directory = directory_of([daily("Hill", 45)])
   expect offers(directory, "2027-02-28T15:00") == ["Hill 2027-02-28T15:45"]
   expect offers(directory, each("2027-02-28T15:15", "9999-12-31T23:59")) == []
+}
+
+test "a closed clinic gives way to one that's farther" {
+  closure = Closure { from: at("2027-01-06T08:10"), until: at("2027-01-08T00:00") }
+  directory = directory_of([Clinic { ..daily("Near", 10), closures: [closure] }, daily("Far", 60)])
+  expect offers(directory, "2027-01-06T08:00") == ["Far 2027-01-06T09:00", "Near 2027-01-08T07:00"]
+}
+
+test "the search looks five weeks ahead" {
+  for (reopens, count) in [("2027-02-10T07:59", 1), ("2027-02-10T08:00", 0)] {
+    closures: List<Closure> = [Closure { from: at("2027-01-01T00:00"), until: at(reopens) }]
+    directory = directory_of([Clinic { ..daily("Hill", 10), closures }])
+    expect offers(directory, "2027-01-06T08:00").size == count
+  }
 }

@@ -1,6 +1,8 @@
 // Decides when one site can give the services that a caller needs.
 import time
-import ./local_time { ClockTime, Minute, MinuteOfDay, Weekday, minutes_per_day, weekday_of }
+import ./local_time {
+  ClockTime, LocalTime, Minute, MinuteOfDay, Weekday, minutes_per_day, weekday_of,
+}
 
 // Regular hours for some services. Sessions add up, so a service may be in several.
 pub data Session {
@@ -11,8 +13,11 @@ pub data Session {
   queue_cutoff: ClockTime? = none,  // From this time on, nobody may join the queue.
 }
 
+// It closes the services that it lists, or all of them if it has no list.
+pub data Closure { from: LocalTime, until: LocalTime, services: List<Text>? = none }
+
 // All that decides what a site can do.
-pub data Schedule { sessions: [Session] }
+pub data Schedule { sessions: [Session], closures: [Closure] = [] }
 
 // The first minute of the day at which a new arrival is turned away.
 fn Session.admits_until(self) -> MinuteOfDay {
@@ -29,8 +34,13 @@ fn Session.admits(self, service: Str, at: Minute) -> Bool {
     and @services.has(service)
 }
 
+fn Closure.stops(self, service: Str, at: Minute) -> Bool {
+  @from.minute <= at < @until.minute and (@services is not some(listed) or listed.has(service))
+}
+
 fn Schedule.provides(self, service: Str, at: Minute) -> Bool {
   @sessions.any(session => session.admits(service, at))
+    and not @closures.any(closure => closure.stops(service, at))
 }
 
 pub fn Schedule.provides_all(self, services: [Text], at: Minute) -> Bool {
@@ -43,6 +53,10 @@ fn Schedule.next_change(self, at: Minute) -> Int {
   var next = midnight + minutes_per_day
   for session in @sessions {
     next = next_edge(at, midnight + session.opens.minute, midnight + session.admits_until(), next)
+  }
+
+  for closure in @closures {
+    next = next_edge(at, closure.from.minute, closure.until.minute, next)
   }
 
   next

@@ -1,5 +1,4 @@
 import ./helpers { at, clock, session }
-import ./local_time { LocalTime }
 
 fn weekly_sessions() -> List<Session> {
   [
@@ -49,4 +48,26 @@ test "sessions that meet at midnight leave no gap" {
   from = at("2027-01-04T19:00").minute
   end = Schedule { sessions }.find_minute(["nurse"], from, from + minutes_per_day, wanted: false)
   expect end == at("2027-01-05T07:00").minute
+}
+
+test "a closure overrides regular hours, even if closures overlap or are out of order" {
+  sessions = weekly_sessions()
+  closures = [
+    Closure { from: at("2027-01-05T08:00"), until: at("2027-01-06T10:30") },
+    Closure { from: at("2027-01-04T09:00"), until: at("2027-01-05T09:00") },
+  ]
+  schedule = Schedule { sessions, closures }
+  expect schedule.opening(["nurse"], "2027-01-04T08:59") == "2027-01-04T08:59"
+  expect schedule.opening(["nurse"], "2027-01-04T09:00") == "2027-01-06T10:30"
+  expect schedule.opening(["dentist"], "2027-01-04T09:00") == "2027-01-12T12:00"
+}
+
+test "a closure of one service leaves the others open" {
+  sessions = weekly_sessions()
+  closures = [
+    Closure { from: at("2027-01-04T00:00"), until: at("2027-01-05T20:00"), services: ["xray"] },
+  ]
+  schedule = Schedule { sessions, closures }
+  expect schedule.opening(["nurse"], "2027-01-04T08:00") == "2027-01-04T08:00"
+  expect schedule.opening(["nurse", "xray"], "2027-01-04T08:00") == "2027-01-06T07:00"
 }
