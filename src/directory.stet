@@ -1,7 +1,7 @@
 // The operator's file: the clinics, their schedules, and how long it takes to reach them.
 import json { Json }
 import ./local_time { LocalTime }
-import ./schedule { Closure, Schedule, Session }
+import ./schedule { Closure, PowerCut, Schedule, Session }
 
 // A name for consoles to use, such as "hiv-test".
 pub type Code = Text where is_code(it), "must be 1 to 64 lower-case letters, digits or hyphens"
@@ -12,7 +12,13 @@ pub type Label = Text where is_label(it), "must be one line that isn't blank"
 pub type TravelMinutes = Int where 0 <= it <= 24 * 60
 
 // A place where a clinic sees people. It's offered only to the areas in `travel_minutes`.
-pub data Site { travel_minutes: Map<Text, TravelMinutes>, sessions: List<Session> }
+pub data Site {
+  travel_minutes: Map<Text, TravelMinutes>,
+  sessions: List<Session>,
+  // The services that a power cut stops. It has no default, so that it can't be forgotten.
+  needs_power: List<Text>,
+  power_block: Text? = none,
+}
 
 pub data Clinic {
   name: Label,
@@ -24,29 +30,38 @@ pub data Directory is Json {
   valid_until: LocalTime,  // The schedules aren't known from this time on.
   areas: Set<Code>,
   services: Set<Code>,
+  power_cuts: Map<Text, List<PowerCut>> = Map(),  // for each load-shedding block
   clinics: List<Clinic>,
 }
 
 // What's wrong with a file that has the right shape.
-pub data Mistake { clinic: Text, problem: Problem }
+pub data Mistake { clinic_or_block: Text, problem: Problem }
 
 pub type Problem =
   | unknown_area(Text)
   | unknown_service(Text)
+  | unknown_block(Text)
+  | no_block
   | no_services
   | no_days
   | hours_out_of_order
   | ends_before_start(LocalTime)
 
 pub Mistake is Shown {
+  fn text(self) -> LogLine { "{@clinic_or_block}: {@problem}" }
+}
+
+pub Problem is Shown {
   fn text(self) -> LogLine {
-    match @problem {
-      :unknown_area(area) => "{@clinic}: {area} isn't in areas"
-      :unknown_service(service) => "{@clinic}: {service} isn't in services"
-      :no_services => "{@clinic}: a list of services is empty"
-      :no_days => "{@clinic}: a session has no days"
-      :hours_out_of_order => "{@clinic}: a session needs opens < queue_cutoff <= closes"
-      :ends_before_start(from) => "{@clinic}: the period from {from} has to end after it starts"
+    match self {
+      :unknown_area(area) => "{area} isn't in areas"
+      :unknown_service(service) => "{service} isn't in services"
+      :unknown_block(block) => "{block} isn't in power_cuts"
+      :no_block => "a site with services that need power has no power_block"
+      :no_services => "a list of services is empty"
+      :no_days => "a session has no days"
+      :hours_out_of_order => "a session needs opens < queue_cutoff <= closes"
+      :ends_before_start(from) => "the period from {from} has to end after it starts"
     }
   }
 }
@@ -63,20 +78,24 @@ fn is_label(text: Str) -> Bool {
 pub fn parse(file: [u8]) -> Directory {
   directory = json.decode_strict<Directory>(file)
   for clinic in directory.clinics {
-    directory.check_clinic(clinic) catch problem { fail Mistake { clinic: clinic.name, problem } }
+    directory.check_clinic(clinic) catch problem {
+      fail Mistake { clinic_or_block: clinic.name, problem }
+    }
+  }
+
+  for block, cuts in directory.power_cuts {
+    for cut in cuts {
+      check_period(cut.from, cut.until) catch problem {
+        fail Mistake { clinic_or_block: block, problem }
+      }
+    }
   }
 
   directory
 }
 
 fn Directory.check_clinic(self, clinic: Clinic) {
-  for site in clinic.sites {
-    for area, _ in site.travel_minutes {
-      if not @areas.has(area) { fail Problem.unknown_area(area) }
-    }
-
-    for session in site.sessions { @check_session(session) }
-  }
+  for site in clinic.sites { @check_site(site) }
 
   for closure in clinic.closures {
     check_period(closure.from, closure.until)
@@ -84,6 +103,20 @@ fn Directory.check_clinic(self, clinic: Clinic) {
       @check_services(services)
       if services.is_empty() { fail Problem.no_services }
     }
+  }
+}
+
+fn Directory.check_site(self, site: Site) {
+  for area, _ in site.travel_minutes {
+    if not @areas.has(area) { fail Problem.unknown_area(area) }
+  }
+
+  for session in site.sessions { @check_session(session) }
+
+  @check_services(site.needs_power)
+  match site.power_block {
+    some(block) => if not @power_cuts.has(block) { fail Problem.unknown_block(block) }
+    none => if not site.needs_power.is_empty() { fail Problem.no_block }
   }
 }
 
@@ -107,6 +140,16 @@ fn check_period(from: LocalTime, until: LocalTime) {
   if until.minute <= from.minute { fail Problem.ends_before_start(from) }
 }
 
-pub fn Clinic.schedule_at(self, site: Site) -> Schedule {
-  Schedule { sessions: site.sessions, closures: @closures }
+pub fn Directory.schedule_at(self, clinic: Clinic, site: Site) -> Schedule {
+  Schedule {
+    sessions: site.sessions,
+    closures: clinic.closures,
+    power_cuts: @power_cuts_at(site),
+    needs_power: site.needs_power,
+  }
+}
+
+fn Directory.power_cuts_at(self, site: Site) -> [PowerCut] {
+  block = site.power_block else return []
+  @power_cuts.get(block) else panic("parse refuses an unknown block")
 }

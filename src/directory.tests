@@ -2,12 +2,14 @@ const good = `
   {
     "valid_until": "2027-03-01T00:00",
     "areas": ["river"],
-    "services": ["nurse", "xray"],
+    "services": ["nurse", "xray", "ultrasound"],
+    "power_cuts": { "block-7": [{ "from": "2027-01-20T10:00", "until": "2027-01-20T12:30" }] },
     "clinics": [{
       "name": "Hill Clinic",
       "closures": [{ "from": "2027-01-13T00:00", "until": "2027-01-14T00:00", "services": ["xray"] }],
       "sites": [{
         "travel_minutes": { "river": 45 },
+        "power_block": "block-7", "needs_power": ["ultrasound"],
         "sessions": [{
           "services": ["nurse"], "days": ["wed"],
           "opens": "07:00", "queue_cutoff": "14:00", "closes": "16:00"
@@ -58,4 +60,25 @@ test "a closure that would close nothing is refused" {
     problem: :unknown_service("x-ray"),
     ..,
   }
+}
+
+test "a mistake that would hide a power cut is refused" {
+  expect parse_with(`"block-7":`, `"block-8":`) fails Mistake {
+    problem: :unknown_block("block-7"),
+    ..,
+  }
+
+  expect parse_with(`"block-7",`, "null,") fails Mistake { problem: :no_block, .. }
+  expect parse_with(`["ultrasound"]`, `["sonar"]`) fails Mistake {
+    problem: :unknown_service("sonar"),
+    ..,
+  }
+
+  expect parse_with(`, "needs_power": ["ultrasound"]`, "") fails json.Error { .. }
+  expect parse_with("T12:30", "T00:30") fails Mistake {
+    clinic_or_block: "block-7",
+    problem: :ends_before_start(_),
+  }
+
+  expect parse_with(`"block-7":`, `"block-7": [], "block-7":`) fails json.Error { .. }
 }

@@ -13,7 +13,7 @@ pub fn session(services: [Text], days: [Weekday], opens: Str, closes: Str) -> Se
 
 // A site that's this far from the area "river".
 pub fn site(travel: TravelMinutes, sessions: [Session]) -> Site {
-  Site { travel_minutes: Map.of_pairs([("river", travel)]), sessions }
+  Site { travel_minutes: Map.of_pairs([("river", travel)]), sessions, needs_power: [] }
 }
 
 pub fn clinic(name: Label, sites: [Site]) -> Clinic { Clinic { name, sites } }

@@ -16,6 +16,7 @@ const sample = `
       "name": "Hill Clinic",
       "sites": [{
         "travel_minutes": { "river": 45 },
+        "needs_power": [],
         "sessions": [{ "services": ["nurse"], "days": ["wed"], "opens": "07:00", "closes": "16:00" }]
       }]
     }]
@@ -76,7 +77,7 @@ test "the server doesn't start with a bad directory, and says what's wrong" {
     () => {
       refused = run_command("--listen 127.0.0.1:8090 --directory bad.json")
       expect refused.exit_code == 2
-      expect refused.stderr.contains("rivr isn't in areas")
+      expect refused.stderr.contains(`"Hill Clinic": "rivr" isn't in areas`)
       expect run_command("--listen 127.0.0.1:8090 --directory missing.json").exit_code == 2
     },
   )

@@ -47,7 +47,7 @@ fn best_trip_to_clinic(directory: Directory, query: Query, clinic: Size) -> Trip
 fn first_trip_to_site(directory: Directory, query: Query, clinic: Size, site: Size) -> Trip? {
   place = directory.clinics[clinic].sites[site]
   travel = try place.travel_minutes.get(query.area)
-  schedule = directory.clinics[clinic].schedule_at(place)
+  schedule = directory.schedule_at(directory.clinics[clinic], place)
   known_until = directory.valid_until.minute
   search_end = min(query.earliest_departure + search_minutes, known_until)
   arrival = try schedule.find_minute(

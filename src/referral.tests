@@ -1,7 +1,7 @@
 import ./directory { Label, TravelMinutes }
 import ./helpers { at, clinic, directory_of, session, site }
 import ./local_time { LocalTime, Weekday }
-import ./schedule { Closure }
+import ./schedule { Closure, PowerCut }
 
 fn daily(name: Label, travel: TravelMinutes, opens: Str = "07:00") -> Clinic {
   clinic(name, [site(travel, [session(["nurse"], Weekday.all, opens, "16:00")])])
@@ -67,4 +67,19 @@ test "the search looks five weeks ahead" {
     directory = directory_of([Clinic { ..daily("Hill", 10), closures }])
     expect offers(directory, "2027-01-06T08:00").size == count
   }
+}
+
+test "a power cut delays only the clinics in its block" {
+  var directory = directory_of([daily("Dark", 10), daily("Lit", 20)])
+  for i, block in ["block-1", "block-2"] {
+    directory.clinics[i].sites[0].power_block = block
+    directory.clinics[i].sites[0].needs_power = ["nurse"]
+  }
+
+  directory.power_cuts["block-1"] = [
+    PowerCut { from: at("2027-01-06T08:00"), until: at("2027-01-06T10:30") },
+  ]
+  directory.power_cuts["block-2"] = []
+  expect offers(directory, "2027-01-06T08:00") == ["Lit 2027-01-06T08:20", "Dark 2027-01-06T10:30"]
+  expect nurse_trips(directory, "2027-01-06T07:00")[0].too_late == at("2027-01-06T08:00").minute
 }

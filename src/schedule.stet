@@ -16,8 +16,15 @@ pub data Session {
 // It closes the services that it lists, or all of them if it has no list.
 pub data Closure { from: LocalTime, until: LocalTime, services: List<Text>? = none }
 
+pub data PowerCut { from: LocalTime, until: LocalTime }
+
 // All that decides what a site can do.
-pub data Schedule { sessions: [Session], closures: [Closure] = [] }
+pub data Schedule {
+  sessions: [Session],
+  closures: [Closure] = [],
+  power_cuts: [PowerCut] = [],
+  needs_power: [Text] = [],  // the services that a power cut stops
+}
 
 // The first minute of the day at which a new arrival is turned away.
 fn Session.admits_until(self) -> MinuteOfDay {
@@ -38,9 +45,14 @@ fn Closure.stops(self, service: Str, at: Minute) -> Bool {
   @from.minute <= at < @until.minute and (@services is not some(listed) or listed.has(service))
 }
 
+fn Schedule.lacks_power_for(self, service: Str, at: Minute) -> Bool {
+  @needs_power.has(service) and @power_cuts.any(cut => cut.from.minute <= at < cut.until.minute)
+}
+
 fn Schedule.provides(self, service: Str, at: Minute) -> Bool {
   @sessions.any(session => session.admits(service, at))
     and not @closures.any(closure => closure.stops(service, at))
+    and not @lacks_power_for(service, at)
 }
 
 pub fn Schedule.provides_all(self, services: [Text], at: Minute) -> Bool {
@@ -57,6 +69,10 @@ fn Schedule.next_change(self, at: Minute) -> Int {
 
   for closure in @closures {
     next = next_edge(at, closure.from.minute, closure.until.minute, next)
+  }
+
+  for cut in @power_cuts {
+    next = next_edge(at, cut.from.minute, cut.until.minute, next)
   }
 
   next

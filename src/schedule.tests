@@ -71,3 +71,13 @@ test "a closure of one service leaves the others open" {
   expect schedule.opening(["nurse"], "2027-01-04T08:00") == "2027-01-04T08:00"
   expect schedule.opening(["nurse", "xray"], "2027-01-04T08:00") == "2027-01-06T07:00"
 }
+
+test "a power cut stops only the services that need power" {
+  sessions = weekly_sessions()
+  power_cuts = [PowerCut { from: at("2027-01-04T10:00"), until: at("2027-01-04T12:30") }]
+  needs_power: List<Text> = ["xray"]
+  schedule = Schedule { sessions, power_cuts, needs_power }
+  expect schedule.opening(["xray"], "2027-01-04T09:59") == "2027-01-04T09:59"
+  expect schedule.opening(["nurse", "xray"], "2027-01-04T10:00") == "2027-01-04T12:30"
+  expect schedule.opening(["nurse"], "2027-01-04T10:00") == "2027-01-04T10:00"
+}
