@@ -13,6 +13,7 @@ pub type TravelMinutes = Int where 0 <= it <= 24 * 60
 
 // A place where a clinic sees people. It's offered only to the areas in `travel_minutes`.
 pub data Site {
+  stop: Label? = none,  // the name of a mobile clinic's stop
   travel_minutes: Map<Text, TravelMinutes>,
   sessions: List<Session>,
   // The services that a power cut stops. It has no default, so that it can't be forgotten.
@@ -22,7 +23,7 @@ pub data Site {
 
 pub data Clinic {
   name: Label,
-  sites: List<Site>,
+  sites: List<Site>,             // A mobile clinic has one for each stop on its round.
   closures: List<Closure> = [],  // These apply at all of its sites.
 }
 
@@ -44,6 +45,8 @@ pub type Problem =
   | no_block
   | no_services
   | no_days
+  | unnamed_stop
+  | two_places_at_once(Text, Text)
   | hours_out_of_order
   | ends_before_start(LocalTime)
 
@@ -59,7 +62,9 @@ pub Problem is Shown {
       :unknown_block(block) => "{block} isn't in power_cuts"
       :no_block => "a site with services that need power has no power_block"
       :no_services => "a list of services is empty"
-      :no_days => "a session has no days"
+      :no_days => "a session has no days or dates"
+      :unnamed_stop => "a clinic with several sites needs a stop name for each"
+      :two_places_at_once(first, second) => "it can't be at {first} and {second} at the same time"
       :hours_out_of_order => "a session needs opens < queue_cutoff <= closes"
       :ends_before_start(from) => "the period from {from} has to end after it starts"
     }
@@ -96,12 +101,27 @@ pub fn parse(file: [u8]) -> Directory {
 
 fn Directory.check_clinic(self, clinic: Clinic) {
   for site in clinic.sites { @check_site(site) }
+  if clinic.sites.size > 1 { check_round(clinic.sites) }
 
   for closure in clinic.closures {
     check_period(closure.from, closure.until)
     if closure.services is some(services) {
       @check_services(services)
       if services.is_empty() { fail Problem.no_services }
+    }
+  }
+}
+
+// If a mobile clinic is listed in two places at once, callers to one of them would find nobody.
+fn check_round(sites: [Site]) {
+  var stops = List<Text>()
+  for site in sites { stops.push(site.stop else fail Problem.unnamed_stop) }
+
+  for i, site in sites {
+    for j, earlier in sites[..i] {
+      if site.sessions.any(session => earlier.sessions.any(other => session.overlaps(other))) {
+        fail Problem.two_places_at_once(stops[j], stops[i])
+      }
     }
   }
 }
@@ -123,7 +143,7 @@ fn Directory.check_site(self, site: Site) {
 fn Directory.check_session(self, session: Session) {
   @check_services(session.services)
   if session.services.is_empty() { fail Problem.no_services }
-  if session.days.is_empty() { fail Problem.no_days }
+  if session.days.is_empty() and session.dates.is_empty() { fail Problem.no_days }
   cutoff = session.queue_cutoff else session.closes
   if not (session.opens.minute < cutoff.minute <= session.closes.minute) {
     fail Problem.hours_out_of_order

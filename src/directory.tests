@@ -1,3 +1,5 @@
+import ./helpers { session, site, visit }
+
 const good = `
   {
     "valid_until": "2027-03-01T00:00",
@@ -81,4 +83,21 @@ test "a mistake that would hide a power cut is refused" {
   }
 
   expect parse_with(`"block-7":`, `"block-7": [], "block-7":`) fails json.Error { .. }
+}
+
+test "a mobile clinic's stops have names, and it's only at one of them at a time" {
+  wednesday = visit("2027-01-06", "08:00", "10:00")
+  weekly = session(["nurse"], [:wed], "09:59", "12:00")
+  school = Site { ..site(10, [each(wednesday, weekly)]), stop: "School" }
+  store = Site { ..site(10, [each(wednesday, weekly)]), stop: "Store" }
+  expect check_round([school, store]) fails :two_places_at_once("School", "Store")
+  expect check_round([school, site(10, [])]) fails :unnamed_stop
+
+  later = each(visit("2027-01-06", "12:00", "14:00"), visit("2027-01-07", "08:00", "12:00"))
+  check_round([school, Site { ..store, sessions: [later] }])
+}
+
+test "a file's rounds are checked" {
+  unnamed = `"sites": [{ "travel_minutes": {}, "sessions": [], "needs_power": [] }, {`
+  expect parse_with(`"sites": [{`, unnamed) fails Mistake { problem: :unnamed_stop, .. }
 }

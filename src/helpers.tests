@@ -1,4 +1,5 @@
 // Short ways for tests to write times and clinics. 2027-01-04 is a Monday.
+import time
 import ./directory { Clinic, Directory, Label, Site, TravelMinutes }
 import ./local_time { ClockTime, LocalTime, Weekday }
 import ./schedule { Session }
@@ -9,6 +10,13 @@ pub fn clock(text: Str) -> ClockTime { ClockTime.read(text) else panic("that's a
 
 pub fn session(services: [Text], days: [Weekday], opens: Str, closes: Str) -> Session {
   Session { services, days, opens: clock(opens), closes: clock(closes) }
+}
+
+pub fn visit(date: Str, opens: Str, closes: Str) -> Session {
+  Session {
+    ..session(["nurse"], [], opens, closes),
+    dates: [time.Date.parse(date) else panic("that's a date")],
+  }
 }
 
 // A site that's this far from the area "river".

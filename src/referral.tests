@@ -1,5 +1,5 @@
 import ./directory { Label, TravelMinutes }
-import ./helpers { at, clinic, directory_of, session, site }
+import ./helpers { at, clinic, directory_of, session, site, visit }
 import ./local_time { LocalTime, Weekday }
 import ./schedule { Closure, PowerCut }
 
@@ -82,4 +82,18 @@ test "a power cut delays only the clinics in its block" {
   directory.power_cuts["block-2"] = []
   expect offers(directory, "2027-01-06T08:00") == ["Lit 2027-01-06T08:20", "Dark 2027-01-06T10:30"]
   expect nurse_trips(directory, "2027-01-06T07:00")[0].too_late == at("2027-01-06T08:00").minute
+}
+
+test "a mobile clinic is offered once, at the first stop where the caller can catch it" {
+  school = Site {
+    ..site(10, [visit("2027-01-06", "08:00", "10:00"), visit("2027-02-03", "08:00", "10:00")]),
+    stop: "School",
+  }
+
+  store = Site { ..site(40, [visit("2027-01-06", "11:00", "13:00")]), stop: "Store" }
+  directory = directory_of([clinic("Van", [school, store])])
+  expect offers(directory, "2027-01-06T09:49") == ["Van 2027-01-06T09:59"]
+  expect offers(directory, "2027-01-06T09:50") == ["Van 2027-01-06T11:00"]
+  expect nurse_trips(directory, "2027-01-06T09:50")[0].site == 1
+  expect offers(directory, "2027-01-06T12:20") == ["Van 2027-02-03T08:00"]
 }

@@ -4,10 +4,11 @@ import ./local_time {
   ClockTime, LocalTime, Minute, MinuteOfDay, Weekday, minutes_per_day, weekday_of,
 }
 
-// Regular hours for some services. Sessions add up, so a service may be in several.
+// Hours for some services. Sessions add up, so a service may be in several.
 pub data Session {
   services: List<Text>,
-  days: List<Weekday>,
+  days: List<Weekday> = [],     // It's held on these every week,
+  dates: List<time.Date> = [],  // and also on these, as for a mobile clinic's round.
   opens: ClockTime,
   closes: ClockTime,
   queue_cutoff: ClockTime? = none,  // From this time on, nobody may join the queue.
@@ -32,7 +33,14 @@ fn Session.admits_until(self) -> MinuteOfDay {
 }
 
 fn Session.is_held_on(self, day_number: time.DayNumber) -> Bool {
-  @days.has(weekday_of(day_number))
+  @days.has(weekday_of(day_number)) or @dates.any(date => date.day_number() == day_number)
+}
+
+pub fn Session.overlaps(self, other: Session) -> Bool {
+  if @closes.minute <= other.opens.minute or other.closes.minute <= @opens.minute { return false }
+  @days.any(day => other.days.has(day))
+    or @dates.any(date => other.is_held_on(date.day_number()))
+    or other.dates.any(date => @is_held_on(date.day_number()))
 }
 
 fn Session.admits(self, service: Str, at: Minute) -> Bool {

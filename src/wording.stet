@@ -5,5 +5,6 @@ import ./referral { Trip }
 
 pub fn message(clinic: Clinic, trip: Trip) -> Text {
   arrival = LocalTime { minute: trip.arrival }
-  "{clinic.name}: arrive {arrival.date_in_words()} {arrival.clock()}."
+  place = if clinic.sites[trip.site].stop is some(stop) { " at {stop}" } else { "" }
+  "{clinic.name}{place}: arrive {arrival.date_in_words()} {arrival.clock()}."
 }
