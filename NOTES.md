@@ -2,8 +2,8 @@
 
 ## Open questions
 - **Should an option leave time to spare?** The spec asks only about the arrival time, so an arrival
-  one minute before a queue cutoff, a closure or a power cut is offered. The message then says from
-  when it's too late, so that the counselor can judge.
+  one minute before a queue cutoff, a closure or a power cut is offered. If it has room, the message
+  says "Be there before" that time, so that the counselor can judge.
 - **Do taxis run at every hour?** Travel times have no hours, so an option may mean leaving at 04:00.
 - **Is sooner always better than nearer?** Options are ranked by arrival time, and then by travel
   time. So a far clinic that opens at 07:00 comes before a near one that opens at 07:30.

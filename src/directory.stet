@@ -2,6 +2,7 @@
 import json { Json }
 import ./local_time { LocalTime }
 import ./schedule { Closure, PowerCut, Schedule, Session }
+import ./wording
 
 // A name for consoles to use, such as "hiv-test".
 pub type Code = Text where is_code(it), "must be 1 to 64 lower-case letters, digits or hyphens"
@@ -14,6 +15,7 @@ pub type TravelMinutes = Int where 0 <= it <= 24 * 60
 // A place where a clinic sees people. It's offered only to the areas in `travel_minutes`.
 pub data Site {
   stop: Label? = none,  // the name of a mobile clinic's stop
+  address: Label? = none,
   travel_minutes: Map<Text, TravelMinutes>,
   sessions: List<Session>,
   // The services that a power cut stops. It has no default, so that it can't be forgotten.
@@ -23,6 +25,7 @@ pub data Site {
 
 pub data Clinic {
   name: Label,
+  phone: Label? = none,
   sites: List<Site>,             // A mobile clinic has one for each stop on its round.
   closures: List<Closure> = [],  // These apply at all of its sites.
 }
@@ -45,6 +48,7 @@ pub type Problem =
   | no_block
   | no_services
   | no_days
+  | name_too_long
   | unnamed_stop
   | two_places_at_once(Text, Text)
   | hours_out_of_order
@@ -63,6 +67,7 @@ pub Problem is Shown {
       :no_block => "a site with services that need power has no power_block"
       :no_services => "a list of services is empty"
       :no_days => "a session has no days or dates"
+      :name_too_long => "its name and stop leave no room in a text message for the date and time"
       :unnamed_stop => "a clinic with several sites needs a stop name for each"
       :two_places_at_once(first, second) => "it can't be at {first} and {second} at the same time"
       :hours_out_of_order => "a session needs opens < queue_cutoff <= closes"
@@ -100,7 +105,11 @@ pub fn parse(file: [u8]) -> Directory {
 }
 
 fn Directory.check_clinic(self, clinic: Clinic) {
-  for site in clinic.sites { @check_site(site) }
+  for site in clinic.sites {
+    @check_site(site)
+    if not wording.has_room_for_arrival(clinic, site) { fail Problem.name_too_long }
+  }
+
   if clinic.sites.size > 1 { check_round(clinic.sites) }
 
   for closure in clinic.closures {

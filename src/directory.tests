@@ -101,3 +101,11 @@ test "a file's rounds are checked" {
   unnamed = `"sites": [{ "travel_minutes": {}, "sessions": [], "needs_power": [] }, {`
   expect parse_with(`"sites": [{`, unnamed) fails Mistake { problem: :unnamed_stop, .. }
 }
+
+test "a name that would have to be cut is refused" {
+  expect parse_with("Hill Clinic", "N".repeat(130)) fails Mistake { problem: :name_too_long, .. }
+  expect parse_with(
+    `"travel_minutes"`,
+    "\"stop\": \"{"ê".repeat(25)}\", \"travel_minutes\"",
+  ) fails Mistake { problem: :name_too_long, .. }
+}

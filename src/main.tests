@@ -45,9 +45,11 @@ fn ask(request: Str, console: Str = "console") -> Text {
 
 test "a console is told when the caller can arrive, by the server's clock" {
   with_server(() => {
-    expect ask("FIND 7 river nurse now") == "OK 7 1\nHill Clinic: arrive Wed 6 Jan 2027 08:45.\n"
+    expect ask("FIND 7 river nurse now")
+      == "OK 7 1\nHill Clinic: arrive Wed 6 Jan 2027 08:45. Leave at 08:00. Be there before 16:00.\n"
     move_clock(8h)
-    expect ask("FIND 8 river nurse now") == "OK 8 1\nHill Clinic: arrive Wed 13 Jan 2027 07:00.\n"
+    expect ask("FIND 8 river nurse now")
+      == "OK 8 1\nHill Clinic: arrive Wed 13 Jan 2027 07:00. Leave at 06:15. Be there before 16:00.\n"
   })
 }
 
