@@ -37,10 +37,10 @@ fn with_server(scenario: fn()) {
   )
 }
 
-// Sends a datagram, and returns the one that answers it, or nothing.
+// Sends a padded datagram, and returns the one that answers it, or nothing.
 fn ask(request: Str, console: Str = "console") -> Text {
   udp_connect_to(console, 8090)
-  write_bytes(console, request, 1s).bytes().utf8_lossy()
+  write_bytes(console, request.pad_end(protocol.min_request_size), 1s).bytes().utf8_lossy()
 }
 
 test "a console is told when the caller can arrive, by the server's clock" {

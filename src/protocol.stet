@@ -6,7 +6,12 @@ import ./wording
 
 pub const max_request_size = 1200
 
+// A sender's address can be forged, so a large reply to a small request could be used to flood
+// someone else. Consoles pad requests to this size, which is over a third of the largest reply.
+pub const min_request_size = 400
+
 table Refusal     | code: Str {
+  too_short       | "too-short"
   bad_request     | "bad-request"
   unknown_area    | "unknown-area"
   unknown_service | "unknown-service"
@@ -22,9 +27,8 @@ pub fn answer(directory: Directory, now: LocalTime, datagram: [u8]) -> Text? {
   ["FIND", id, ..] = words else return none
   if not is_request_id(id) { return none }
 
-  query = read_query(directory, now, words[2..]) catch refusal {
-    return "ERROR {id} {refusal.code}\n"
-  }
+  if datagram.size < min_request_size { return error_reply(id, :too_short) }
+  query = read_query(directory, now, words[2..]) catch refusal { return error_reply(id, refusal) }
 
   trips = referral.best_trips(directory, query)
   var reply = "OK {id} {trips.size}\n"
@@ -34,6 +38,8 @@ pub fn answer(directory: Directory, now: LocalTime, datagram: [u8]) -> Text? {
 
   reply
 }
+
+fn error_reply(id: Str, refusal: Refusal) -> Text { "ERROR {id} {refusal.code}\n" }
 
 // An id is only digits, so that it has no room for a caller's name.
 fn is_request_id(word: Str) -> Bool {

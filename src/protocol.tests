@@ -1,7 +1,7 @@
 import ./helpers { at, clinic, directory_of, session, site }
 
 // Answers at 08:00 on Wednesday 6 January.
-fn reply_to(request: [u8]) -> Text? {
+fn reply_to_unpadded(request: [u8]) -> Text? {
   sessions = [
     session(["nurse"], [:wed, :thu], "07:00", "16:00"),
     session(["xray"], [:thu], "09:00", "12:00"),
@@ -11,6 +11,10 @@ fn reply_to(request: [u8]) -> Text? {
     at("2027-01-06T08:00"),
     request,
   )
+}
+
+fn reply_to(request: [u8]) -> Text? {
+  reply_to_unpadded(concat([request, " ".repeat(max(min_request_size - request.size, 0))]))
 }
 
 fn expect_arrival(request: Str, arrival: Str) {
@@ -54,4 +58,23 @@ test "a datagram that isn't a request gets no reply" {
 test "whatever follows the id, the reply has that id" (rest: List<u8>) {
   reply = reply_to(concat(["FIND 1 ", rest])) else ""
   expect reply.starts_with("OK 1 ") or reply.starts_with("ERROR 1 ")
+}
+
+test "a request has to be padded" {
+  request = "FIND 1 river dentist now"
+  expect reply_to_unpadded(request.pad_end(399)) == "ERROR 1 too-short\n"
+  expect reply_to_unpadded(request.pad_end(400)) == "OK 1 0\n"
+}
+
+test "no reply is more than three times the size of its request" (rest: List<u8>) {
+  request = concat(["FIND 1", rest])
+  expect (reply_to_unpadded(request) else "").size <= 3 * request.size
+}
+
+test "nor is the largest reply that any directory can give" {
+  // No character has more bytes for the room that it takes in a message.
+  longest = clinic("é".repeat(129), [site(45, [session(["nurse"], [:wed], "07:00", "16:00")])])
+  request = "FIND 123456789 river nurse now".pad_end(min_request_size)
+  reply = answer(directory_of([longest, longest, longest]), at("2027-01-13T08:00"), request) else ""
+  expect reply.starts_with("OK 123456789 3\n") and reply.size <= 3 * request.size
 }

@@ -7,7 +7,7 @@ import settings
 import tasks
 
 fn ask(socket: net.Socket, request: Str) -> Text {
-  if Udp.write(socket, request) is not :sent { panic("the request wasn't sent") }
+  if Udp.write(socket, request.pad_end(400)) is not :sent { panic("the request wasn't sent") }
   var reply = List<u8>()
   received = tasks.limit_waits(30s, () => Udp.receive(socket, edit reply, 65_536))
   if received is not :ok(_, _) { panic("there was no reply") }
@@ -28,7 +28,7 @@ fn main() {
   if Exec.stream(server, :output)?.next() is none { panic("the server didn't start") }
 
   :ok(socket) = Udp.connect("127.0.0.1", port) else panic("there's no socket")
-  if ask(socket, "FIND 1 coast") != "ERROR 1 unknown-area\n" { panic("wrong reply") }
+  if ask(socket, "FIND 1 coast nurse now") != "ERROR 1 unknown-area\n" { panic("wrong reply") }
 
   if exec.stop(server, :term, 10s) is not :exited(0) { panic("the server didn't stop cleanly") }
 }
