@@ -5,9 +5,8 @@ import cli
 import io
 import net
 import serving
-import settings
 import tasks
-import ./directory { Directory }
+import ./live { Edition, Live }
 import ./local_time { LocalTime }
 import ./protocol
 
@@ -18,11 +17,6 @@ data Options is cli.Cli {
 
 data Datagram { sender: net.Peer, bytes: List<u8> }
 
-fn load(file: Path) -> Directory {
-  contents = io.read(file)
-  directory.parse(contents) catch e { fail settings.invalid("--directory", "{e}") }
-}
-
 fn next_datagram(socket: net.Socket) -> tasks.Next<Datagram> {
   var bytes = List<u8>()
   match Udp.receive(socket, edit bytes, protocol.max_request_size) {
@@ -32,18 +26,18 @@ fn next_datagram(socket: net.Socket) -> tasks.Next<Datagram> {
   }
 }
 
-fn handle_datagram(socket: net.Socket, loaded: Directory, datagram: Datagram) {
+fn handle_datagram(socket: net.Socket, datagram: Datagram) {
   now = LocalTime.rounded_up(Clock.now()) else panic("the clock is between 1970 and 9999")
-  reply = protocol.answer(loaded, now, datagram.bytes) else return
+  reply = protocol.answer(Live.current(), now, datagram.bytes) else return
   _ = Udp.reply(socket, datagram.sender, reply)  // If it's lost, the console asks again.
 }
 
 // Returns true if it was canceled, and false if the socket failed.
-fn serve(socket: net.Socket, loaded: Directory) -> Bool {
+fn serve(socket: net.Socket) -> Bool {
   tasks.workers<Datagram>(
     limits: tasks.request_limits,
     () => next_datagram(socket),
-    datagram => handle_datagram(socket, loaded, datagram),
+    datagram => handle_datagram(socket, datagram),
   )
   tasks.is_canceled()
 }
@@ -51,12 +45,17 @@ fn serve(socket: net.Socket, loaded: Directory) -> Bool {
 // The exit code is 2 for a bad option or directory, and 1 for any other failure.
 fn main() -> u8 {
   options = cli.read<Options>("referral") catch e { return cli.report(e) }
-  loaded = load(options.directory.path()) catch e { return io.report(2, "referral: {e}") }
+  file = options.directory.path()
+  loaded = live.load(file) catch e { return io.report(2, "referral: {e}") }
 
   _serving = serving.begin()
   socket = net.listen_udp(options.listen.host, options.listen.port)
   Console.line("listening on {options.listen}")
-  was_told_to_stop =
-    tasks.cancel_when(() => serve(socket, loaded), () => { _ = Signal.wait_for_term() })
-  if was_told_to_stop { 0 } else { io.report(1, "referral: the socket failed") }
+  with Live = Edition { directory: loaded } {
+    was_told_to_stop = tasks.cancel_when(
+      () => tasks.cancel_when(() => serve(socket), () => live.follow(file)),
+      () => { _ = Signal.wait_for_term() },
+    )
+    if was_told_to_stop { 0 } else { io.report(1, "referral: the socket failed") }
+  }
 }

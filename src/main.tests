@@ -2,7 +2,7 @@
 import time
 import server/scenarios {
   checkpoint, count_writes_containing, move_clock, run_command, send_sigterm, udp_connect_to,
-  write_bytes,
+  reload_config, remove_file, wait, write_file, write_bytes,
 }
 
 with scenarios
@@ -90,5 +90,54 @@ test "the server stops when it's told to" {
     since = checkpoint()
     send_sigterm()
     expect since.exit_codes() == [0]
+  })
+}
+
+fn with_closure() -> Text {
+  closures = `"closures": [{ "from": "2027-01-06T08:30", "until": "2027-01-06T11:00" }]`
+  sample.replace(`"sites"`, "{closures}, \"sites\"")
+}
+
+const before_closure = "Hill Clinic: arrive Wed 6 Jan 2027 08:45."
+const after_closure = "Hill Clinic: arrive Wed 6 Jan 2027 11:00."
+
+test "a closure that's added to the file takes effect within seconds" {
+  with_server(() => {
+    wait(5s)
+    write_file("clinics.json", with_closure())
+    wait(3s)
+    expect ask("FIND 1 river nurse now").starts_with("OK 1 1\n{after_closure}")
+  })
+}
+
+test "answers are marked as stale while the file is broken, empty or missing" {
+  with_server(() => {
+    wait(5s)
+    match each(some(with_closure().replace("until", "untill")), some(""), none) {
+      some(contents) => write_file("clinics.json", contents)
+      none => remove_file("clinics.json")
+    }
+
+    wait(3s)
+    expect ask("FIND 1 river nurse now").starts_with("STALE 1 1\n{before_closure}")
+
+    write_file("clinics.json", each(with_closure(), sample))
+    wait(3s)
+    expect ask("FIND 1 river nurse now").starts_with("OK 1 1\n")
+  })
+}
+
+test "consoles that ask during a reload each get their own whole answer" {
+  with_server(() => {
+    replies = simulate(only: [], () => tasks.map_index(4, i => {
+      if i == 1 { reload_config([("clinics.json", with_closure())]) }
+      ask("FIND {i} river nurse now", console: "console-{i}")
+    }))
+
+    for i, reply in replies {
+      expect [before_closure, after_closure].any(option => reply.starts_with("OK {i} 1\n{option}"))
+    }
+
+    expect ask("FIND 1 river nurse now").starts_with("OK 1 1\n{after_closure}")
   })
 }

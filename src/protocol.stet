@@ -1,5 +1,6 @@
 // Turns a console's datagram into the datagram that answers it. README.md describes both.
 import ./directory { Directory }
+import ./live { Edition }
 import ./local_time { LocalTime }
 import ./referral { Query }
 import ./wording
@@ -21,17 +22,18 @@ table Refusal     | code: Str {
 
 // Returns none for a datagram that isn't a request. Two servers that answered each other's errors
 // would never stop.
-pub fn answer(directory: Directory, now: LocalTime, datagram: [u8]) -> Text? {
+pub fn answer(edition: Edition, now: LocalTime, datagram: [u8]) -> Text? {
   text = datagram.utf8_lossy()
   words = text.words().list()
   ["FIND", id, ..] = words else return none
   if not is_request_id(id) { return none }
 
   if datagram.size < min_request_size { return error_reply(id, :too_short) }
+  directory = edition.directory.value
   query = read_query(directory, now, words[2..]) catch refusal { return error_reply(id, refusal) }
 
   trips = referral.best_trips(directory, query)
-  var reply = "OK {id} {trips.size}\n"
+  var reply = "{if edition.is_stale { "STALE" } else { "OK" }} {id} {trips.size}\n"
   for trip in trips {
     reply.add("{wording.message(directory.clinics[trip.clinic], trip)}\n")
   }

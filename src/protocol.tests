@@ -1,4 +1,9 @@
+import ./directory { Clinic }
 import ./helpers { at, clinic, directory_of, session, site }
+
+fn edition_of(clinics: [Clinic]) -> Edition {
+  Edition { directory: Frozen.of(directory_of(clinics)) }
+}
 
 // Answers at 08:00 on Wednesday 6 January.
 fn reply_to_unpadded(request: [u8]) -> Text? {
@@ -6,11 +11,7 @@ fn reply_to_unpadded(request: [u8]) -> Text? {
     session(["nurse"], [:wed, :thu], "07:00", "16:00"),
     session(["xray"], [:thu], "09:00", "12:00"),
   ]
-  answer(
-    directory_of([clinic("Hill Clinic", [site(45, sessions)])]),
-    at("2027-01-06T08:00"),
-    request,
-  )
+  answer(edition_of([clinic("Hill Clinic", [site(45, sessions)])]), at("2027-01-06T08:00"), request)
 }
 
 fn reply_to(request: [u8]) -> Text? {
@@ -75,6 +76,6 @@ test "nor is the largest reply that any directory can give" {
   // No character has more bytes for the room that it takes in a message.
   longest = clinic("é".repeat(129), [site(45, [session(["nurse"], [:wed], "07:00", "16:00")])])
   request = "FIND 123456789 river nurse now".pad_end(min_request_size)
-  reply = answer(directory_of([longest, longest, longest]), at("2027-01-13T08:00"), request) else ""
+  reply = answer(edition_of([longest, longest, longest]), at("2027-01-13T08:00"), request) else ""
   expect reply.starts_with("OK 123456789 3\n") and reply.size <= 3 * request.size
 }
