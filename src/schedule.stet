@@ -27,6 +27,38 @@ pub data Schedule {
   needs_power: [Text] = [],  // the services that a power cut stops
 }
 
+// The claims are stated in the next four terms, which the code doesn't use.
+pub spec fn is_in_session(sessions: [Session], service: Str, at: Minute) -> Bool {
+  day = at / minutes_per_day
+  clock = at % minutes_per_day
+  any session in sessions {
+    session.services.has(service)
+      and (session.days.has(weekday_of(day))
+        or any date in session.dates { date.day_number() == day })
+      and session.opens.minute <= clock < session.closes.minute
+      and (session.queue_cutoff is not some(cutoff) or clock < cutoff.minute)
+  }
+}
+
+pub spec fn is_closed(closures: [Closure], service: Str, at: Minute) -> Bool {
+  any closure in closures {
+    closure.from.minute <= at < closure.until.minute
+      and (closure.services is not some(listed) or listed.has(service))
+  }
+}
+
+pub spec fn is_cut(cuts: [PowerCut], at: Minute) -> Bool {
+  any cut in cuts { cut.from.minute <= at < cut.until.minute }
+}
+
+pub spec fn Schedule.is_available(self, services: [Text], at: Minute) -> Bool {
+  every service in services {
+    is_in_session(@sessions, service, at)
+      and not is_closed(@closures, service, at)
+      and not (@needs_power.has(service) and is_cut(@power_cuts, at))
+  }
+}
+
 // The first minute of the day at which a new arrival is turned away.
 fn Session.admits_until(self) -> MinuteOfDay {
   if @queue_cutoff is some(cutoff) { min(cutoff.minute, @closes.minute) } else { @closes.minute }
@@ -63,12 +95,41 @@ fn Schedule.provides(self, service: Str, at: Minute) -> Bool {
     and not @lacks_power_for(service, at)
 }
 
-pub fn Schedule.provides_all(self, services: [Text], at: Minute) -> Bool {
+fn Schedule.provides_all(self, services: [Text], at: Minute) -> Bool {
+  claim result == @is_available(services, at)
+
   services.all(service => @provides(service, at))
+}
+
+spec fn has_no_edge(from: Int, until: Int, start: Int, end: Int) -> Bool {
+  not (start < from < end) and not (start < until < end)
+}
+
+// Nothing starts or stops after `start` and before `end`, which are on the same day.
+spec fn Schedule.is_steady(self, start: Minute, end: Int) -> Bool {
+  midnight = start - start % minutes_per_day
+  (every session in @sessions {
+    has_no_edge(midnight + session.opens.minute, midnight + session.admits_until(), start, end)
+  })
+    and (every closure in @closures {
+      has_no_edge(closure.from.minute, closure.until.minute, start, end)
+    })
+    and (every cut in @power_cuts { has_no_edge(cut.from.minute, cut.until.minute, start, end) })
+}
+
+proof fn stays_the_same(schedule: Schedule, services: [Text], start: Minute, end: Int, at: Minute) {
+  require schedule.is_steady(start, end)
+  require start <= at < end <= start - start % minutes_per_day + minutes_per_day
+  claim schedule.is_available(services, at) == schedule.is_available(services, start)
+
+  prove at / minutes_per_day == start / minutes_per_day
 }
 
 // Returns the next minute at which anything starts or ends, which is midnight at the latest.
 fn Schedule.next_change(self, at: Minute) -> Int {
+  claim at < result <= at - at % minutes_per_day + minutes_per_day
+  claim @is_steady(at, result)
+
   midnight = at - at % minutes_per_day
   var next = midnight + minutes_per_day
   for session in @sessions {
@@ -88,7 +149,10 @@ fn Schedule.next_change(self, at: Minute) -> Int {
 
 // Returns the first of `from` and `until` that's after `at`, or `limit` if that's sooner.
 fn next_edge(at: Int, from: Int, until: Int, limit: Int) -> Int {
-  if from > at { min(from, limit) } else if until > at { min(until, limit) } else { limit }
+  var next = limit
+  if from > at { next = min(next, from) }
+  if until > at { next = min(next, until) }
+  next
 }
 
 // Returns the first minute in from..until at which `provides_all` is `wanted`.
@@ -100,11 +164,24 @@ pub fn Schedule.find_minute(
   wanted: Bool,
 ) -> Minute? {
   require from >= 0
+  claim if result is some(found) {
+    from <= found < until and @is_available(services, found) == wanted
+  }
+
+  claim every skipped in from..(result else until) { @is_available(services, skipped) != wanted }
 
   var at = from
   while at < until {
+    invariant from <= at
+    invariant every skipped in from..min(at, until) { @is_available(services, skipped) != wanted }
+
     if @provides_all(services, at) == wanted { return at }
-    at = @next_change(at)
+    next = @next_change(at)
+    prove every skipped in at..min(next, until) { @is_available(services, skipped) != wanted } by {
+      stays_the_same(self, services, at, next, skipped)
+    }
+
+    at = next
   }
 
   none
