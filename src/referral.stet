@@ -1,6 +1,7 @@
 // Chooses the few trips that get a caller seen soonest.
 import ./directory { Clinic, Directory, Site }
 import ./local_time { Minute, minutes_per_day }
+import ./schedule { is_closed, is_cut, is_in_session }
 
 pub const max_trips = 3
 
@@ -17,22 +18,125 @@ pub data Trip {
   too_late: Minute?,  // when one of the services next stops, if that's within a day
 }
 
+// The claims are stated in the next four terms, which the code doesn't use.
+spec fn can_help(
+  directory: Directory,
+  clinic: Clinic,
+  site: Site,
+  services: [Text],
+  at: Minute,
+) -> Bool {
+  every service in services {
+    is_in_session(site.sessions, service, at)
+      and not is_closed(clinic.closures, service, at)
+      and not (site.needs_power.has(service)
+        and site.power_block is some(block)
+        and directory.power_cuts.get(block) is some(cuts)
+        and is_cut(cuts, at))
+  }
+}
+
+// The caller could be at this site at `arrival`, within the time that's searched, and be helped.
+spec fn is_possible(
+  directory: Directory,
+  query: Query,
+  clinic: Clinic,
+  site: Site,
+  arrival: Minute,
+) -> Bool {
+  site.travel_minutes.get(query.area) is some(travel)
+    and query.earliest_departure + travel <= arrival < query.earliest_departure + 35 * 24 * 60
+    and arrival < directory.valid_until.minute
+    and can_help(directory, clinic, site, query.services, arrival)
+}
+
+// All that the trip tells the caller is true.
+spec fn is_sound(directory: Directory, query: Query, trip: Trip) -> Bool {
+  clinic = directory.clinics.get(trip.clinic) else return false
+  site = clinic.sites.get(trip.site) else return false
+  is_possible(directory, query, clinic, site, trip.arrival)
+    and site.travel_minutes.get(query.area) is some(travel)
+    and trip.departure + travel == trip.arrival
+    and (trip.too_late is not some(end)
+      or trip.arrival < end
+        and every at in trip.arrival..end { can_help(directory, clinic, site, query.services, at) })
+}
+
+spec fn can_help_by(directory: Directory, query: Query, clinic: Clinic, deadline: Int) -> Bool {
+  any site in clinic.sites {
+    any arrival: Minute {
+      arrival <= deadline and is_possible(directory, query, clinic, site, arrival)
+    }
+  }
+}
+
 // The sooner arrival is better, and then the shorter ride.
 fn Trip.rank(self) -> (Int, Int) { (@arrival, @arrival - @departure) }
 
 // Returns the best trip to each of the best clinics, in order.
 pub fn best_trips(directory: Directory, query: Query) -> List<Trip> {
+  claim result.size <= 3
+  claim every trip in result { is_sound(directory, query, trip) }
+  claim every i in 1..result.size { result[i - 1].arrival <= result[i].arrival }
+
+  // Nobody finds the gate locked, whatever the sessions say.
+  claim every trip in result {
+    every closure in directory.clinics[trip.clinic].closures {
+      if closure.services is none and query.services.size > 0 {
+        trip.arrival < closure.from.minute or trip.arrival >= closure.until.minute
+      }
+    }
+  }
+
+  // A clinic that could help is offered at its soonest, unless three others are at least as soon.
+  claim every index, clinic in directory.clinics {
+    every deadline: Minute {
+      if can_help_by(directory, query, clinic, deadline) {
+        (any trip in result { trip.clinic == index and trip.arrival <= deadline })
+          or (result.size == 3 and every trip in result { trip.arrival <= deadline })
+      }
+    }
+  }
+
   var trips = List<Trip>()
   for clinic in 0..directory.clinics.size {
+    invariant every index in 0..clinic {
+      every deadline: Minute {
+        if can_help_by(directory, query, directory.clinics[index], deadline) {
+          any trip in trips { trip.clinic == index and trip.arrival <= deadline }
+        }
+      }
+    }
+
     if best_trip_to_clinic(directory, query, clinic) is some(trip) { trips.push(trip) }
   }
 
-  trips.sort_by(trip => trip.rank())
-  trips.truncate(max_trips)
-  trips
+  keep_best(trips)
+}
+
+fn keep_best(trips: [Trip]) -> List<Trip> {
+  claim result.size <= max_trips
+  claim every kept in result { trips.has(kept) }
+  claim every i in 1..result.size { result[i - 1].arrival <= result[i].arrival }
+  claim every trip in trips {
+    result.has(trip)
+      or (result.size == max_trips and every kept in result { kept.arrival <= trip.arrival })
+  }
+
+  var best = trips.sorted_by(trip => trip.rank())
+  best.truncate(max_trips)
+  best
 }
 
 fn best_trip_to_clinic(directory: Directory, query: Query, clinic: Size) -> Trip? {
+  require clinic < directory.clinics.size
+  claim if result is some(trip) { trip.clinic == clinic and is_sound(directory, query, trip) }
+  claim every deadline: Minute {
+    if can_help_by(directory, query, directory.clinics[clinic], deadline) {
+      result is some(trip) and trip.arrival <= deadline
+    }
+  }
+
   var best: Trip? = none
   for site in 0..directory.clinics[clinic].sites.size {
     trip = first_trip_to_site(directory, query, clinic, site) else continue
@@ -45,6 +149,20 @@ fn best_trip_to_clinic(directory: Directory, query: Query, clinic: Size) -> Trip
 
 // A caller who would arrive before the services start is told to leave later.
 fn first_trip_to_site(directory: Directory, query: Query, clinic: Size, site: Size) -> Trip? {
+  require clinic < directory.clinics.size and site < directory.clinics[clinic].sites.size
+  claim if result is some(trip) { trip.clinic == clinic and is_sound(directory, query, trip) }
+  claim every arrival: Minute {
+    if is_possible(
+      directory,
+      query,
+      directory.clinics[clinic],
+      directory.clinics[clinic].sites[site],
+      arrival,
+    ) {
+      result is some(trip) and trip.arrival <= arrival
+    }
+  }
+
   place = directory.clinics[clinic].sites[site]
   travel = try place.travel_minutes.get(query.area)
   schedule = directory.schedule_at(directory.clinics[clinic], place)
