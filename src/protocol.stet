@@ -49,6 +49,8 @@ fn is_request_id(word: Str) -> Bool {
 }
 
 fn read_query(directory: Directory, now: LocalTime, words: [Str]) -> Query fails Refusal {
+  claim if succeeds { result.earliest_departure >= now.minute }
+
   [area, service_list, departure_text] = words else fail :bad_request
   if not directory.areas.has(area) { fail :unknown_area }
 

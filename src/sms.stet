@@ -27,6 +27,7 @@ pub fn fits(message: Str) -> Bool {
 // Returns the essentials, followed by each detail that there's still room for. Nothing is cut.
 pub fn compose(essentials: Str, details: [Text]) -> Text {
   require fits(essentials)
+  claim fits(result) and result.starts_with(essentials)
 
   var message: Text = essentials
   for detail in details {

@@ -40,6 +40,14 @@ fn time_near(arrival: LocalTime, other: LocalTime) -> Text {
 }
 
 pub fn message(clinic: Clinic, trip: Trip) -> Text {
+  spec when = LocalTime { minute: trip.arrival }
+  claim sms.fits(result)
+  claim match clinic.sites[trip.site].stop {
+    some(stop) =>
+      result.starts_with("{clinic.name} at {stop}: arrive {when.date_in_words()} {when.clock()}.")
+    none => result.starts_with("{clinic.name}: arrive {when.date_in_words()} {when.clock()}.")
+  }
+
   site = clinic.sites[trip.site]
   sms.compose(
     essentials(clinic, site, LocalTime { minute: trip.arrival }),
