@@ -1,34 +1,120 @@
-// Checks the built server on a real socket. It runs in an empty folder, with the program's path in
-// PROGRAM and a free port in PORT.
+// Checks the built server on a real socket, with a directory the size of the whole country's. It
+// runs in an empty folder, with the program's path in PROGRAM and a free port in PORT.
 import exec
 import io
 import net
 import settings
 import tasks
 
-fn ask(socket: net.Socket, request: Str) -> Text {
-  if Udp.write(socket, request.pad_end(400)) is not :sent { panic("the request wasn't sent") }
+const area_count = 4_500
+const clinic_count = 5_000
+const block_count = 200
+const areas_per_clinic = 50
+
+// Three cuts a day, through January 2090.
+fn block_json(block: Int) -> Text {
+  cuts = List.filled_by(31 * 3, i => {
+    date = "2090-01-{(1 + i / 3).zero_pad(2)}"
+    hour = i % 3 * 8 + block % 3 * 2
+    "\{\"from\":\"{date}T{hour.zero_pad(2)}:00\",\"until\":\"{date}T{(hour + 2).zero_pad(2)}:30\"}"
+  })
+
+  "\"block-{block}\":[{cuts.join(",")}]"
+}
+
+// Every clinic can be reached from "everywhere", and none has its dentist on a day with X-rays.
+fn clinic_json(clinic: Int, closures: Str) -> Text {
+  travel =
+    List.filled_by(areas_per_clinic, i => "\"area-{(clinic + i) % area_count}\":{10 + 3 * i}")
+  """
+    \{"name":"Clinic {clinic}","closures":[{closures}],"sites":[\{
+      "travel_minutes":\{"everywhere":{10 + clinic % 600},{travel.join(",")}},
+      "power_block":"block-{clinic % block_count}","needs_power":["xray"],"sessions":[
+      \{"services":["nurse","xray"],"days":["mon","tue","wed","thu"],
+        "opens":"07:00","queue_cutoff":"14:00","closes":"16:00"},
+      \{"services":["nurse","dentist"],"days":["fri"],"opens":"08:00","closes":"12:00"}]}]}
+    """
+}
+
+fn save_directory(closures: Str) {
+  io.save(
+    "clinics.json",
+    """
+      \{"valid_until":"2091-01-01T00:00","services":["nurse","xray","dentist"],
+      "areas":["everywhere",{List.filled_by(area_count, i => "\"area-{i}\"").join(",")}],
+      "power_cuts":\{{List.filled_by(block_count, block_json).join(",")}},
+      "clinics":[{List.filled_by(clinic_count, i => clinic_json(i, closures)).join(",")}]}
+      """,
+  )
+}
+
+// Asks for a departure at 08:00 on Monday 2 January 2090.
+fn ask(socket: net.Socket, id: Int, area: Str, services: Str) -> Text {
+  request = "FIND {id} {area} {services} 2090-01-02T08:00".pad_end(400)
+  if Udp.write(socket, request) is not :sent { panic("the request wasn't sent") }
   var reply = List<u8>()
   received = tasks.limit_waits(30s, () => Udp.receive(socket, edit reply, 65_536))
   if received is not :ok(_, _) { panic("there was no reply") }
   reply.utf8_lossy()
 }
 
+fn check_reply(reply: Str, start: Str) {
+  if not reply.starts_with(start) { panic("expected {start}, but got {reply}") }
+}
+
+fn connect(port: net.Port) -> net.Socket {
+  :ok(socket) = Udp.connect("127.0.0.1", port) else panic("there's no socket")
+  socket
+}
+
+fn timed(label: Str, work: fn()) {
+  start = Clock.monotonic()
+  work()
+  Console.print("{label}: {Clock.monotonic() - start}")
+}
+
 fn main() {
   program = Env.get("PROGRAM") else panic("PROGRAM isn't set")
   port = settings.port("PORT") else panic("PORT isn't set")
-  io.save(
-    "clinics.json",
-    `{ "valid_until": "2027-03-01T00:00", "areas": [], "services": [], "clinics": [] }`,
-  )
+  save_directory(closures: "")
   command =
     exec.any_program(program, ["--listen", "127.0.0.1:{port}", "--directory", "clinics.json"])
   :started(server) = exec.start(command, exec.Start { output: :pipe, error: :inherit })
     else panic("the server didn't start")
   if Exec.stream(server, :output)?.next() is none { panic("the server didn't start") }
 
-  :ok(socket) = Udp.connect("127.0.0.1", port) else panic("there's no socket")
-  if ask(socket, "FIND 1 coast nurse now") != "ERROR 1 unknown-area\n" { panic("wrong reply") }
+  timed("40 consoles, 25 requests each", () => {
+    _ = tasks.map_index(40, console => {
+      socket = connect(port)
+      for turn in 0..25 {
+        id = 1_000 + console * 25 + turn
+        check_reply(
+          ask(socket, id, "area-{id}", "nurse"),
+          "OK {id} 3\nClinic {id}: arrive Mon 2 Jan 2090 08:10.",
+        )
+      }
+    })
+  })
+
+  socket = connect(port)
+  timed(
+    "a fruitless search of one area",
+    () => check_reply(ask(socket, 1, "area-99", "xray,dentist"), "OK 1 0\n"),
+  )
+  timed("a fruitless search of every clinic", () => {
+    check_reply(ask(socket, 2, "everywhere", "{"nurse,".repeat(190)}xray,dentist"), "OK 2 0\n")
+  })
+
+  save_directory(closures: `{"from":"2090-01-02T00:00","until":"2090-01-03T00:00"}`)
+  timed("taking up a closure", () => {
+    deadline = Clock.monotonic() + 30s
+    while ask(socket, 3, "area-99", "nurse").contains("Mon 2 Jan")
+        and Clock.monotonic() < deadline {
+      _ = tasks.sleep(100ms)
+    }
+  })
+
+  check_reply(ask(socket, 4, "area-99", "nurse"), "OK 4 3\nClinic 99: arrive Tue 3 Jan 2090 07:00.")
 
   if exec.stop(server, :term, 10s) is not :exited(0) { panic("the server didn't stop cleanly") }
 }
