@@ -18,3 +18,21 @@
 5. Each option fits one text message, and has the clinic's whole name, the date and the arrival time.
 6. Nothing that a caller asked for is saved or logged, and no text message names a service.
 7. Nobody can use the server to flood someone else with large replies.
+
+## Other rules
+- A caller who would arrive before the services start, or during a closure or a power cut, is told
+  to leave later. Nobody is told to wait at the clinic.
+- A departure in the past counts as now, which is rounded up to a whole minute.
+- All the services have to be available in one visit. A request is never split between clinics.
+- A clinic is offered once, at its best stop. If both the arrival and the travel time tie, the one
+  that's first in the file wins.
+- Public holidays aren't built in. Enter them as closures.
+- A text message holds 160 GSM characters, or 70 if any is outside that alphabet, as ê, š and ṱ are.
+  Names are never respelled, so a name, with " at " and its stop, can have 129 or 39 characters.
+- Details are added in this order, each only if it fits whole: when to leave, "Be there before",
+  the address and the phone number.
+- "Be there before" is given only if a service stops within a day of the arrival, and before
+  `valid_until`.
+- A directory that has a mobile clinic at two stops at once is refused.
+- The server exits with 2 if an option or the directory is bad at startup, and with 0 on SIGTERM.
+  SIGHUP reloads the directory at once.

@@ -1,3 +1,92 @@
 # Open Clinic Referral
 
-A UDP directory that tells hotline counselors which clinics can help a caller, and when.
+A UDP directory for health hotline counselors. A console sends an area, the services needed and an
+earliest departure. The server answers with up to three clinics that will be offering all of them
+when the caller could get there, each worded as one text message.
+
+## Try it
+Build it with `stet build`, and start it on the made-up clinics in demo/:
+
+    tmp/main --listen 127.0.0.1:7400 --directory demo/clinics.json
+
+Then ask, from bash:
+
+    exec 3<>/dev/udp/127.0.0.1/7400
+    printf '%-400s' 'FIND 1 ward-12 hiv-test 2030-01-09T08:00' >&3
+    dd bs=1200 count=1 status=none <&3
+
+The reply is:
+
+    OK 1 3
+    Riverside Health Centre: arrive Wed 9 Jan 2030 08:45. Leave at 08:00. Be there before 14:00. 12 Main Road. Tel 047 555 0100
+    Mobile Clinic 2 at Hilltop School: arrive Wed 9 Jan 2030 09:00. Leave at 08:40. Be there before 11:00.
+    Tshiṱavha Clinic: arrive Thu 10 Jan 2030 08:00. Leave at 07:45.
+
+Ask for `hiv-test,xray`, and the one option is Riverside at 10:30, after its power cut.
+
+There's no sign-in or encryption, so run it on the hotline's private network.
+
+## The protocol
+A request is one datagram, **padded with spaces to between 400 and 1,200 bytes**:
+
+    FIND <id> <area> <service>[,<service>…] <departure>
+
+The id is 1 to 9 digits, and comes back in the reply. The departure is `now`, or a time such as
+`2030-01-09T08:00`. All times are South African (UTC+2). A request changes nothing, so if no reply
+comes, send it again.
+
+A reply is one datagram of UTF-8 lines:
+
+| First line | Meaning |
+|-|-|
+| `OK <id> <count>` | That many messages follow, one on each line, soonest first. 0 means that no clinic can help within five weeks, or before the directory's `valid_until`. |
+| `STALE <id> <count>` | The same, but the latest edit to the directory couldn't be loaded, so a closure may be missing. Warn the counselor. |
+| `ERROR <id> <code>` | The code is `too-short`, `bad-request`, `unknown-area`, `unknown-service`, `bad-time`, or `no-schedule` if the departure isn't before `valid_until`. |
+
+A datagram that's too long, or doesn't begin with `FIND` and an id, gets no reply.
+
+## The directory
+It's one JSON file, like [demo/clinics.json](demo/clinics.json). To add a closure or a power cut,
+edit it, ideally by renaming a new file over it. The server takes that up within a few seconds. It
+refuses a file with an unknown name or another mistake, and logs what's wrong.
+
+| In | Field | Meaning |
+|-|-|-|
+| the file | `valid_until` | Nothing is offered from this time on, since the schedules aren't known. |
+| | `areas`, `services` | The codes that consoles may send, in lower-case letters, digits and hyphens. |
+| | `power_cuts`* | For each load-shedding block, a list of `from` and `until`. |
+| | `clinics` | A list of clinics. |
+| a clinic | `name`, `phone`* | What the caller is told. |
+| | `closures`* | Each has `from` and `until`, and `services`* if it closes only those. It covers all the clinic's sites. |
+| | `sites` | One site, or one for each stop of a mobile clinic. |
+| a site | `stop`*, `address`* | What the caller is told. With several sites, each needs a `stop`. |
+| | `travel_minutes` | From each area that it serves, up to 1,440. It isn't offered to other areas. |
+| | `needs_power`, `power_block`* | The services that a power cut stops, and the block, which is needed if there are any. |
+| | `sessions` | A list of sessions. |
+| a session | `services` | What it offers. |
+| | `days`*, `dates`* | Weekdays, `mon` to `sun`, and single dates. It needs at least one of either. |
+| | `opens`, `queue_cutoff`*, `closes` | A caller has to arrive before the cutoff and closing time. Split a night shift at `24:00`. |
+
+Fields with * may be left out. A period includes its `from`, and not its `until`.
+
+## What's proved, and what isn't
+**Proved,** for any loaded directory and any query:
+- At the arrival time of each trip that's chosen, every requested service is in session, before its
+  queue cutoff, not closed and not stopped by a power cut. That stays so until any "Be there before".
+- The arrival is the departure plus the travel time. The departure is no earlier than the query's,
+  which is never before the time given as now.
+- There are at most three trips, soonest first. A clinic that could help within the five weeks and
+  before `valid_until` is offered at its soonest, unless all three trips are at least as soon.
+
+**Checked on every call:** a message's name, stop, date and arrival time fit one text message. A
+directory with a name that's too long is refused, so this check isn't expected to fail. Given that,
+it's proved that the message begins with all four, and still fits once details are added.
+
+**Only tested:** reading the file and requests, the clock, the calendar and how dates are written,
+counting a message's length, the wording of details, putting the chosen trips in the reply, breaking
+ties, offering each clinic only once, reloading, that requests aren't logged, and that no reply is
+over three times the size of its request. Random directories are compared with a model that tries
+every minute.
+
+With 5,000 clinics, the server used about 60 MB and answered about 3,000 requests a second. A search
+that found nothing took 7 ms for an area with 100 clinics, and 0.3 s for one with all 5,000.
