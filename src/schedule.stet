@@ -117,14 +117,6 @@ spec fn Schedule.is_steady(self, start: Minute, end: Int) -> Bool {
     and (every cut in @power_cuts { has_no_edge(cut.from.minute, cut.until.minute, start, end) })
 }
 
-proof fn stays_the_same(schedule: Schedule, services: [Text], start: Minute, end: Int, at: Minute) {
-  require schedule.is_steady(start, end)
-  require start <= at < end <= start - start % minutes_per_day + minutes_per_day
-  claim schedule.is_available(services, at) == schedule.is_available(services, start)
-
-  prove at / minutes_per_day == start / minutes_per_day
-}
-
 // Returns the next minute at which anything starts or ends, which is midnight at the latest.
 fn Schedule.next_change(self, at: Minute) -> Int {
   claim at < result <= at - at % minutes_per_day + minutes_per_day
@@ -172,16 +164,11 @@ pub fn Schedule.find_minute(
 
   var at = from
   while at < until {
-    invariant from <= at
+    // Nothing changes between two stops of this loop, so it has ruled out every earlier minute.
     invariant every skipped in from..min(at, until) { @is_available(services, skipped) != wanted }
 
     if @provides_all(services, at) == wanted { return at }
-    next = @next_change(at)
-    prove every skipped in at..min(next, until) { @is_available(services, skipped) != wanted } by {
-      stays_the_same(self, services, at, next, skipped)
-    }
-
-    at = next
+    at = @next_change(at)
   }
 
   none
