@@ -79,6 +79,9 @@ pub fn best_trips(directory: Directory, query: Query) -> List<Trip> {
   claim every trip in result { is_sound(directory, query, trip) }
   claim every i in 1..result.size { result[i - 1].arrival <= result[i].arrival }
 
+  // No clinic takes up two places, and so crowds out another.
+  claim result.all_distinct(trip => trip.clinic)
+
   // Nobody finds the gate locked, whatever the sessions say.
   claim every trip in result {
     every closure in directory.clinics[trip.clinic].closures {
@@ -100,6 +103,8 @@ pub fn best_trips(directory: Directory, query: Query) -> List<Trip> {
 
   var trips = List<Trip>()
   for clinic in 0..directory.clinics.size {
+    invariant every trip in trips { trip.clinic < clinic }
+    invariant trips.all_distinct(trip => trip.clinic)
     invariant every index in 0..clinic {
       every deadline: Minute {
         if can_help_by(directory, query, directory.clinics[index], deadline) {
@@ -117,6 +122,7 @@ pub fn best_trips(directory: Directory, query: Query) -> List<Trip> {
 fn keep_best(trips: [Trip]) -> List<Trip> {
   claim result.size <= max_trips
   claim every kept in result { trips.has(kept) }
+  claim if trips.all_distinct(trip => trip.clinic) { result.all_distinct(trip => trip.clinic) }
   claim every i in 1..result.size { result[i - 1].arrival <= result[i].arrival }
   claim every trip in trips {
     result.has(trip)
