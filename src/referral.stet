@@ -18,7 +18,7 @@ pub data Trip {
   too_late: Minute?,  // when one of the services next stops, if that's within a day
 }
 
-// The claims are stated in the next four terms, which the code doesn't use.
+// The claims are stated in the next five terms, which the code doesn't use.
 spec fn can_help(
   directory: Directory,
   clinic: Clinic,
@@ -50,6 +50,23 @@ spec fn is_possible(
     and can_help(directory, clinic, site, query.services, arrival)
 }
 
+// The services go on from the arrival until `too_late`, and one of them stops just then. It's none
+// only if they go on for a day, or for as long as the schedules are known.
+spec fn is_warned_in_time(
+  directory: Directory,
+  clinic: Clinic,
+  site: Site,
+  services: [Text],
+  trip: Trip,
+) -> Bool {
+  horizon = min(trip.arrival + 24 * 60, directory.valid_until.minute)
+  (every at in trip.arrival..(trip.too_late else horizon) {
+    can_help(directory, clinic, site, services, at)
+  })
+    and (trip.too_late is not some(end)
+      or trip.arrival < end < horizon and not can_help(directory, clinic, site, services, end))
+}
+
 // All that the trip tells the caller is true.
 spec fn is_sound(directory: Directory, query: Query, trip: Trip) -> Bool {
   clinic = directory.clinics.get(trip.clinic) else return false
@@ -57,9 +74,7 @@ spec fn is_sound(directory: Directory, query: Query, trip: Trip) -> Bool {
   is_possible(directory, query, clinic, site, trip.arrival)
     and site.travel_minutes.get(query.area) is some(travel)
     and trip.departure + travel == trip.arrival
-    and (trip.too_late is not some(end)
-      or trip.arrival < end
-        and every at in trip.arrival..end { can_help(directory, clinic, site, query.services, at) })
+    and is_warned_in_time(directory, clinic, site, query.services, trip)
 }
 
 spec fn can_help_by(directory: Directory, query: Query, clinic: Clinic, deadline: Int) -> Bool {
