@@ -27,14 +27,53 @@ pub table Weekday | title: Str {
   sun             | "Sun"
 }
 
+// The claims are stated in the next five terms, which the code doesn't use.
+spec fn two_digits(number: Int) -> [u8] {
+  [u8(48 + number.floor_div(10).floor_mod(10)), u8(48 + number.floor_mod(10))]
+}
+
+// How a number of minutes after midnight is written.
+pub spec fn clock_spelling(minutes: Int) -> [u8] {
+  two_digits(minutes / 60) + ":" + two_digits(minutes % 60)
+}
+
+// Whether a request or the file means `at` by this text. A midnight has two spellings.
+pub spec fn spells(text: [u8], at: Int) -> Bool {
+  day = at / (24 * 60)
+  clock = at % (24 * 60)
+  text == time.date_text(time.date_of_epoch_day(day)) + "T" + clock_spelling(clock)
+    or clock == 0 and text == time.date_text(time.date_of_epoch_day(day - 1)) + "T24:00"
+}
+
+// How a message names the day of the week on which `at` falls.
+pub spec fn weekday_spelling(at: Minute) -> [u8] {
+  weekday = time.date_of_epoch_day(at / (24 * 60)).weekday()
+  "MonTueWedThuFriSatSun".bytes[3 * weekday - 3..3 * weekday]
+}
+
+// How a message gives the date on which `at` falls.
+pub spec fn date_spelling(at: Minute) -> [u8] {
+  date = time.date_of_epoch_day(at / (24 * 60))
+  month = "JanFebMarAprMayJunJulAugSepOctNovDec".bytes[3 * date.month - 3..3 * date.month]
+  weekday_spelling(at) + " {date.day} " + month + " {date.year}"
+}
+
 pub ClockTime is Shown {
-  fn text(self) -> Text { "{(@minute / 60).zero_pad(2)}:{(@minute % 60).zero_pad(2)}" }
+  fn text(self) -> Text {
+    claim result == clock_spelling(@minute)
+
+    "{(@minute / 60).zero_pad(2)}:{(@minute % 60).zero_pad(2)}"
+  }
 }
 
 pub ClockTime is FromText {
   misfit = "must be a time such as 08:30"
 
   fn read(text: Str) -> ClockTime? {
+    claim every minute: MinuteOfDay {
+      (text == clock_spelling(minute)) == (result is some(clock) and clock.minute == minute)
+    }
+
     if text == "24:00" { return ClockTime { minute: minutes_per_day } }
     if text.size != "08:30".size { return none }
     parsed = try time.TimeOfDay.parse(text)
@@ -50,7 +89,28 @@ pub LocalTime is FromText {
   misfit = "must be a date and time such as 2027-01-06T08:30"
 
   fn read(text: Str) -> LocalTime? {
+    claim every minute: Minute {
+      spells(text, minute) == (result is some(at) and at.minute == minute)
+    }
+
     (date_text, clock_text) = text.cut('T')
+    prove every day: time.Date {
+      every clock: Text {
+        if text == time.date_text(day) + "T" + clock {
+          date_text == time.date_text(day) and clock_text is some(rest) and rest == clock
+        }
+      }
+    }
+
+    prove every minute: Minute {
+      if spells(text, minute) {
+        time.parsed_date(date_text) is not none and clock_text is not none
+      }
+    } by {
+      time.date_text_round_trip(time.date_of_epoch_day(minute / (24 * 60)), date_text)
+      time.date_text_round_trip(time.date_of_epoch_day(minute / (24 * 60) - 1), date_text)
+    }
+
     date = try time.Date.parse(date_text)
     clock = try ClockTime.read(try clock_text)
     LocalTime { minute: try Minute.of(date.day_number() * minutes_per_day + clock.minute) }
@@ -60,6 +120,11 @@ pub LocalTime is FromText {
 // Returns the first whole minute that isn't before `moment`, or none if it's before 1970 or after
 // 9999.
 pub fn LocalTime.rounded_up(moment: Moment) -> LocalTime? {
+  claim every minute: Minute {
+    (0 <= (minute - 2 * 60) * 60_000 - moment.ms() < 60_000)
+      == (result is some(local) and local.minute == minute)
+  }
+
   LocalTime { minute: try Minute.of(moment.ms().ceil_div(60_000) + utc_offset_minutes) }
 }
 
@@ -69,6 +134,8 @@ pub fn LocalTime.clock(self) -> ClockTime { ClockTime { minute: @minute % minute
 
 // Returns the date as "Wed 6 Jan 2027", where the day can't be mistaken for the month.
 pub fn LocalTime.date_in_words(self) -> Text {
+  claim result == date_spelling(@minute)
+
   date = @date()
   month = time.month_names[date.month - 1].first_bytes(3)
   "{weekday_of(date.day_number()).title} {date.day} {month} {date.year}"
@@ -76,5 +143,7 @@ pub fn LocalTime.date_in_words(self) -> Text {
 
 // Day 0 was a Thursday.
 pub fn weekday_of(day_number: time.DayNumber) -> Weekday {
+  claim Int(result) + 1 == time.Date.from_day_number(day_number).weekday()
+
   Weekday.all[(day_number + 3).floor_mod(7)]
 }
