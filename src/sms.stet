@@ -15,7 +15,37 @@ table septets(char: Char) -> u8 {
   else                                   => 0
 }
 
+// The claims are stated in the next four terms, which the code doesn't use.
+spec fn septets_of(code_point: Int) -> Int {
+  if u32.of(code_point) is some(number) and Char.of(number) is some(char) {
+    septets(char)
+  } else {
+    0
+  }
+}
+
+pub spec fn is_one_text(message: [u8]) -> Bool {
+  points = utf8_chars(message)
+  if every point in points { septets_of(point) > 0 } {
+    points.sum(point => septets_of(point)) <= 160
+  } else {
+    points.sum(point => if point > 0xffff { 2 } else { 1 }) <= 70
+  }
+}
+
+// A detail is added whole, or not at all.
+pub spec fn with_detail(message: [u8], detail: [u8]) -> [u8] {
+  if is_one_text(message + " " + detail) { message + " " + detail } else { message }
+}
+
+pub spec fn with_details(message: [u8], details: [Text]) -> [u8] {
+  last = details.last() else return message
+  with_detail(with_details(message, details[..details.size - 1]), last)
+}
+
 pub fn fits(message: Str) -> Bool {
+  claim result == is_one_text(message)
+
   chars = message.char_list()
   if chars.all(char => septets(char) > 0) {
     chars.sum(char => Int(septets(char))) <= max_septets
@@ -27,10 +57,13 @@ pub fn fits(message: Str) -> Bool {
 // Returns the essentials, followed by each detail that there's still room for. Nothing is cut.
 pub fn compose(essentials: Str, details: [Text]) -> Text {
   require fits(essentials)
-  claim fits(result) and result.starts_with(essentials)
+  claim is_one_text(result) and result.starts_with(essentials)
+  claim result == with_details(essentials, details)
 
   var message: Text = essentials
-  for detail in details {
+  for done, detail in details {
+    invariant message == with_details(essentials, details[..done])
+
     longer = "{message} {detail}"
     if fits(longer) { message = longer }
   }

@@ -16,9 +16,11 @@ test "each character takes the room that the standard gives it" {
 }
 
 test "no other character is taken for one of the GSM alphabet" {
-  count = List
-    .filled_by(0x3000, code => code)
-    .count(code => Char.of(u32(code)) is some(char) and septets(char) > 0)
+  var count = 0
+  for code in 0..=0x10_ffff {
+    if Char.of(u32(code)) is some(char) and septets(char) > 0 { count += 1 }
+  }
+
   expect count == basic.char_count() + extension.char_count()
 }
 

@@ -41,7 +41,7 @@ fn time_near(arrival: LocalTime, other: LocalTime) -> Text {
 
 pub fn message(clinic: Clinic, trip: Trip) -> Text {
   spec when = LocalTime { minute: trip.arrival }
-  claim sms.fits(result)
+  claim sms.is_one_text(result)
   claim match clinic.sites[trip.site].stop {
     some(stop) =>
       result.starts_with("{clinic.name} at {stop}: arrive {when.date_in_words()} {when.clock()}.")
