@@ -1,14 +1,57 @@
 // Words a trip as one text message. It never names a service, since others may see the phone.
-import ./directory { Clinic, Site }
-import ./local_time { LocalTime, minutes_per_day, weekday_of }
+import ./directory { Clinic, Label, Site }
+import ./local_time {
+  LocalTime, Minute, clock_spelling, date_spelling, minutes_per_day, weekday_of, weekday_spelling,
+}
 import ./referral { Trip }
 import ./sms
 
 // Sat 10 Jan 1970. No date takes more room than one with two digits in its day.
 const longest_arrival = LocalTime { minute: 9 * minutes_per_day }
 
+// The claims are stated in the next five terms, which the code doesn't use.
+spec fn place_spelling(name: Str, stop: Label?) -> [u8] {
+  if stop is some(place) { name.bytes + " at " + place } else { name.bytes }
+}
+
+spec fn arrival_spelling(at: Minute) -> [u8] {
+  ": arrive " + date_spelling(at) + " " + clock_spelling(at % (24 * 60)) + "."
+}
+
+// What every message begins with.
+pub spec fn opening(name: Str, stop: Label?, arrival: Minute) -> [u8] {
+  place_spelling(name, stop) + arrival_spelling(arrival)
+}
+
+spec fn nearby_spelling(arrival: Minute, other: Minute) -> [u8] {
+  clock = clock_spelling(other % (24 * 60))
+  if other / (24 * 60) == arrival / (24 * 60) { return clock }
+  clock + " on " + weekday_spelling(other)
+}
+
+// The whole message, which is made of nothing but these four labels and the trip's three times.
+pub spec fn full_spelling(
+  name: Str,
+  stop: Label?,
+  address: Label?,
+  phone: Label?,
+  trip: Trip,
+) -> [u8] {
+  var text = opening(name, stop, trip.arrival)
+  text = sms.with_detail(text, "Leave at " + nearby_spelling(trip.arrival, trip.departure) + ".")
+  if trip.too_late is some(end) {
+    text = sms.with_detail(text, "Be there before " + nearby_spelling(trip.arrival, end) + ".")
+  }
+
+  if address is some(street) { text = sms.with_detail(text, street.bytes + ".") }
+  if phone is some(number) { text = sms.with_detail(text, "Tel " + number) }
+  text
+}
+
 // The part of a message that's never shortened. A mobile clinic can't be found without its stop.
 fn essentials(clinic: Clinic, site: Site, arrival: LocalTime) -> Text {
+  claim result == opening(clinic.name, site.stop, arrival.minute)
+
   place = if site.stop is some(stop) { " at {stop}" } else { "" }
   "{clinic.name}{place}: arrive {arrival.date_in_words()} {arrival.clock()}."
 }
@@ -35,18 +78,17 @@ fn details(clinic: Clinic, site: Site, trip: Trip) -> List<Text> {
 
 // Names the weekday too, if it isn't the day of the arrival.
 fn time_near(arrival: LocalTime, other: LocalTime) -> Text {
+  claim result == nearby_spelling(arrival.minute, other.minute)
+
   if other.date() == arrival.date() { return "{other.clock()}" }
   "{other.clock()} on {weekday_of(other.date().day_number()).title}"
 }
 
 pub fn message(clinic: Clinic, trip: Trip) -> Text {
-  spec when = LocalTime { minute: trip.arrival }
+  spec place = clinic.sites[trip.site]
   claim sms.is_one_text(result)
-  claim match clinic.sites[trip.site].stop {
-    some(stop) =>
-      result.starts_with("{clinic.name} at {stop}: arrive {when.date_in_words()} {when.clock()}.")
-    none => result.starts_with("{clinic.name}: arrive {when.date_in_words()} {when.clock()}.")
-  }
+  claim result.bytes.starts_with(opening(clinic.name, place.stop, trip.arrival))
+  claim result == full_spelling(clinic.name, place.stop, place.address, clinic.phone, trip)
 
   site = clinic.sites[trip.site]
   sms.compose(
