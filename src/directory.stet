@@ -30,12 +30,34 @@ pub data Clinic {
   closures: List<Closure> = [],  // These apply at all of its sites.
 }
 
-pub data Directory is Json {
+// What the file says, before it's checked for mistakes.
+pub data Draft is Json {
   valid_until: LocalTime,  // The schedules aren't known from this time on.
   areas: Set<Code>,
   services: Set<Code>,
   power_cuts: Map<Text, List<PowerCut>> = Map(),  // for each load-shedding block
   clinics: List<Clinic>,
+}
+
+// A draft that has passed its checks. Only `Directory.of` can make one.
+pub type Directory {
+  pub readonly valid_until: LocalTime,
+  pub readonly areas: Set<Code>,
+  pub readonly services: Set<Code>,
+  pub readonly power_cuts: Map<Text, List<PowerCut>>,
+  pub readonly clinics: List<Clinic>,
+}
+  claim every clinic in @clinics { is_usable(clinic, @power_cuts) }
+
+// No name will have to be cut, and no power cut can be missed for want of a block.
+pub spec fn is_usable(clinic: Clinic, power_cuts: Map<Text, List<PowerCut>>) -> Bool {
+  every site in clinic.sites {
+    wording.always_fits(clinic.name, site.stop) and has_known_block(site, power_cuts)
+  }
+}
+
+pub spec fn has_known_block(site: Site, power_cuts: Map<Text, List<PowerCut>>) -> Bool {
+  if site.power_block is some(block) { power_cuts.has(block) } else { site.needs_power.is_empty() }
 }
 
 // What's wrong with a file that has the right shape.
@@ -84,16 +106,26 @@ fn is_label(text: Str) -> Bool {
   not text.is_blank() and not text.char_list().any(char => char.is_unsafe_to_print())
 }
 
+pub fn parse(file: [u8]) -> Directory { Directory.of(json.decode_strict<Draft>(file)) }
+
 // Refuses a name that it doesn't know, since ignoring a misspelled one would change the answers.
-pub fn parse(file: [u8]) -> Directory {
-  directory = json.decode_strict<Directory>(file)
-  for clinic in directory.clinics {
-    directory.check_clinic(clinic) catch problem {
+pub fn Directory.of(take draft: Draft) -> Directory {
+  // No closure, power cut or session is lost on the way.
+  claim if succeeds {
+    identical(result.clinics, old draft.clinics)
+      and identical(result.power_cuts, old draft.power_cuts)
+      and result.valid_until == old draft.valid_until
+      and result.areas == old draft.areas
+      and result.services == old draft.services
+  }
+
+  for clinic in draft.clinics {
+    draft.check_clinic(clinic) catch problem {
       fail Mistake { clinic_or_block: clinic.name, problem }
     }
   }
 
-  for block, cuts in directory.power_cuts {
+  for block, cuts in draft.power_cuts {
     for cut in cuts {
       check_period(cut.from, cut.until) catch problem {
         fail Mistake { clinic_or_block: block, problem }
@@ -101,10 +133,13 @@ pub fn parse(file: [u8]) -> Directory {
     }
   }
 
-  directory
+  Draft { valid_until, areas, services, power_cuts, clinics } = take draft
+  Directory { valid_until, areas, services, power_cuts, clinics }
 }
 
-fn Directory.check_clinic(self, clinic: Clinic) {
+fn Draft.check_clinic(self, clinic: Clinic) {
+  claim if succeeds { is_usable(clinic, @power_cuts) }
+
   for site in clinic.sites {
     @check_site(site)
     if not wording.has_room_for_arrival(clinic, site) { fail Problem.name_too_long }
@@ -135,7 +170,7 @@ fn check_round(sites: [Site]) {
   }
 }
 
-fn Directory.check_site(self, site: Site) {
+fn Draft.check_site(self, site: Site) {
   for area, _ in site.travel_minutes {
     if not @areas.has(area) { fail Problem.unknown_area(area) }
   }
@@ -149,7 +184,7 @@ fn Directory.check_site(self, site: Site) {
   }
 }
 
-fn Directory.check_session(self, session: Session) {
+fn Draft.check_session(self, session: Session) {
   @check_services(session.services)
   if session.services.is_empty() { fail Problem.no_services }
   if session.days.is_empty() and session.dates.is_empty() { fail Problem.no_days }
@@ -159,7 +194,7 @@ fn Directory.check_session(self, session: Session) {
   }
 }
 
-fn Directory.check_services(self, services: [Text]) {
+fn Draft.check_services(self, services: [Text]) {
   for service in services {
     if not @services.has(service) { fail Problem.unknown_service(service) }
   }
@@ -170,6 +205,8 @@ fn check_period(from: LocalTime, until: LocalTime) {
 }
 
 pub fn Directory.schedule_at(self, clinic: Clinic, site: Site) -> Schedule {
+  proved require has_known_block(site, @power_cuts)
+
   Schedule {
     sessions: site.sessions,
     closures: clinic.closures,
@@ -179,6 +216,9 @@ pub fn Directory.schedule_at(self, clinic: Clinic, site: Site) -> Schedule {
 }
 
 fn Directory.power_cuts_at(self, site: Site) -> [PowerCut] {
+  proved require has_known_block(site, @power_cuts)
+  claim never panics
+
   block = site.power_block else return []
-  @power_cuts.get(block) else panic("parse refuses an unknown block")
+  @power_cuts.get(block) else panic("a Directory has no unknown block")
 }

@@ -1,6 +1,6 @@
 // Short ways for tests to write times and clinics. 2027-01-04 is a Monday.
 import time
-import ./directory { Clinic, Directory, Label, Site, TravelMinutes }
+import ./directory { Clinic, Directory, Draft, Label, Site, TravelMinutes }
 import ./local_time { ClockTime, LocalTime, Weekday }
 import ./schedule { Session }
 
@@ -26,8 +26,10 @@ pub fn site(travel: TravelMinutes, sessions: [Session]) -> Site {
 
 pub fn clinic(name: Label, sites: [Site]) -> Clinic { Clinic { name, sites } }
 
-pub fn directory_of(clinics: [Clinic]) -> Directory {
-  Directory {
+pub fn directory_of(clinics: [Clinic]) -> Directory { Directory.of(draft_of(clinics)) }
+
+pub fn draft_of(clinics: [Clinic]) -> Draft {
+  Draft {
     valid_until: at("2027-03-01T00:00"),
     areas: Set.of(["river", "coast"]),
     services: Set.of(["nurse", "xray", "dentist"]),

@@ -29,10 +29,10 @@ spec fn can_help(
   every service in services {
     is_in_session(site.sessions, service, at)
       and not is_closed(clinic.closures, service, at)
-      and not (site.needs_power.has(service)
-        and site.power_block is some(block)
-        and directory.power_cuts.get(block) is some(cuts)
-        and is_cut(cuts, at))
+      and (not site.needs_power.has(service)
+        or site.power_block is some(block)
+          and directory.power_cuts.get(block) is some(cuts)
+          and not is_cut(cuts, at))
   }
 }
 

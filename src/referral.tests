@@ -1,5 +1,5 @@
 import ./directory { Label, TravelMinutes }
-import ./helpers { at, clinic, directory_of, session, site, visit }
+import ./helpers { at, clinic, directory_of, draft_of, session, site, visit }
 import ./local_time { LocalTime, Weekday }
 import ./schedule { Closure, PowerCut }
 
@@ -70,16 +70,17 @@ test "the search looks five weeks ahead" {
 }
 
 test "a power cut delays only the clinics in its block" {
-  var directory = directory_of([daily("Dark", 10), daily("Lit", 20)])
+  var draft = draft_of([daily("Dark", 10), daily("Lit", 20)])
   for i, block in ["block-1", "block-2"] {
-    directory.clinics[i].sites[0].power_block = block
-    directory.clinics[i].sites[0].needs_power = ["nurse"]
+    draft.clinics[i].sites[0].power_block = block
+    draft.clinics[i].sites[0].needs_power = ["nurse"]
   }
 
-  directory.power_cuts["block-1"] = [
+  draft.power_cuts["block-1"] = [
     PowerCut { from: at("2027-01-06T08:00"), until: at("2027-01-06T10:30") },
   ]
-  directory.power_cuts["block-2"] = []
+  draft.power_cuts["block-2"] = []
+  directory = Directory.of(draft)
   expect offers(directory, "2027-01-06T08:00") == ["Lit 2027-01-06T08:20", "Dark 2027-01-06T10:30"]
   expect nurse_trips(directory, "2027-01-06T07:00")[0].too_late == at("2027-01-06T08:00").minute
 }

@@ -1,5 +1,6 @@
 // What fits in a single text message (3GPP TS 23.038). That's 160 septets if every character is in
 // the GSM alphabet. One that isn't, such as ê, š or ṱ, brings it down to 70 units of UTF-16.
+part proofs/sms
 
 const max_septets = 160
 const max_utf16_units = 70
@@ -56,7 +57,7 @@ pub fn fits(message: Str) -> Bool {
 
 // Returns the essentials, followed by each detail that there's still room for. Nothing is cut.
 pub fn compose(essentials: Str, details: [Text]) -> Text {
-  require fits(essentials)
+  proved require is_one_text(essentials)
   claim is_one_text(result) and result.starts_with(essentials)
   claim result == with_details(essentials, details)
 

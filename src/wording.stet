@@ -6,10 +6,12 @@ import ./local_time {
 import ./referral { Trip }
 import ./sms
 
+part proofs/wording
+
 // Sat 10 Jan 1970. No date takes more room than one with two digits in its day.
 const longest_arrival = LocalTime { minute: 9 * minutes_per_day }
 
-// The claims are stated in the next five terms, which the code doesn't use.
+// The claims are stated in the next six terms, which the code doesn't use.
 spec fn place_spelling(name: Str, stop: Label?) -> [u8] {
   if stop is some(place) { name.bytes + " at " + place } else { name.bytes }
 }
@@ -21,6 +23,10 @@ spec fn arrival_spelling(at: Minute) -> [u8] {
 // What every message begins with.
 pub spec fn opening(name: Str, stop: Label?, arrival: Minute) -> [u8] {
   place_spelling(name, stop) + arrival_spelling(arrival)
+}
+
+pub spec fn always_fits(name: Str, stop: Label?) -> Bool {
+  every arrival: Minute { sms.is_one_text(opening(name, stop, arrival)) }
 }
 
 spec fn nearby_spelling(arrival: Minute, other: Minute) -> [u8] {
@@ -58,6 +64,10 @@ fn essentials(clinic: Clinic, site: Site, arrival: LocalTime) -> Text {
 
 // Whether the names leave room for any date and time.
 pub fn has_room_for_arrival(clinic: Clinic, site: Site) -> Bool {
+  claim result == always_fits(clinic.name, site.stop) by {
+    longest_arrival_settles_it(clinic.name, site.stop)
+  }
+
   sms.fits(essentials(clinic, site, longest_arrival))
 }
 
@@ -85,7 +95,9 @@ fn time_near(arrival: LocalTime, other: LocalTime) -> Text {
 }
 
 pub fn message(clinic: Clinic, trip: Trip) -> Text {
+  proved require trip.site < clinic.sites.size
   spec place = clinic.sites[trip.site]
+  proved require always_fits(clinic.name, place.stop)
   claim sms.is_one_text(result)
   claim result.bytes.starts_with(opening(clinic.name, place.stop, trip.arrival))
   claim result == full_spelling(clinic.name, place.stop, place.address, clinic.phone, trip)

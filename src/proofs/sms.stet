@@ -1,0 +1,26 @@
+// Lemmas about what fits in a text message.
+part of sms
+
+// Every byte is a character that takes one septet.
+pub spec fn is_plain(text: [u8]) -> Bool {
+  every byte in text { ' ' <= byte <= 'Z' or 'a' <= byte <= 'z' }
+}
+
+proof fn plain_text_is_counted_by_size(text: [u8]) {
+  require is_plain(text)
+  claim is_utf8(text)
+  claim utf8_chars(text) == text.map(byte => Int(byte))
+  claim every point in utf8_chars(text) { septets_of(point) == 1 and point < 128 }
+  claim utf8_chars(text).sum(point => septets_of(point)) == text.size
+  claim utf8_chars(text).sum(point => if point > 0xffff { 2 } else { 1 }) == text.size
+}
+
+pub proof fn shorter_ending_fits(start: [u8], ending: [u8], shorter: [u8]) {
+  require is_utf8(start), is_plain(ending), is_plain(shorter), shorter.size <= ending.size
+  claim if is_one_text(start + ending) { is_one_text(start + shorter) }
+
+  plain_text_is_counted_by_size(ending)
+  plain_text_is_counted_by_size(shorter)
+  utf8_chars_join(start, ending)
+  utf8_chars_join(start, shorter)
+}
