@@ -1,7 +1,7 @@
 // Turns a console's datagram into the datagram that answers it. README.md describes both.
-import ./directory { Directory }
+import ./directory { Code, Directory }
 import ./live { Edition }
-import ./local_time { LocalTime }
+import ./local_time { LocalTime, Minute, spells }
 import ./referral { Query }
 import ./wording
 
@@ -18,6 +18,52 @@ table Refusal     | code: Str {
   unknown_service | "unknown-service"
   bad_time        | "bad-time"
   no_schedule     | "no-schedule"
+}
+
+// The claims are stated in the next terms, which the code doesn't use. `fields` are the words that
+// follow a request's id.
+spec fn is_departure(word: [u8], now: LocalTime, departure: Minute) -> Bool {
+  if word == "now" { return departure == now.minute }
+  any asked: Minute { spells(word, asked) and departure == max(asked, now.minute) }
+}
+
+spec fn are_services(word: [u8], services: [Text]) -> Bool {
+  (every asked in word.parts(',') {
+    any service in services { service == asked }
+  })
+    and (every service in services {
+      any asked in word.parts(',') { service == asked }
+    })
+}
+
+// The query has the area, the departure and all the services that were asked for, and no others.
+spec fn asks_for(fields: [List<u8>], now: LocalTime, query: Query) -> Bool {
+  fields.size == 3
+    and query.area == fields[0]
+    and are_services(fields[1], query.services)
+    and is_departure(fields[2], now, query.earliest_departure)
+}
+
+spec fn is_listed(word: [u8], codes: Set<Code>) -> Bool {
+  any code in codes { code == word }
+}
+
+// The first thing that's wrong with the fields, or none if they're valid.
+spec fn refusal_for(directory: Directory, now: LocalTime, fields: [List<u8>]) -> Refusal? {
+  if fields.size != 3 { return :bad_request }
+  if not is_listed(fields[0], directory.areas) { return :unknown_area }
+  if any asked in fields[1].parts(',') { not is_listed(asked, directory.services) } {
+    return :unknown_service
+  }
+
+  if not any at: Minute { is_departure(fields[2], now, at) } { return :bad_time }
+  if any at: Minute {
+    is_departure(fields[2], now, at) and at >= directory.valid_until.minute
+  } {
+    return :no_schedule
+  }
+
+  none
 }
 
 // Returns none for a datagram that isn't a request. Two servers that answered each other's errors
@@ -49,24 +95,41 @@ fn is_request_id(word: Str) -> Bool {
 }
 
 fn read_query(directory: Directory, now: LocalTime, words: [Str]) -> Query fails Refusal {
-  claim if succeeds { result.earliest_departure >= now.minute }
+  spec fields = words.map(word => word.bytes)
+  claim if succeeds { asks_for(fields, now, result) }
+  claim if succeeds {
+    result.earliest_departure >= now.minute and result.services.size > 0
+  }
+
+  claim succeeds == (refusal_for(directory, now, fields) is none)
+  claim if fails refusal { refusal_for(directory, now, fields) == refusal }
 
   [area, service_list, departure_text] = words else fail :bad_request
   if not directory.areas.has(area) { fail :unknown_area }
+  services = read_services(directory, service_list) else fail :unknown_service
+  earliest_departure = read_departure(now, departure_text) else fail :bad_time
+  if earliest_departure >= directory.valid_until.minute { fail :no_schedule }
+  Query { area, services, earliest_departure }
+}
+
+fn read_services(directory: Directory, word: Str) -> List<Text>? {
+  claim (result is none)
+    == any asked in word.parts(',') { not is_listed(asked, directory.services) }
+  claim if result is some(services) { services.size > 0 and are_services(word, services) }
 
   var services = List<Text>()
-  for service in service_list.split(',') {
-    if not directory.services.has(service) { fail :unknown_service }
+  for service in word.split(',') {
+    if not directory.services.has(service) { return none }
     services.push_unique(service)
   }
 
-  asked = if departure_text == "now" {
-    now
-  } else {
-    LocalTime.read(departure_text) else fail :bad_time
-  }
+  services
+}
 
-  earliest_departure = max(asked.minute, now.minute)  // Nobody can leave in the past.
-  if earliest_departure >= directory.valid_until.minute { fail :no_schedule }
-  Query { area, services, earliest_departure }
+fn read_departure(now: LocalTime, word: Str) -> Minute? {
+  claim every at: Minute { (result == at) == is_departure(word, now, at) }
+
+  if word == "now" { return now.minute }
+  asked = try LocalTime.read(word)
+  max(asked.minute, now.minute)  // Nobody can leave in the past.
 }
