@@ -2,8 +2,11 @@
 import ./directory { Code, Directory }
 import ./live { Edition }
 import ./local_time { LocalTime, Minute, spells }
-import ./referral { Query }
+import ./referral { Query, Trip, are_best }
+import ./sms
 import ./wording
+
+part proofs/protocol
 
 pub const max_request_size = 1200
 
@@ -66,9 +69,60 @@ spec fn refusal_for(directory: Directory, now: LocalTime, fields: [List<u8>]) ->
   none
 }
 
+spec fn is_request(words: [List<u8>]) -> Bool {
+  words.size >= 2
+    and words[0] == "FIND"
+    and 1 <= words[1].size <= 9
+    and every byte in words[1] { '0' <= byte <= '9' }
+}
+
+spec fn is_message_of(line: [u8], directory: Directory, trip: Trip) -> Bool {
+  opaque
+  clinic = directory.clinics.get(trip.clinic) else return false
+  site = clinic.sites.get(trip.site) else return false
+  line == wording.full_spelling(clinic.name, site.stop, site.address, clinic.phone, trip)
+    and line.starts_with(wording.opening(clinic.name, site.stop, trip.arrival))
+    and sms.is_one_text(line)
+}
+
+// A console that splits the reply at line breaks finds the first line, then a message for each
+// trip, and nothing else.
+spec fn lists(reply: [u8], first_line: [u8], directory: Directory, trips: [Trip]) -> Bool {
+  lines = reply.parts('\n')
+  lines.size == trips.size + 2
+    and lines[0] == first_line
+    and (every i, trip in trips { is_message_of(lines[i + 1], directory, trip) })
+    and lines[trips.size + 1].size == 0
+}
+
+spec fn status_line(edition: Edition, id: [u8], count: Int) -> [u8] {
+  (if edition.is_stale { "STALE " } else { "OK " }).bytes + id + " " + signed_decimal(count)
+}
+
+spec fn is_right_reply(edition: Edition, now: LocalTime, datagram: [u8], reply: [u8]) -> Bool {
+  words = datagram.utf8_lossy().word_list()
+  if not is_request(words) { return false }
+  (id, fields) = (words[1], words[2..])
+  directory = edition.directory.value
+  if datagram.size < 400 { return reply == "ERROR " + id + " too-short\n" }
+  if refusal_for(directory, now, fields) is some(refusal) {
+    return reply == "ERROR " + id + " " + refusal.code + "\n"
+  }
+
+  any query: Query {
+    asks_for(fields, now, query) and any trips: List<Trip> {
+      are_best(directory, query, trips)
+        and lists(reply, status_line(edition, id, trips.size), directory, trips)
+    }
+  }
+}
+
 // Returns none for a datagram that isn't a request. Two servers that answered each other's errors
 // would never stop.
 pub fn answer(edition: Edition, now: LocalTime, datagram: [u8]) -> Text? {
+  claim (result is not none) == is_request(datagram.utf8_lossy().word_list())
+  claim if result is some(reply) { is_right_reply(edition, now, datagram, reply) }
+
   text = datagram.utf8_lossy()
   words = text.words().list()
   ["FIND", id, ..] = words else return none
@@ -78,10 +132,33 @@ pub fn answer(edition: Edition, now: LocalTime, datagram: [u8]) -> Text? {
   directory = edition.directory.value
   query = read_query(directory, now, words[2..]) catch refusal { return error_reply(id, refusal) }
 
-  trips = referral.best_trips(directory, query)
+  trips_reply(edition, id, referral.best_trips(directory, query))
+}
+
+fn trips_reply(edition: Edition, id: Str, trips: [Trip]) -> Text {
+  spec clinics = edition.directory.value.clinics
+  proved require every trip in trips {
+    trip.clinic < clinics.size and trip.site < clinics[trip.clinic].sites.size
+  }
+
+  proved require not id.has('\n')
+  spec first_line = status_line(edition, id, trips.size)
+  claim lists(result, first_line, edition.directory.value, trips)
+
+  directory = edition.directory.value
   var reply = "{if edition.is_stale { "STALE" } else { "OK" }} {id} {trips.size}\n"
-  for trip in trips {
-    reply.add("{wording.message(directory.clinics[trip.clinic], trip)}\n")
+  prove reply == first_line + "\n"
+  proof parts_join(first_line, '\n', [])
+  for done, trip in trips {
+    invariant reply.ends_with("\n") and lists(reply, first_line, directory, trips[..done])
+
+    clinic = directory.clinics[trip.clinic]
+    message = wording.message(clinic, trip)
+    spec site = clinic.sites[trip.site]
+    proof wording.message_is_one_line(clinic.name, site.stop, site.address, clinic.phone, trip)
+    prove is_message_of(message, directory, trip)
+    proof add_line(reply, message)
+    reply.add("{message}\n")
   }
 
   reply

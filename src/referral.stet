@@ -3,6 +3,8 @@ import ./directory { Clinic, Directory, Site }
 import ./local_time { Minute, minutes_per_day }
 import ./schedule { is_closed, is_cut, is_in_session }
 
+part proofs/referral
+
 pub const max_trips = 3
 
 // Five weeks is the longest gap between monthly visits, such as on each first Tuesday.
@@ -18,7 +20,7 @@ pub data Trip {
   too_late: Minute?,  // when one of the services next stops, if that's within a day
 }
 
-// The claims are stated in the next five terms, which the code doesn't use.
+// The claims are stated in the next six terms, which the code doesn't use.
 spec fn can_help(
   directory: Directory,
   clinic: Clinic,
@@ -69,6 +71,7 @@ spec fn is_warned_in_time(
 
 // All that the trip tells the caller is true.
 spec fn is_sound(directory: Directory, query: Query, trip: Trip) -> Bool {
+  opaque
   clinic = directory.clinics.get(trip.clinic) else return false
   site = clinic.sites.get(trip.site) else return false
   is_possible(directory, query, clinic, site, trip.arrival)
@@ -85,17 +88,29 @@ spec fn can_help_by(directory: Directory, query: Query, clinic: Clinic, deadline
   }
 }
 
+// Up to three sound trips, soonest first, and each to a different clinic. A clinic that could help
+// is offered at its soonest, unless three others are at least as soon.
+pub spec fn are_best(directory: Directory, query: Query, trips: [Trip]) -> Bool {
+  trips.size <= 3
+    and (every trip in trips { is_sound(directory, query, trip) })
+    and (every i in 1..trips.size { trips[i - 1].arrival <= trips[i].arrival })
+    and trips.all_distinct(trip => trip.clinic)
+    and every index, clinic in directory.clinics {
+      every deadline: Minute {
+        if can_help_by(directory, query, clinic, deadline) {
+          (any trip in trips { trip.clinic == index and trip.arrival <= deadline })
+            or (trips.size == 3 and every trip in trips { trip.arrival <= deadline })
+        }
+      }
+    }
+}
+
 // The sooner arrival is better, and then the shorter ride.
 fn Trip.rank(self) -> (Int, Int) { (@arrival, @arrival - @departure) }
 
 // Returns the best trip to each of the best clinics, in order.
 pub fn best_trips(directory: Directory, query: Query) -> List<Trip> {
-  claim result.size <= 3
-  claim every trip in result { is_sound(directory, query, trip) }
-  claim every i in 1..result.size { result[i - 1].arrival <= result[i].arrival }
-
-  // No clinic takes up two places, and so crowds out another.
-  claim result.all_distinct(trip => trip.clinic)
+  claim are_best(directory, query, result)
 
   // Nobody finds the gate locked, whatever the sessions say.
   claim every trip in result {
@@ -104,21 +119,13 @@ pub fn best_trips(directory: Directory, query: Query) -> List<Trip> {
         trip.arrival < closure.from.minute or trip.arrival >= closure.until.minute
       }
     }
-  }
-
-  // A clinic that could help is offered at its soonest, unless three others are at least as soon.
-  claim every index, clinic in directory.clinics {
-    every deadline: Minute {
-      if can_help_by(directory, query, clinic, deadline) {
-        (any trip in result { trip.clinic == index and trip.arrival <= deadline })
-          or (result.size == 3 and every trip in result { trip.arrival <= deadline })
-      }
-    }
+  } by {
+    sound_trips_avoid_closures(directory, query, result)
   }
 
   var trips = List<Trip>()
   for clinic in 0..directory.clinics.size {
-    invariant every trip in trips { trip.clinic < clinic }
+    invariant every trip in trips { trip.clinic < clinic and is_sound(directory, query, trip) }
     invariant trips.all_distinct(trip => trip.clinic)
     invariant every index in 0..clinic {
       every deadline: Minute {

@@ -20,3 +20,39 @@ proof fn longest_arrival_settles_it(name: Str, stop: Label?) {
     sms.shorter_ending_fits(place, longest, arrival_spelling(at))
   }
 }
+
+proof fn line_break_is_a_char(text: [u8]) {
+  require is_utf8(text)
+  decreases text.size
+  claim if text.has('\n') { utf8_chars(text).has(10) }
+
+  if text.size > 0 { line_break_is_a_char(text[utf8_width(text[0])..]) }
+}
+
+proof fn label_is_one_line(label: Label) {
+  claim not label.has('\n')
+
+  line_break_is_a_char(label)
+}
+
+proof fn nearby_is_one_line(arrival: Minute, other: Minute) {
+  claim not nearby_spelling(arrival, other).has('\n')
+}
+
+pub proof fn message_is_one_line(
+  name: Label,
+  stop: Label?,
+  address: Label?,
+  phone: Label?,
+  trip: Trip,
+) {
+  claim not full_spelling(name, stop, address, phone, trip).has('\n')
+
+  label_is_one_line(name)
+  if stop is some(label) { label_is_one_line(label) }
+  if address is some(label) { label_is_one_line(label) }
+  if phone is some(label) { label_is_one_line(label) }
+  arrival_is_short_and_plain(trip.arrival)
+  nearby_is_one_line(trip.arrival, trip.departure)
+  if trip.too_late is some(end) { nearby_is_one_line(trip.arrival, end) }
+}
