@@ -122,6 +122,8 @@ spec fn is_right_reply(edition: Edition, now: LocalTime, datagram: [u8], reply: 
 pub fn answer(edition: Edition, now: LocalTime, datagram: [u8]) -> Text? {
   claim (result is not none) == is_request(datagram.utf8_lossy().word_list())
   claim if result is some(reply) { is_right_reply(edition, now, datagram, reply) }
+  claim never panics
+  claim terminates
 
   text = datagram.utf8_lossy()
   words = text.words().list()
