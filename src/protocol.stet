@@ -122,6 +122,10 @@ spec fn is_right_reply(edition: Edition, now: LocalTime, datagram: [u8], reply: 
 pub fn answer(edition: Edition, now: LocalTime, datagram: [u8]) -> Text? {
   claim (result is not none) == is_request(datagram.utf8_lossy().word_list())
   claim if result is some(reply) { is_right_reply(edition, now, datagram, reply) }
+
+  // A forged request can't draw a much larger reply, and every reply fits a console's buffer.
+  claim if result is some(reply) { reply.size <= 3 * datagram.size and reply.size <= 1200 }
+
   claim never panics
   claim terminates
 
@@ -130,6 +134,7 @@ pub fn answer(edition: Edition, now: LocalTime, datagram: [u8]) -> Text? {
   ["FIND", id, ..] = words else return none
   if not is_request_id(id) { return none }
 
+  proof request_is_longer_than_id(datagram)
   if datagram.size < min_request_size { return error_reply(id, :too_short) }
   directory = edition.directory.value
   query = read_query(directory, now, words[2..]) catch refusal { return error_reply(id, refusal) }
@@ -146,6 +151,7 @@ fn trips_reply(edition: Edition, id: Str, trips: [Trip]) -> Text {
   proved require not id.has('\n')
   spec first_line = status_line(edition, id, trips.size)
   claim lists(result, first_line, edition.directory.value, trips)
+  claim result.size <= first_line.size + 1 + 321 * trips.size
 
   directory = edition.directory.value
   var reply = "{if edition.is_stale { "STALE" } else { "OK" }} {id} {trips.size}\n"
@@ -153,12 +159,14 @@ fn trips_reply(edition: Edition, id: Str, trips: [Trip]) -> Text {
   proof parts_join(first_line, '\n', [])
   for done, trip in trips {
     invariant reply.ends_with("\n") and lists(reply, first_line, directory, trips[..done])
+    invariant reply.size <= first_line.size + 1 + 321 * done
 
     clinic = directory.clinics[trip.clinic]
     message = wording.message(clinic, trip)
     spec site = clinic.sites[trip.site]
     proof wording.message_is_one_line(clinic.name, site.stop, site.address, clinic.phone, trip)
     prove is_message_of(message, directory, trip)
+    proof sms.one_text_is_small(message)
     proof add_line(reply, message)
     reply.add("{message}\n")
   }

@@ -24,3 +24,23 @@ pub proof fn shorter_ending_fits(start: [u8], ending: [u8], shorter: [u8]) {
   utf8_chars_join(start, ending)
   utf8_chars_join(start, shorter)
 }
+
+// A character has at most two bytes for each septet, and three for each unit of UTF-16.
+proof fn size_follows_from_room(text: [u8]) {
+  require is_utf8(text)
+  decreases text.size
+
+  spec points = utf8_chars(text)
+  claim text.size <= 3 * points.sum(point => if point > 0xffff { 2 } else { 1 })
+  claim if every point in points { septets_of(point) > 0 } {
+    text.size <= 2 * points.sum(point => septets_of(point))
+  }
+
+  if text.size > 0 { size_follows_from_room(text[utf8_width(text[0])..]) }
+}
+
+pub proof fn one_text_is_small(message: Str) {
+  claim if is_one_text(message) { message.size <= 320 }
+
+  size_follows_from_room(message)
+}
