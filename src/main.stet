@@ -10,6 +10,13 @@ import ./live { Edition, Live }
 import ./local_time { LocalTime }
 import ./protocol
 
+// Nothing is saved, only `serve` reads datagrams, and only `handle_datagram` sends them.
+claim never uses files except [files.read]
+claim never uses Udp.reply except [handle_datagram]
+claim never uses Udp.receive except [serve]
+claim never uses Udp.send
+claim never uses Udp.write
+
 data Options is cli.Cli {
   listen: net.Address,  // where consoles send their requests
   directory: cli.File,  // the JSON file of clinics and schedules
@@ -18,6 +25,10 @@ data Options is cli.Cli {
 data Datagram { sender: net.Peer, bytes: List<u8> }
 
 fn next_datagram(socket: net.Socket) -> tasks.Next<Datagram> {
+  claim if result is :ok(datagram) {
+    last Udp.receive returned :ok(_, sender) and sender == datagram.sender
+  }
+
   var bytes = List<u8>()
   match Udp.receive(socket, edit bytes, protocol.max_request_size) {
     :ok(_, sender) => :ok(Datagram { sender, bytes })
@@ -27,13 +38,27 @@ fn next_datagram(socket: net.Socket) -> tasks.Next<Datagram> {
 }
 
 fn handle_datagram(socket: net.Socket, datagram: Datagram) {
+  // What's sent is this request's answer, by the current directory and clock, and only to its
+  // sender.
+  claim before Udp.reply(_, receiver, bytes) {
+    receiver == datagram.sender
+      and bytes.size <= 3 * datagram.bytes.size
+      and last Live.current returned edition
+      and last Clock.now returned moment
+      and LocalTime.rounded_up(moment) is some(local)
+      and protocol.is_right_reply(edition, local, datagram.bytes, bytes)
+  }
+
+  claim Udp.reply.calls.size == Int(protocol.is_request(datagram.bytes.utf8_lossy().word_list()))
+
   now = LocalTime.rounded_up(Clock.now()) else panic("the clock is between 1970 and 9999")
   reply = protocol.answer(Live.current(), now, datagram.bytes) else return
   _ = Udp.reply(socket, datagram.sender, reply)  // If it's lost, the console asks again.
 }
 
-// Returns true if it was canceled, and false if the socket failed.
-fn serve(socket: net.Socket) -> Bool {
+// Returns true if it was canceled, and false if the socket failed. Requests are seen only in here,
+// where there's no port that could log or keep one.
+fn serve(socket: net.Socket) -> Bool uses tasks, Clock.now, Live.current, Udp.receive, Udp.reply {
   tasks.workers<Datagram>(
     limits: tasks.request_limits,
     () => next_datagram(socket),

@@ -69,7 +69,7 @@ spec fn refusal_for(directory: Directory, now: LocalTime, fields: [List<u8>]) ->
   none
 }
 
-spec fn is_request(words: [List<u8>]) -> Bool {
+pub spec fn is_request(words: [List<u8>]) -> Bool {
   words.size >= 2
     and words[0] == "FIND"
     and 1 <= words[1].size <= 9
@@ -99,7 +99,7 @@ spec fn status_line(edition: Edition, id: [u8], count: Int) -> [u8] {
   (if edition.is_stale { "STALE " } else { "OK " }).bytes + id + " " + signed_decimal(count)
 }
 
-spec fn is_right_reply(edition: Edition, now: LocalTime, datagram: [u8], reply: [u8]) -> Bool {
+pub spec fn is_right_reply(edition: Edition, now: LocalTime, datagram: [u8], reply: [u8]) -> Bool {
   words = datagram.utf8_lossy().word_list()
   if not is_request(words) { return false }
   (id, fields) = (words[1], words[2..])
