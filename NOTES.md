@@ -1,6 +1,9 @@
 # Notes
 
 ## Open questions
+- **May a clinic's name give away what a caller needs?** "Riverside hiv-test Centre" is loaded and
+  sent whole, since the spec forbids cutting a name, and refusing it would hide a real clinic. The
+  same goes for a stop or an address. Whoever writes the directory has to choose discreet ones.
 - **Should an option leave time to spare?** The spec asks only about the arrival time, so an arrival
   one minute before a queue cutoff, a closure or a power cut is offered. If it has room, the message
   says "Be there before" that time, so that the counselor can judge.
@@ -16,8 +19,11 @@
 3. Nobody is given an arrival time that they can't make.
 4. Nobody is told to wait, or that there's nowhere to go, when a clinic could see them sooner.
 5. Each option fits one text message, and has the clinic's whole name, the date and the arrival time.
-6. Nothing that a caller asked for is saved or logged, and no text message names a service.
-7. Nobody can use the server to flood someone else with large replies.
+6. Nothing that a caller asked for is saved or logged.
+7. The server never adds a service's name to a text message. A message has only fixed words, the
+   trip's date and times, and the clinic's name, stop, address and phone number as the directory
+   gives them. So it names a service only if one of those four does.
+8. Nobody can use the server to flood someone else with large replies.
 
 ## Other rules
 - A caller who would arrive before the services start, or during a closure or a power cut, is told

@@ -1,5 +1,5 @@
-import ./directory { Clinic }
-import ./helpers { at, clinic, directory_of, session, site }
+import ./directory { Clinic, Draft, Label, Site }
+import ./helpers { at, clinic, directory_of, draft_of, session, site }
 
 fn edition_of(clinics: [Clinic]) -> Edition {
   Edition { directory: Frozen.of(directory_of(clinics)) }
@@ -78,4 +78,20 @@ test "nor is the largest reply that any directory can give" {
   request = "FIND 123456789 river nurse now".pad_end(min_request_size)
   reply = answer(edition_of([longest, longest, longest]), at("2027-01-13T08:00"), request) else ""
   expect reply.starts_with("OK 123456789 3\n") and reply.size <= 3 * request.size
+}
+
+// The reply from a clinic that has just these services, to a caller who needs them all.
+fn reply_from(name: Label, services: [Code]) -> Text? {
+  place = Site { ..site(45, [session(services, [:wed], "07:00", "16:00")]), address: "1 Main Road" }
+  draft = Draft { ..draft_of([clinic(name, [place])]), services: Set.of(services) }
+  request = "FIND 1 river {services.join(",")} now".pad_end(min_request_size)
+  answer(Edition { directory: Frozen.of(Directory.of(draft)) }, at("2027-01-06T08:00"), request)
+}
+
+test "a message is the same whichever services were asked for, and a name is sent as it's written" {
+  name = each("Riverside Centre", "Riverside hiv-test Centre")
+  services: List<Code> = each(["hiv-test"], ["nurse"], ["abortion", "tb", "hiv-test"])
+  expect reply_from(name, services)
+    == "OK 1 1\n{name}: arrive Wed 6 Jan 2027 08:45. Leave at 08:00. Be there before 16:00. "
+      + "1 Main Road.\n"
 }

@@ -1,4 +1,5 @@
-// Words a trip as one text message. It never names a service, since others may see the phone.
+// Words a trip as one text message. It never adds a service's name, since others may see the phone.
+// The operator's labels are sent as they're written, even if one of them has such a name in it.
 import ./directory { Clinic, Label, Site }
 import ./local_time {
   LocalTime, Minute, clock_spelling, date_spelling, minutes_per_day, weekday_of, weekday_spelling,
@@ -107,4 +108,19 @@ pub fn message(clinic: Clinic, trip: Trip) -> Text {
     essentials(clinic, site, LocalTime { minute: trip.arrival }),
     details(clinic, site, trip),
   )
+}
+
+// A message says nothing of a clinic's sessions, closures or equipment, and so names none of their
+// services. It isn't given the query at all.
+pub proof fn only_labels_are_told(one: Clinic, other: Clinic, trip: Trip) {
+  require trip.site < one.sites.size, trip.site < other.sites.size
+
+  spec here = one.sites[trip.site]
+  spec there = other.sites[trip.site]
+
+  require one.name == other.name, one.phone == other.phone
+  require here.stop == there.stop, here.address == there.address
+  require always_fits(one.name, here.stop)
+
+  claim message(one, trip) == message(other, trip)
 }
