@@ -6,37 +6,50 @@ import ./directory { Directory }
 
 const check_interval = 1s
 
+// An edit is normally loaded within two checks.
+const max_checks_behind = 5
+
 // A request takes the whole edition at once, so it never sees half of an edit.
 pub data Edition {
   directory: Frozen<Directory>,
-  is_stale: Bool = false,  // The file has changed since, and couldn't be loaded.
+  is_stale: Bool = false,   // The file has changed since, and couldn't be loaded.
+  source: io.Stat? = none,  // the file, as it was just before it was read
+  checks_behind: Int = 0,   // how many checks have found it changed since then
 }
 
-pub shared port Live = Edition { current, replace_directory, mark_stale }
+pub shared port Live = Edition { current, replace_with, mark_stale, note_check }
 
 pub fn Edition.current(self) -> Edition { self }
 
-pub fn Edition.replace_directory(edit self, take loaded: Frozen<Directory>) {
-  self = Edition { directory: loaded }
-}
+pub fn Edition.replace_with(edit self, take loaded: Edition) { self = loaded }
 
 pub fn Edition.mark_stale(edit self) { @is_stale = true }
 
-pub fn load(file: Path) -> Frozen<Directory> {
+// `on_reload` doesn't call `load` for a file that's empty, as a failed export leaves it, or for one
+// that's rewritten at every check. Either may be hiding a closure.
+pub fn Edition.note_check(edit self, file: io.Stat?) {
+  if file?.size == 0 { @is_stale = true }
+  if @is_stale or file == @source { return }
+  @checks_behind += 1
+  @is_stale = @checks_behind >= max_checks_behind
+}
+
+pub fn load(file: Path) -> Edition {
+  source = io.stat(file)
   contents = io.read(file)
-  Frozen.of(directory.parse(contents) catch e { fail settings.invalid("--directory", "{e}") })
+  loaded = directory.parse(contents) catch e { fail settings.invalid("--directory", "{e}") }
+  Edition { directory: Frozen.of(loaded), source }
 }
 
 // Runs until it's canceled.
 pub fn follow(file: Path) {
-  tasks.cancel_when(() => reload_on_change(file), () => mark_stale_when_empty(file))
+  tasks.cancel_when(() => reload_on_change(file), () => watch_for_missed_edits(file))
 }
 
-// `on_reload` refuses an empty file, such as a failed export leaves, without calling `load`.
-fn mark_stale_when_empty(file: Path) {
+fn watch_for_missed_edits(file: Path) {
   while tasks.sleep(check_interval) is :woke {
     stat = io.stat(file) catch _ { continue }  // `on_reload` reports a file that can't be read.
-    if stat?.size == 0 { Live.mark_stale() }
+    Live.note_check(stat)
   }
 }
 
@@ -48,6 +61,6 @@ fn reload_on_change(file: Path) {
       Live.mark_stale()
       fail e
     },
-    loaded => Live.replace_directory(loaded),
+    loaded => Live.replace_with(loaded),
   )
 }

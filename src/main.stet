@@ -6,7 +6,7 @@ import io
 import net
 import serving
 import tasks
-import ./live { Edition, Live }
+import ./live { Live }
 import ./local_time { LocalTime }
 import ./protocol
 
@@ -76,7 +76,7 @@ fn main() -> u8 {
   _serving = serving.begin()
   socket = net.listen_udp(options.listen.host, options.listen.port)
   Console.line("listening on {options.listen}")
-  with Live = Edition { directory: loaded } {
+  with Live = take loaded {
     was_told_to_stop = tasks.cancel_when(
       () => tasks.cancel_when(() => serve(socket), () => live.follow(file)),
       () => { _ = Signal.wait_for_term() },

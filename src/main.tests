@@ -141,3 +141,33 @@ test "consoles that ask during a reload each get their own whole answer" {
     expect ask("FIND 1 river nurse now").starts_with("OK 1 1\n{after_closure}")
   })
 }
+
+test "answers are marked as stale while the file is rewritten too often to be loaded" {
+  with_server(() => {
+    wait(5s)
+    for turn in 0..each(12, 40) {
+      write_file("clinics.json", with_closure() + " ".repeat(turn))
+      wait(500ms)
+    }
+
+    expect ask("FIND 1 river nurse now").starts_with("STALE 1 1\n{before_closure}")
+
+    wait(3s)
+    expect ask("FIND 1 river nurse now").starts_with("OK 1 1\n{after_closure}")
+  })
+}
+
+test "a run of edits that all get loaded never makes an answer stale" {
+  with_server(() => {
+    for turn in 0..10 {
+      write_file("clinics.json", with_closure() + " ".repeat(turn))
+      for _ in 0..6 {
+        wait(500ms)
+        expect ask("FIND 1 river nurse now").starts_with("OK 1 1\n")
+      }
+    }
+
+    wait(1m)
+    expect ask("FIND 1 river nurse now").starts_with("OK 1 1\n{after_closure}")
+  })
+}
