@@ -1,7 +1,7 @@
 // Compares the whole path, from the directory's JSON to the reply, with a model that tries every
 // minute. The model shares no code with the server.
 import random { Rng }
-import ./directory
+import ./directory { Mistake }
 import ./helpers { at }
 import ./live { Edition }
 import ./protocol
@@ -13,6 +13,12 @@ const week = 7 * day
 const day_names = ["Mon", "Tue", "Wed", "Thu", "Fri", "Sat", "Sun"]
 const area_names = ["river", "coast"]
 const service_names = ["nurse", "xray", "dentist"]
+
+// Labels are drawn from these. The first take one septet each, with one byte or two, and the second
+// take two septets. The rest aren't in the GSM alphabet, and the last takes two units of UTF-16.
+const one_septet = "aN7-@_éÑΩ"
+const two_septets = "€[~"
+const not_gsm = "êṱ’🏥"
 
 data Month { year: Int, number: Int, name: Text, days: Int }
 
@@ -39,15 +45,24 @@ data Shut { period: Period, services: List<Text>? }
 
 data Place {
   stop: Text?,
+  address: Text?,
   travel: List<Int?>,  // from each area
   hours: List<Hours>,
   block: Int?,
   needs_power: List<Text>,
 }
 
-data Provider { name: Text, places: List<Place>, shut: List<Shut> }
+data Provider { name: Text, phone: Text?, places: List<Place>, shut: List<Shut> }
 data Request { area: Int, services: List<Text>, asked: Int, now: Int }
-data World { providers: List<Provider>, cuts: List<List<Period>>, end: Int, request: Request }
+
+data World {
+  providers: List<Provider>,
+  cuts: List<List<Period>>,
+  end: Int,
+  is_stale: Bool,
+  request: Request,
+}
+
 data Visit { provider: Int, place: Int, travel: Int, arrival: Int, stops_at: Int? }
 
 fn Period.holds(self, minute: Int) -> Bool { @from <= minute < @until }
@@ -128,22 +143,54 @@ fn World.best_visits(self, search: Int = 5 * week) -> List<Visit> {
   best
 }
 
+fn fits(text: Str) -> Bool {
+  var septets = 0, units = 0, is_gsm = true
+  for char in text.chars {
+    septets += if two_septets.contains("{char}") { 2 } else { 1 }
+    units += if char == '🏥' { 2 } else { 1 }
+    if not_gsm.contains("{char}") { is_gsm = false }
+  }
+
+  if is_gsm { septets <= 160 } else { units <= 70 }
+}
+
+fn title(name: Str, place: Place) -> Text {
+  if place.stop is some(stop) { "{name} at {stop}" } else { name }
+}
+
+fn leaves_room(name: Str, places: [Place]) -> Bool {
+  places.all(place => fits("{title(name, place)}: arrive Wed 29 Dec 2027 08:00."))
+}
+
+fn World.details(self, visit: Visit) -> List<Text> {
+  provider = @providers[visit.provider]
+  optional: List<Text?> = [
+    "Leave at {near(visit.arrival, visit.arrival - visit.travel)}.",
+    visit.stops_at.map(stop => "Be there before {near(visit.arrival, stop)}."),
+    provider.places[visit.place].address.map(address => "{address}."),
+    provider.phone.map(phone => "Tel {phone}"),
+  ]
+  optional.filter_map(detail => detail)
+}
+
 fn World.message(self, visit: Visit) -> Text {
   provider = @providers[visit.provider]
-  place = provider.places[visit.place]
-  arrival = visit.arrival
-  (month, number) = calendar(arrival / day)
-  var text = provider.name + if place.stop is some(stop) { " at {stop}" } else { "" }
-  text.add(": arrive {day_names[arrival / day % 7]} {number} {month.name} {month.year}")
-  text.add(" {clock(arrival % day)}. Leave at {near(arrival, arrival - visit.travel)}.")
-  if visit.stops_at is some(stop) { text.add(" Be there before {near(arrival, stop)}.") }
+  date = visit.arrival / day
+  (month, number) = calendar(date)
+  var text = title(provider.name, provider.places[visit.place])
+  text.add(": arrive {day_names[date % 7]} {number} {month.name} {month.year}")
+  text.add(" {clock(visit.arrival % day)}.")
+  for detail in @details(visit) {
+    if fits("{text} {detail}") { text.add(" {detail}") }
+  }
+
   text
 }
 
 fn World.expected_reply(self) -> Text {
-  if @request.departure() >= @end { return "ERROR 1 no-schedule\n" }
+  if @request.departure() >= @end { return "ERROR 123456789 no-schedule\n" }
   lines = @best_visits().map(visit => "{@message(visit)}\n")
-  "OK 1 {lines.size}\n{lines.join("")}"
+  "{if @is_stale { "STALE" } else { "OK" }} 123456789 {lines.size}\n{lines.join("")}"
 }
 
 // Returns the month, and the day of it.
@@ -203,7 +250,8 @@ fn Place.json(self) -> Text {
   }
 
   """
-    \{ {json_field("stop", @stop)} "travel_minutes": \{ {travel.join(",")} },
+    \{ {json_field("stop", @stop)} {json_field("address", @address)}
+      "travel_minutes": \{ {travel.join(",")} },
       {json_field("power_block", @block.map(block => "b{block}"))}
       "needs_power": {json_list(@needs_power)},
       "sessions": [{@hours.map(hours => hours.json()).join(",")}] }
@@ -212,7 +260,8 @@ fn Place.json(self) -> Text {
 
 fn Provider.json(self) -> Text {
   """
-    \{ "name": "{@name}", "closures": [{@shut.map(shut => shut.json()).join(",")}],
+    \{ "name": "{@name}", {json_field("phone", @phone)}
+      "closures": [{@shut.map(shut => shut.json()).join(",")}],
       "sites": [{@places.map(place => place.json()).join(",")}] }
     """
 }
@@ -234,15 +283,11 @@ fn draw_time(edit rng: Rng, from: Int, to: Int) -> Int {
   ((from / 180 + rng.below((to - from) / 180 + 2)) * 180 + rng.below(3) - 1).clamp(from, to)
 }
 
-// Most periods are in the first days of the search, where they make a difference. Some last until
-// about its last minute.
+// Periods start in the first days of the search, where they make a difference.
 fn draw_period(edit rng: Rng, departure: Int) -> Period {
   from = draw_time(edit rng, max(departure - day, 0), departure + 2 * day)
-  match rng.below(8) {
-    0 => Period { from: 0, until: departure + 5 * week + rng.below(3) - 1 }
-    1 => Period { from, until: draw_time(edit rng, from + 1, from + 6 * week) }
-    else => Period { from, until: draw_time(edit rng, from + 1, from + day) }
-  }
+  longest = if one_in(edit rng, 6) { 6 * week } else { day }
+  Period { from, until: draw_time(edit rng, from + 1, from + longest) }
 }
 
 fn draw_services(edit rng: Rng, most: Int) -> List<Text> {
@@ -276,12 +321,40 @@ fn draw_travel(edit rng: Rng) -> Int? {
   }
 }
 
+// Most labels are in the GSM alphabet. One that's all é is as large in bytes as a label can be.
+fn draw_label(edit rng: Rng, length: Int) -> Text {
+  alphabet = match rng.below(6) {
+    0 => not_gsm + one_septet
+    1 => "é"
+    2 => two_septets + one_septet
+    else => one_septet
+  }
+
+  chars = alphabet.char_list()
+  List.filled_by(length, _ => "{chars[rng.below(chars.size)]}").join("")
+}
+
+fn draw_optional_label(edit rng: Rng, longest: Int) -> Text? {
+  if one_in(edit rng, 3) { return none }
+  length = 1 + rng.below(longest)
+  draw_label(edit rng, length)
+}
+
+// A name that's too long is cut down, so many are the longest that their stops allow.
+fn draw_name(edit rng: Rng, index: Int, places: [Place]) -> Text {
+  length = rng.below(if one_in(edit rng, 2) { 20 } else { 170 })
+  var name = "C{index}{draw_label(edit rng, length)}"
+  while not leaves_room(name, places) { _ = name.pop() }
+  name
+}
+
 // Each stop on a round has its own part of the day, so that a clinic is never at two at once.
 fn draw_place(edit rng: Rng, departure: Int, index: Int, count: Int) -> Place {
   part = Period { from: index * day / count, until: (index + 1) * day / count }
   block: Int? = if one_in(edit rng, 4) { none } else { rng.below(2) }
   Place {
-    stop: if count > 1 or one_in(edit rng, 4) { "S{index}" } else { none },
+    stop: if count > 1 or one_in(edit rng, 4) { "S{index}{draw_label(edit rng, 3)}" } else { none },
+    address: draw_optional_label(edit rng, 60),
     travel: List.filled_by(2, _ => draw_travel(edit rng)),
     hours: List.filled_by(rng.below(6), _ => draw_hours(edit rng, departure, part)),
     block,
@@ -291,13 +364,46 @@ fn draw_place(edit rng: Rng, departure: Int, index: Int, count: Int) -> Place {
 
 fn draw_provider(edit rng: Rng, departure: Int, index: Int) -> Provider {
   count = if one_in(edit rng, 2) { 1 } else { rng.below(4) }
-  Provider {
-    name: "C{index}",
-    places: List.filled_by(count, place => draw_place(edit rng, departure, place, count)),
+  places = List.filled_by(count, place => draw_place(edit rng, departure, place, count))
+  var provider = Provider {
+    name: draw_name(edit rng, index, places),
+    phone: draw_optional_label(edit rng, 12),
+    places,
     shut: List.filled_by(rng.below(3), _ => Shut {
       period: draw_period(edit rng, departure),
       services: if one_in(edit rng, 2) { none } else { draw_services(edit rng, 2) },
     }),
+  }
+
+  if one_in(edit rng, 8) { provider.reopen_at_limit(edit rng, departure) }
+  provider
+}
+
+// Makes it a clinic that's open day and night, but closed until about the search's last minute.
+fn Provider.reopen_at_limit(edit self, edit rng: Rng, departure: Int) {
+  @places.truncate(1)
+  for edit place in @places {
+    place.hours = [
+      Hours {
+        services: ["nurse", "xray", "dentist"],
+        weekdays: [0, 1, 2, 3, 4, 5, 6],
+        dates: [],
+        opens: 0,
+        cutoff: day,
+        closes: day,
+      },
+    ]
+  }
+
+  until = departure + 5 * week + rng.below(3) - 1
+  @shut.push(Shut { period: Period { from: 0, until }, services: none })
+}
+
+fn draw_end(edit rng: Rng, departure: Int) -> Int {
+  match rng.below(16) {
+    0 => departure + rng.below(3) - 1
+    1..=4 => draw_time(edit rng, departure, departure + 3 * day)
+    else => draw_time(edit rng, departure + 4 * week, departure + 8 * week)
   }
 }
 
@@ -312,23 +418,25 @@ fn draw_world(seed: u32) -> World {
   }
 
   departure = request.departure()
-  known_for = if one_in(edit rng, 4) { 3 * day } else { 8 * week }
   World {
     providers: List.filled_by(rng.below(8), index => draw_provider(edit rng, departure, index)),
     cuts: List.filled_by(
       2,
       _ => List.filled_by(rng.below(4), _ => draw_period(edit rng, departure)),
     ),
-    end: draw_time(edit rng, departure + known_for / (2 * week) * week, departure + known_for),
+    end: draw_end(edit rng, departure),
+    is_stale: one_in(edit rng, 4),
     request,
   }
 }
 
 fn World.expect_models_reply(self) {
-  edition = Edition { directory: Frozen.of(directory.parse(@json())) }
+  edition = Edition { directory: Frozen.of(directory.parse(@json())), is_stale: @is_stale }
   fields = "{area_names[@request.area]} {@request.services.join(",")} {timestamp(@request.asked)}"
-  datagram = "FIND 1 {fields}".pad_end(400)
-  expect protocol.answer(edition, at(timestamp(@request.now)), datagram) == @expected_reply()
+  datagram = "FIND 123456789 {fields}".pad_end(400)
+  reply = protocol.answer(edition, at(timestamp(@request.now)), datagram) else ""
+  expect reply == @expected_reply()
+  expect reply.size <= 3 * datagram.size
 }
 
 test "every reply is the one that the model gives" (seed: u32) {
@@ -336,11 +444,23 @@ test "every reply is the one that the model gives" (seed: u32) {
   draw_world(seed).expect_models_reply()
 }
 
-// Returns the names of the hard cases that are in this world's reply.
-fn World.hard_cases(self) -> List<Text> {
+test "a name is refused as soon as the model has no room for it" (seed: u32) {
+  var world = draw_world(seed)
+  index = world.providers.find_where(provider => provider.places.size > 0) else return
+  edit provider = world.providers[index]
+  while leaves_room(provider.name + "a", provider.places) { provider.name.add("a") }
+  expect directory.parse(world.json()) succeeds
+
+  world.providers[index].name.add("a")
+  expect directory.parse(world.json()) fails Mistake { problem: :name_too_long, .. }
+}
+
+// Returns each hard case, and whether it's in this world's reply.
+fn World.hard_cases(self) -> List<(Text, Bool)> {
   visits = @best_visits()
   start = @request.departure()
-  cases = [
+  kept = visits.map(visit => @details(visit).map(detail => @message(visit).contains(detail)))
+  [
     ("a later stop of a round", visits.any(visit => visit.place > 0)),
     ("a second week", visits.any(visit => visit.arrival >= start + week)),
     ("the last minute of five weeks", visits.any(visit => visit.arrival == start + 5 * week - 1)),
@@ -349,27 +469,21 @@ fn World.hard_cases(self) -> List<Text> {
     ("a night's ride", visits.any(visit => visit.travel > visit.arrival % day)),
     ("a tie", visits.size > 1 and visits[0].arrival == visits[1].arrival),
     ("no schedule", start >= @end),
+    ("every detail", kept.has([true, true, true, true])),
+    ("no detail", kept.has([false, false, false, false])),
+    ("a detail after one that's dropped", kept.any(each => not each[0] and each.has(true))),
+    ("a message of 280 bytes", visits.any(visit => @message(visit).size >= 280)),
   ]
-  cases.filter(case => case.1).map(case => case.0)
 }
 
-test "the drawn worlds meet every hard case, and the server gets those right too" {
+test "the drawn worlds meet each hard case five times, and the server gets those right too" {
   set_time_limit(120s)
-  var met = Set<Text>()
+  var counts = Map<Text, Int>()
   for seed in 0..300 {
     world = draw_world(u32(seed))
     world.expect_models_reply()
-    met.extend(world.hard_cases())
+    for (name, is_met) in world.hard_cases() { counts.get_or_insert(name, 0) += Int(is_met) }
   }
 
-  expect met.keys().sorted() == [
-    "a later stop of a round",
-    "a minute past five weeks",
-    "a night's ride",
-    "a second week",
-    "a tie",
-    "no deadline",
-    "no schedule",
-    "the last minute of five weeks",
-  ]
+  expect counts.filter_map((name, count) => if count < 5 { name } else { none }) == []
 }
