@@ -94,14 +94,6 @@ pub LocalTime is FromText {
     }
 
     (date_text, clock_text) = text.cut('T')
-    prove every day: time.Date {
-      every clock: Text {
-        if text == time.date_text(day) + "T" + clock {
-          date_text == time.date_text(day) and clock_text is some(rest) and rest == clock
-        }
-      }
-    }
-
     prove every minute: Minute {
       if spells(text, minute) {
         time.parsed_date(date_text) is not none and clock_text is not none

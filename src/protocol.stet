@@ -155,8 +155,6 @@ fn trips_reply(edition: Edition, id: Str, trips: [Trip]) -> Text {
 
   directory = edition.directory.value
   var reply = "{if edition.is_stale { "STALE" } else { "OK" }} {id} {trips.size}\n"
-  prove reply == first_line + "\n"
-  proof parts_join(first_line, '\n', [])
   for done, trip in trips {
     invariant reply.ends_with("\n") and lists(reply, first_line, directory, trips[..done])
     invariant reply.size <= first_line.size + 1 + 321 * done
@@ -165,7 +163,6 @@ fn trips_reply(edition: Edition, id: Str, trips: [Trip]) -> Text {
     message = wording.message(clinic, trip)
     spec site = clinic.sites[trip.site]
     proof wording.message_is_one_line(clinic.name, site.stop, site.address, clinic.phone, trip)
-    prove is_message_of(message, directory, trip)
     proof sms.one_text_is_small(message)
     proof add_line(reply, message)
     reply.add("{message}\n")

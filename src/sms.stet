@@ -62,9 +62,7 @@ pub fn compose(essentials: Str, details: [Text]) -> Text {
   claim result == with_details(essentials, details)
 
   var message: Text = essentials
-  for done, detail in details {
-    invariant message == with_details(essentials, details[..done])
-
+  for detail in details {
     longer = "{message} {detail}"
     if fits(longer) { message = longer }
   }

@@ -6,13 +6,6 @@ proof fn add_line(text: [u8], line: [u8]) {
 
   spec lines = text.parts('\n')
   claim (text + line + "\n").parts('\n') == lines[..lines.size - 1] + [line, []]
-
-  spec start = text[..text.size - 1]
-  parts_join(start, '\n', [])
-  parts_join(start, '\n', line + "\n")
-  parts_join(line, '\n', [])
-  prove text == start + ['\n'] + []
-  prove text + line + "\n" == start + ['\n'] + (line + ['\n'] + [])
 }
 
 spec fn ascii_count(bytes: [u8]) -> Int { bytes.count(byte => byte < 128) }
@@ -39,11 +32,6 @@ proof fn request_is_mostly_ascii(text: [u8]) {
   spec id_end = rest.word_end(id_start + 1)
   prove text[start..end] == "FIND"
   prove rest[id_start..id_end] == text.word_list()[1]
-  prove id_start >= 1
-  prove every byte in rest[..id_end] { byte < 128 }
-  prove ascii_count(rest[..id_end]) == id_end
-  prove ascii_count(rest) >= id_end
-  prove ascii_count(text[..end]) >= 4
 }
 
 proof fn request_is_longer_than_id(datagram: [u8]) {

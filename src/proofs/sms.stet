@@ -21,8 +21,6 @@ pub proof fn shorter_ending_fits(start: [u8], ending: [u8], shorter: [u8]) {
 
   plain_text_is_counted_by_size(ending)
   plain_text_is_counted_by_size(shorter)
-  utf8_chars_join(start, ending)
-  utf8_chars_join(start, shorter)
 }
 
 // A character has at most two bytes for each septet, and three for each unit of UTF-16.

@@ -21,19 +21,7 @@ proof fn longest_arrival_settles_it(name: Str, stop: Label?) {
   }
 }
 
-proof fn line_break_is_a_char(text: [u8]) {
-  require is_utf8(text)
-  decreases text.size
-  claim if text.has('\n') { utf8_chars(text).has(10) }
-
-  if text.size > 0 { line_break_is_a_char(text[utf8_width(text[0])..]) }
-}
-
-proof fn label_is_one_line(label: Label) {
-  claim not label.has('\n')
-
-  line_break_is_a_char(label)
-}
+proof fn label_is_one_line(label: Label) { claim not label.has('\n') }
 
 proof fn nearby_is_one_line(arrival: Minute, other: Minute) {
   claim not nearby_spelling(arrival, other).has('\n')
