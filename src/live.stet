@@ -28,10 +28,11 @@ pub fn Edition.mark_stale(edit self) { @is_stale = true }
 // `on_reload` doesn't call `load` for a file that's empty, as a failed export leaves it, or for one
 // that's rewritten at every check. Either may be hiding a closure.
 pub fn Edition.note_check(edit self, file: io.Stat?) {
-  if file?.size == 0 { @is_stale = true }
-  if @is_stale or file == @source { return }
-  @checks_behind += 1
-  @is_stale = @checks_behind >= max_checks_behind
+  claim if old @is_stale { @is_stale }  // Only a load can make it fresh again.
+  claim never panics                    // That would end the server.
+
+  if file != @source and @checks_behind < max_checks_behind { @checks_behind += 1 }
+  if file?.size == 0 or @checks_behind >= max_checks_behind { @is_stale = true }
 }
 
 pub fn load(file: Path) -> Edition {
