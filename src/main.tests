@@ -61,6 +61,13 @@ test "a datagram that isn't a request gets no reply, and the server carries on" 
   })
 }
 
+test "a request may have 1,200 bytes, and no more" {
+  with_server(() => {
+    expect ask("FIND 1 river nurse".pad_end(1197) + "now").starts_with("OK 1 1\n")
+    expect ask("FIND 2 river nurse now".pad_end(1201)) == ""
+  })
+}
+
 test "nothing that a caller asked for is logged or saved" {
   with_server(() => {
     since = checkpoint()
