@@ -4,6 +4,8 @@
 - **May a clinic's name give away what a caller needs?** "Riverside hiv-test Centre" is loaded and
   sent whole, since the spec forbids cutting a name, and refusing it would hide a real clinic. The
   same goes for a stop or an address. Whoever writes the directory has to choose discreet ones.
+- **Are two entries with the same name one clinic?** They're taken as two, since real clinics share
+  names. So a clinic that's listed twice may be offered twice, and a closure covers only its entry.
 - **Should an option leave time to spare?** The spec asks only about the arrival time, so an arrival
   one minute before a queue cutoff, a closure or a power cut is offered. If it has room, the message
   says "Be there before" that time, so that the counselor can judge.

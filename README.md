@@ -70,23 +70,40 @@ refuses a file with an unknown name or another mistake, and logs what's wrong.
 Fields with * may be left out. A period includes its `from`, and not its `until`.
 
 ## What's proved, and what isn't
-**Proved,** for any loaded directory and any query:
-- At the arrival time of each trip that's chosen, every requested service is in session, before its
-  queue cutoff, not closed and not stopped by a power cut. That stays so until any "Be there before".
-- The arrival is the departure plus the travel time. The departure is no earlier than the query's,
-  which is never before the time given as now.
-- There are at most three trips, soonest first. A clinic that could help within the five weeks and
-  before `valid_until` is offered at its soonest, unless all three trips are at least as soon.
+**Proved,** for any loaded directory, any datagram and any time on the clock:
+- A datagram that isn't a request gets no reply, and a bad request gets the error for its first
+  fault. Any other gets its trips: for the area and all the services that it names, leaving no
+  earlier than it asked and no earlier than now. Working out a reply never panics or hangs.
+- At each trip's arrival time, every requested service is in session, before its queue cutoff, not
+  closed and not stopped by a power cut. The arrival is the departure plus the travel time.
+- There are at most three trips, soonest first, each to a different entry in `clinics`. A clinic
+  that could help within the five weeks and before `valid_until` is offered at its soonest, unless
+  all three trips are at least as soon.
+- Each line after the first is the message of one of those trips. It fits one text message, and
+  begins with the clinic's whole name, the stop, the date and the arrival time. A directory can't be
+  loaded unless those fit with any date, and every power block that it needs is known.
+- A detail is left out only if it doesn't fit whole. "Leave at" is the trip's departure. "Be there
+  before" is the first minute after the arrival at which a requested service stops.
+- A message has only fixed words, the trip's date and times, and the clinic's name, stop, address
+  and phone number. So it names a service only if one of those four does.
+- The server tries to send one reply to each request that it handles, and only to its sender. No
+  reply is over three times the size of its request, or over 1,200 bytes.
 
-**Checked on every call:** a message's name, stop, date and arrival time fit one text message. A
-directory with a name that's too long is refused, so this check isn't expected to fail. Given that,
-it's proved that the message begins with all four, and still fits once details are added.
+**Checked by the compiler:** the code that sees requests can't log, print or save anything. The
+program writes no files, and sends no datagrams but those replies.
 
-**Only tested:** reading the file and requests, the clock, the calendar and how dates are written,
-counting a message's length, the wording of details, putting the chosen trips in the reply, breaking
-ties, offering each clinic only once, reloading, that requests aren't logged, and that no reply is
-over three times the size of its request. Random directories are compared with a model that tries
-every minute.
+**Where the proofs stop:** they begin with the decoded JSON, the bytes from the socket and the
+clock's reading, and they end when a reply is handed to the socket. They rely on Stet's own library,
+including its calendar, and on a request not running out of memory or time. They share two tables
+with the code, which are only tested: the GSM alphabet, and the spelling of the error codes.
+
+**Checked on every request:** the clock is between 1970 and 9999. If it isn't, there's no reply.
+
+**Only tested:** decoding the file, accepting a good one, refusing its other mistakes (such as a
+misspelled name, or a mobile clinic at two stops at once), breaking ties, dropping a datagram that's
+too long, reloading, when answers become stale, starting and stopping. Random directories are
+compared, from their JSON to the reply, with a model that tries every minute. They have mobile
+rounds, two areas, names up to the limit in several alphabets, and more than five weeks of schedule.
 
 With 5,000 clinics, the server used about 60 MB and answered about 3,000 requests a second. A search
 that found nothing took 7 ms for an area with 100 clinics, and 0.3 s for one with all 5,000.

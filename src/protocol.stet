@@ -23,7 +23,7 @@ table Refusal     | code: Str {
   no_schedule     | "no-schedule"
 }
 
-// The claims are stated in the next terms, which the code doesn't use. `fields` are the words that
+// The claims are stated in the next ten terms, which the code doesn't use. `fields` are the words that
 // follow a request's id.
 spec fn is_departure(word: [u8], now: LocalTime, departure: Minute) -> Bool {
   if word == "now" { return departure == now.minute }
