@@ -23,8 +23,8 @@ table Refusal     | code: Str {
   no_schedule     | "no-schedule"
 }
 
-// The claims are stated in the next ten terms, which the code doesn't use. `fields` are the words that
-// follow a request's id.
+// The claims are stated in the next ten terms, which the code doesn't use. `fields` are the words
+// that follow a request's id.
 spec fn is_departure(word: [u8], now: LocalTime, departure: Minute) -> Bool {
   if word == "now" { return departure == now.minute }
   any asked: Minute { spells(word, asked) and departure == max(asked, now.minute) }
