@@ -1,0 +1,44 @@
+// These tests follow a file on a fake disk, where an edit can keep the file's size and time.
+import system { FakeDisk }
+
+shared type NoHangups {}
+
+NoHangups is Reload {
+  fn wait(self, _seen: Int) -> Reload.wait { :timed_out }
+}
+
+with Reload = NoHangups {}, Fs, Disk, FileInfo, FileControl = FakeDisk.new()
+
+const file: Path = "clinics.json"
+
+// The versions are all the same size, and differ in the day on which the clinic is closed.
+fn version(day: Int) -> Text {
+  """
+    \{ "valid_until": "2027-03-01T00:00", "areas": [], "services": [], "clinics": [\{
+      "name": "Hill Clinic", "sites": [],
+      "closures": [\{ "from": "2027-01-0{day}T00:00", "until": "2027-01-0{day}T24:00" }] }] }
+    """
+}
+
+// Rewrites the file in place and keeps its time, as `cp -p` does from a build with fixed times.
+fn write_keeping_time(contents: Str) { Fs.files["clinics.json"] = copy contents.bytes }
+
+fn closed_day(edition: Edition) -> Int { edition.directory.clinics[0].closures[0].from.date().day }
+
+test "a closure is taken up even if the edit keeps the file's size and time" {
+  write_keeping_time(version(1))
+  with Live = load(file) {
+    tasks.cancel_when(
+      () => {
+        _ = tasks.sleep(5s)
+        before = io.stat(file)
+        write_keeping_time(version(2))
+        expect io.stat(file) == before
+
+        _ = tasks.sleep(8s)
+        expect (closed_day(Live.current()), Live.current().is_stale) == (2, false)
+      },
+      () => follow(file),
+    )
+  }
+}
