@@ -42,3 +42,58 @@ test "a closure is taken up even if the edit keeps the file's size and time" {
     )
   }
 }
+
+type Day = Int where 1 <= it <= 3
+type Tenths = Int where 0 <= it <= 100
+type Contents = good(Day) | misspelled | empty | missing
+type Way = in_place | keeping_time | by_rename
+
+data Edit { contents: Contents, way: Way, pause: Tenths }
+
+fn Edit.make(self) {
+  text: Text = match @contents {
+    :good(day) => version(day)
+    :misspelled => version(1).replace("until", "untli")
+    :empty => ""
+    :missing => {
+      if io.exists(file) { io.remove(file) }
+      return
+    }
+  }
+
+  match @way {
+    :in_place => Fs.write_file("clinics.json", text)
+    :keeping_time => write_keeping_time(text)
+    :by_rename => io.save(file, text)
+  }
+}
+
+fn is_loaded(edition: Edition, contents: Contents) -> Bool {
+  contents is :good(day) and closed_day(edition) == day
+}
+
+test "however the file is edited, answers soon come from it or are marked as stale" (
+  edits: List<Edit>,
+) {
+  write_keeping_time(version(1))
+  with Live = load(file) {
+    tasks.cancel_when(
+      () => {
+        for change in edits.first_items(8) {
+          change.make()
+          _ = tasks.sleep(100ms * change.pause)
+          if change.pause >= 60 {
+            expect Live.current().is_stale or is_loaded(Live.current(), change.contents)
+          }
+        }
+
+        // A load that failed is tried again within a minute.
+        _ = tasks.sleep(70s)
+        contents = edits.first_items(8).last()?.contents else :good(1)
+        expect Live.current().is_stale == (contents is not :good(_))
+        expect Live.current().is_stale or is_loaded(Live.current(), contents)
+      },
+      () => follow(file),
+    )
+  }
+}
