@@ -42,7 +42,8 @@
 - "Be there before" is given only if a service stops within a day of the arrival, and before
   `valid_until`.
 - A directory that has a mobile clinic at two stops at once is refused.
-- Answers are also marked as stale if the file has changed and still isn't loaded about five seconds
-  later, as when it's rewritten in place every second.
+- Answers are also marked as stale if the file's contents have changed and still aren't loaded about
+  five seconds later, as when it's rewritten in place every second. An edit that keeps the file's
+  size and time is loaded just after that. Putting back the contents that were loaded ends the mark.
 - The server exits with 2 if an option or the directory is bad at startup, and with 0 on SIGTERM.
   SIGHUP reloads the directory at once.

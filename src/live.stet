@@ -14,7 +14,8 @@ pub data Edition {
   directory: Frozen<Directory>,
   is_stale: Bool = false,   // The file has changed since, and couldn't be loaded.
   source: io.Stat? = none,  // the file, as it was just before it was read
-  checks_behind: Int = 0,   // how many checks have found it changed since then
+  checks_behind: Int = 0,   // how many checks in a row have found other contents in it
+  contents: Frozen<List<u8>> = Frozen.of([]),
 }
 
 pub shared port Live = Edition { current, replace_with, mark_stale, note_check }
@@ -25,32 +26,58 @@ pub fn Edition.replace_with(edit self, take loaded: Edition) { self = loaded }
 
 pub fn Edition.mark_stale(edit self) { @is_stale = true }
 
-// `on_reload` doesn't call `load` for a file that's empty, as a failed export leaves it, or for one
-// that's rewritten at every check. Either may be hiding a closure.
-pub fn Edition.note_check(edit self, file: io.Stat?) {
-  claim if old @is_stale { @is_stale }  // Only a load can make it fresh again.
-  claim never panics                    // That would end the server.
+// `on_reload` doesn't call `load` for a file that's empty, as a failed export leaves it, for one
+// that's rewritten at every check, or for an edit that keeps the file's size and time. Any of those
+// may be hiding a closure, so this goes by the contents, which are none if they can't be read.
+// Returns true at the check that finds the last kind overdue.
+pub fn Edition.note_check(edit self, file: io.Stat?, contents: List<u8>?) -> Bool {
+  // Only a load, or the return of the very bytes that were loaded, can make it fresh again.
+  claim if old @is_stale and not @is_stale { contents == @contents.value }
 
-  if file != @source and @checks_behind < max_checks_behind { @checks_behind += 1 }
-  if file?.size == 0 or @checks_behind >= max_checks_behind { @is_stale = true }
+  // Whatever the file's size and time, other contents can't go unmarked for long.
+  claim if contents != @contents.value {
+    @checks_behind == min(old @checks_behind + 1, 5) and (@is_stale or @checks_behind < 5)
+  }
+
+  claim never panics  // That would end the server.
+
+  if contents == @contents.value {
+    (@is_stale, @checks_behind) = (false, 0)
+    return false
+  }
+
+  is_newly_overdue = @checks_behind == max_checks_behind - 1
+  @checks_behind = min(@checks_behind, max_checks_behind - 1) + 1
+  if file?.size == 0 or @checks_behind == max_checks_behind { @is_stale = true }
+  is_newly_overdue and file == @source
 }
 
 pub fn load(file: Path) -> Edition {
   source = io.stat(file)
   contents = io.read(file)
   loaded = directory.parse(contents) catch e { fail settings.invalid("--directory", "{e}") }
-  Edition { directory: Frozen.of(loaded), source }
+  Edition { directory: Frozen.of(loaded), source, contents: Frozen.of(contents) }
 }
 
-// Runs until it's canceled.
+// Runs until it's canceled. `on_reload` always begins by reading the file, so starting it again
+// takes up an edit that it missed.
 pub fn follow(file: Path) {
-  tasks.cancel_when(() => reload_on_change(file), () => watch_for_missed_edits(file))
+  while not tasks.is_canceled() {
+    tasks.cancel_when(() => reload_on_change(file), () => wait_for_missed_edit(file))
+  }
 }
 
-fn watch_for_missed_edits(file: Path) {
+fn wait_for_missed_edit(file: Path) {
   while tasks.sleep(check_interval) is :woke {
-    stat = io.stat(file) catch _ { continue }  // `on_reload` reports a file that can't be read.
-    Live.note_check(stat)
+    // `on_reload` reports a file that can't be read. A read of a pipe might never end.
+    stat = io.stat(file) catch _ { none }
+    contents: List<u8>? = if stat?.kind == :file {
+      io.read(file) catch _ { none }
+    } else {
+      none
+    }
+
+    if Live.note_check(stat, contents) { return }
   }
 }
 

@@ -116,5 +116,17 @@ fn main() {
 
   check_reply(ask(socket, 4, "area-99", "nurse"), "OK 4 3\nClinic 99: arrive Tue 3 Jan 2090 07:00.")
 
+  // Reading a pipe would wait for a writer, and that mustn't stop the check on the file.
+  :started(mkfifo) = exec.start(exec.any_program("mkfifo", ["pipe"]), exec.Start {})
+    else panic("mkfifo didn't start")
+  _ = Exec.wait(mkfifo)
+  io.rename("pipe", "clinics.json")
+  deadline = Clock.monotonic() + 30s
+  while ask(socket, 5, "area-99", "nurse").starts_with("OK") and Clock.monotonic() < deadline {
+    _ = tasks.sleep(100ms)
+  }
+
+  check_reply(ask(socket, 6, "area-99", "nurse"), "STALE 6 3\n")
+
   if exec.stop(server, :term, 10s) is not :exited(0) { panic("the server didn't stop cleanly") }
 }
