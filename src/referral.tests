@@ -1,4 +1,4 @@
-import ./directory { Label, TravelMinutes }
+import ./directory { Draft, Label, TravelMinutes }
 import ./helpers { at, clinic, directory_of, draft_of, session, site, visit }
 import ./local_time { LocalTime, Weekday }
 import ./schedule { Closure, PowerCut }
@@ -97,4 +97,12 @@ test "a mobile clinic is offered once, at the first stop where the caller can ca
   expect offers(directory, "2027-01-06T09:50") == ["Van 2027-01-06T11:00"]
   expect nurse_trips(directory, "2027-01-06T09:50")[0].site == 1
   expect offers(directory, "2027-01-06T12:20") == ["Van 2027-02-03T08:00"]
+}
+
+test "a caller who just misses a monthly visit is told of the next, five weeks later" {
+  first_tuesdays = [visit("2027-03-02", "09:00", "11:00"), visit("2027-04-06", "09:00", "11:00")]
+  draft = draft_of([clinic("Van", [site(150, first_tuesdays)])])
+  directory = Directory.of(Draft { ..draft, valid_until: at("2028-01-01T00:00") })
+  expect offers(directory, "2027-03-02T08:29") == ["Van 2027-03-02T10:59"]
+  expect offers(directory, "2027-03-02T08:30") == ["Van 2027-04-06T09:00"]
 }
