@@ -101,7 +101,7 @@ fn World.first_visit(self, provider_index: Int, place_index: Int, search: Int) -
   place = provider.places[place_index]
   travel = try place.travel[@request.area]
   start = @request.departure() + travel
-  limit = min(@request.departure() + search, @end)
+  limit = min(start + search, @end)
   for date in start / day..=limit / day {
     // Skipping the days that lack a service keeps the test quick.
     if @request.services.any(
@@ -362,7 +362,8 @@ fn draw_place(edit rng: Rng, departure: Int, index: Int, count: Int) -> Place {
   }
 }
 
-fn draw_provider(edit rng: Rng, departure: Int, index: Int) -> Provider {
+fn draw_provider(edit rng: Rng, request: Request, index: Int) -> Provider {
+  departure = request.departure()
   count = if one_in(edit rng, 2) { 1 } else { rng.below(4) }
   places = List.filled_by(count, place => draw_place(edit rng, departure, place, count))
   var provider = Provider {
@@ -375,12 +376,12 @@ fn draw_provider(edit rng: Rng, departure: Int, index: Int) -> Provider {
     }),
   }
 
-  if one_in(edit rng, 8) { provider.reopen_at_limit(edit rng, departure) }
+  if one_in(edit rng, 8) { provider.reopen_at_limit(edit rng, request) }
   provider
 }
 
 // Makes it a clinic that's open day and night, but closed until about the search's last minute.
-fn Provider.reopen_at_limit(edit self, edit rng: Rng, departure: Int) {
+fn Provider.reopen_at_limit(edit self, edit rng: Rng, request: Request) {
   @places.truncate(1)
   for edit place in @places {
     place.hours = [
@@ -395,7 +396,8 @@ fn Provider.reopen_at_limit(edit self, edit rng: Rng, departure: Int) {
     ]
   }
 
-  until = departure + 5 * week + rng.below(3) - 1
+  travel = @places.first()?.travel[request.area] else 0
+  until = request.departure() + travel + 5 * week + rng.below(3) - 1
   @shut.push(Shut { period: Period { from: 0, until }, services: none })
 }
 
@@ -419,7 +421,7 @@ fn draw_world(seed: u32) -> World {
 
   departure = request.departure()
   World {
-    providers: List.filled_by(rng.below(8), index => draw_provider(edit rng, departure, index)),
+    providers: List.filled_by(rng.below(8), index => draw_provider(edit rng, request, index)),
     cuts: List.filled_by(
       2,
       _ => List.filled_by(rng.below(4), _ => draw_period(edit rng, departure)),
@@ -463,7 +465,10 @@ fn World.hard_cases(self) -> List<(Text, Bool)> {
   [
     ("a later stop of a round", visits.any(visit => visit.place > 0)),
     ("a second week", visits.any(visit => visit.arrival >= start + week)),
-    ("the last minute of five weeks", visits.any(visit => visit.arrival == start + 5 * week - 1)),
+    (
+      "the last minute of five weeks",
+      visits.any(visit => visit.arrival - visit.travel == start + 5 * week - 1),
+    ),
     ("a minute past five weeks", visits != @best_visits(search: 5 * week + 1)),
     ("no deadline", visits.any(visit => visit.stops_at is none)),
     ("a night's ride", visits.any(visit => visit.travel > visit.arrival % day)),

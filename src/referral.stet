@@ -38,7 +38,7 @@ spec fn can_help(
   }
 }
 
-// The caller could be at this site at `arrival`, within the time that's searched, and be helped.
+// The caller could leave within five weeks, be at this site at `arrival`, and be helped.
 spec fn is_possible(
   directory: Directory,
   query: Query,
@@ -47,7 +47,7 @@ spec fn is_possible(
   arrival: Minute,
 ) -> Bool {
   site.travel_minutes.get(query.area) is some(travel)
-    and query.earliest_departure + travel <= arrival < query.earliest_departure + 35 * 24 * 60
+    and query.earliest_departure <= arrival - travel < query.earliest_departure + 35 * 24 * 60
     and arrival < directory.valid_until.minute
     and can_help(directory, clinic, site, query.services, arrival)
 }

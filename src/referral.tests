@@ -1,7 +1,8 @@
+import time
 import ./directory { Draft, Label, TravelMinutes }
 import ./helpers { at, clinic, directory_of, draft_of, session, site, visit }
-import ./local_time { LocalTime, Weekday }
-import ./schedule { Closure, PowerCut }
+import ./local_time { LocalTime, MinuteOfDay, Weekday }
+import ./schedule { Closure, PowerCut, Session }
 
 fn daily(name: Label, travel: TravelMinutes, opens: Str = "07:00") -> Clinic {
   clinic(name, [site(travel, [session(["nurse"], Weekday.all, opens, "16:00")])])
@@ -61,8 +62,8 @@ test "a closed clinic gives way to one that's farther" {
   expect offers(directory, "2027-01-06T08:00") == ["Far 2027-01-06T09:00", "Near 2027-01-08T07:00"]
 }
 
-test "the search looks five weeks ahead" {
-  for (reopens, count) in [("2027-02-10T07:59", 1), ("2027-02-10T08:00", 0)] {
+test "the search covers five weeks of departures" {
+  for (reopens, count) in [("2027-02-10T08:09", 1), ("2027-02-10T08:10", 0)] {
     closures: List<Closure> = [Closure { from: at("2027-01-01T00:00"), until: at(reopens) }]
     directory = directory_of([Clinic { ..daily("Hill", 10), closures }])
     expect offers(directory, "2027-01-06T08:00").size == count
@@ -105,4 +106,22 @@ test "a caller who just misses a monthly visit is told of the next, five weeks l
   directory = Directory.of(Draft { ..draft, valid_until: at("2028-01-01T00:00") })
   expect offers(directory, "2027-03-02T08:29") == ["Van 2027-03-02T10:59"]
   expect offers(directory, "2027-03-02T08:30") == ["Van 2027-04-06T09:00"]
+}
+
+test "a clinic that comes every month is offered, whenever and however far away the caller is" (
+  weekday: Weekday,
+  travel: TravelMinutes,
+  clock: MinuteOfDay,
+) {
+  // It comes on the first such weekday of each month.
+  new_year = at("2027-01-01T00:00").date().day_number()
+  dates = List
+    .filled_by(365, day => time.Date.from_day_number(new_year + day))
+    .filter(date => date.day <= 7 and date.weekday() == Int(weekday) + 1)
+  monthly = Session { ..session(["nurse"], [], "09:00", "11:00"), dates }
+  draft = draft_of([clinic("Van", [site(travel, [monthly])])])
+  directory = Directory.of(Draft { ..draft, valid_until: at("2028-01-01T00:00") })
+  for day in new_year..new_year + 180 {
+    expect offers(directory, "{LocalTime { minute: day * minutes_per_day + clock }}").size == 1
+  }
 }
