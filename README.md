@@ -39,7 +39,7 @@ A reply is one datagram of UTF-8 lines:
 
 | First line | Meaning |
 |-|-|
-| `OK <id> <count>` | That many messages follow, one on each line, soonest first. 0 means that no clinic can help within five weeks, or before the directory's `valid_until`. |
+| `OK <id> <count>` | That many messages follow, one on each line, soonest first. 0 means that no clinic can help a caller who leaves within five weeks of the departure and arrives before the directory's `valid_until`. |
 | `STALE <id> <count>` | The same, but the latest edit to the directory couldn't be loaded, so a closure may be missing. Warn the counselor. |
 | `ERROR <id> <code>` | The code is `too-short`, `bad-request`, `unknown-area`, `unknown-service`, `bad-time`, or `no-schedule` if the departure isn't before `valid_until`. |
 
@@ -77,8 +77,8 @@ Fields with * may be left out. A period includes its `from`, and not its `until`
 - At each trip's arrival time, every requested service is in session, before its queue cutoff, not
   closed and not stopped by a power cut. The arrival is the departure plus the travel time.
 - There are at most three trips, soonest first, each to a different entry in `clinics`. A clinic
-  that could help within the five weeks and before `valid_until` is offered at its soonest, unless
-  all three trips are at least as soon.
+  that could help a caller who leaves within the five weeks and arrives before `valid_until` is
+  offered at its soonest, unless all three trips are at least as soon.
 - Each line after the first is the message of one of those trips. It fits one text message, and
   begins with the clinic's whole name, the stop, the date and the arrival time. A directory can't be
   loaded unless those fit with any date, and every power block that it needs is known.

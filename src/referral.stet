@@ -7,7 +7,8 @@ part proofs/referral
 
 pub const max_trips = 3
 
-// Five weeks is the longest gap between monthly visits, such as on each first Tuesday.
+// Five weeks is the longest gap between monthly visits, such as on each first Tuesday. They're
+// counted from the soonest arrival, so a caller who can't reach one visit is told of the next.
 const search_minutes = 35 * minutes_per_day
 
 pub data Query { area: Text, services: List<Text>, earliest_departure: Minute }
@@ -195,13 +196,9 @@ fn first_trip_to_site(directory: Directory, query: Query, clinic: Size, site: Si
   travel = try place.travel_minutes.get(query.area)
   schedule = directory.schedule_at(directory.clinics[clinic], place)
   known_until = directory.valid_until.minute
-  search_end = min(query.earliest_departure + search_minutes, known_until)
-  arrival = try schedule.find_minute(
-    query.services,
-    query.earliest_departure + travel,
-    search_end,
-    wanted: true,
-  )
+  soonest = query.earliest_departure + travel
+  search_end = min(soonest + search_minutes, known_until)
+  arrival = try schedule.find_minute(query.services, soonest, search_end, wanted: true)
   too_late = schedule.find_minute(
     query.services,
     arrival,
