@@ -5,6 +5,7 @@ import io
 import net
 import settings
 import tasks
+import time
 
 const area_count = 4_500
 const clinic_count = 5_000
@@ -73,6 +74,64 @@ fn timed(label: Str, work: fn()) {
   Console.print("{label}: {Clock.monotonic() - start}")
 }
 
+// What an operator may leave in the file once it's over.
+type History = nothing | power_cuts
+
+// Returns ten years of a daily entry, all before 2090, each followed by a comma.
+fn past(entry: fn(time.Date) -> Text) -> Text {
+  List.filled_by(3650, day => "{entry(time.Date.from_day_number(40_000 + day))},").join("")
+}
+
+fn period_json(date: time.Date) -> Text {
+  "\{\"from\":\"{date}T10:00\",\"until\":\"{date}T12:00\"}"
+}
+
+// Its one area is named after the history, so that a reply shows when it's loaded.
+fn save_directory_with(history: History) {
+  area = history.name.replace("_", "-")
+  cuts = if history == :power_cuts { past(period_json) } else { "" }
+  clinic = """
+    \{"name":"Clinic","sites":[\{
+      "travel_minutes":\{"{area}":10},"power_block":"block-0","needs_power":["xray"],"sessions":[
+      \{"services":["xray"],"dates":["2090-01-02"],"opens":"00:00","closes":"24:00"},
+      \{"services":["dentist"],"days":["fri"],"opens":"08:00","closes":"12:00"}]}]}
+    """
+  io.save(
+    "clinics.json",
+    """
+      \{"valid_until":"2091-01-01T00:00","services":["xray","dentist"],"areas":["{area}"],
+      "power_cuts":\{{block_json(0).replace("[", "[{cuts}")}},
+      "clinics":[{List.filled(30, clinic).join(",")}]}
+      """,
+  )
+}
+
+// Returns the best of many tries, which a busy machine hardly changes.
+fn fruitless_search_time(socket: net.Socket, history: History) -> Duration {
+  save_directory_with(history)
+  area = history.name.replace("_", "-")
+  deadline = Clock.monotonic() + 30s
+  while ask(socket, 7, area, "xray").starts_with("ERROR") and Clock.monotonic() < deadline {
+    _ = tasks.sleep(100ms)
+  }
+
+  var best = 30s
+  for _ in 0..30 {
+    start = Clock.monotonic()
+    check_reply(ask(socket, 8, area, "xray,dentist"), "OK 8 0\n")
+    best = min(best, Clock.monotonic() - start)
+  }
+
+  best
+}
+
+// One slow search holds up every console, so a search mustn't slow down as the file gets older.
+fn check_history_is_cheap(socket: net.Socket) {
+  times = History.all.map(history => (history, fruitless_search_time(socket, history)))
+  Console.print("a fruitless search after ten years of: {times}")
+  if times.any(((_, taken)) => taken > times[0].1 * 5) { panic("the past slows a search down") }
+}
+
 fn main() {
   program = Env.get("PROGRAM") else panic("PROGRAM isn't set")
   port = settings.port("PORT") else panic("PORT isn't set")
@@ -127,6 +186,9 @@ fn main() {
   }
 
   check_reply(ask(socket, 6, "area-99", "nurse"), "STALE 6 3\n")
+  io.remove("clinics.json")
+
+  check_history_is_cheap(socket)
 
   if exec.stop(server, :term, 10s) is not :exited(0) { panic("the server didn't stop cleanly") }
 }
