@@ -75,7 +75,7 @@ fn timed(label: Str, work: fn()) {
 }
 
 // What an operator may leave in the file once it's over.
-type History = nothing | power_cuts
+type History = nothing | power_cuts | closures | dates | sessions
 
 // Returns ten years of a daily entry, all before 2090, each followed by a comma.
 fn past(entry: fn(time.Date) -> Text) -> Text {
@@ -86,14 +86,22 @@ fn period_json(date: time.Date) -> Text {
   "\{\"from\":\"{date}T10:00\",\"until\":\"{date}T12:00\"}"
 }
 
+fn visit_json(date: time.Date) -> Text {
+  "\{\"services\":[\"xray\"],\"dates\":[\"{date}\"],\"opens\":\"08:00\",\"closes\":\"12:00\"}"
+}
+
 // Its one area is named after the history, so that a reply shows when it's loaded.
 fn save_directory_with(history: History) {
   area = history.name.replace("_", "-")
   cuts = if history == :power_cuts { past(period_json) } else { "" }
+  closures = if history == :closures { past(period_json) } else { "" }
+  dates = if history == :dates { past(date => "\"{date}\"") } else { "" }
+  sessions = if history == :sessions { past(visit_json) } else { "" }
   clinic = """
-    \{"name":"Clinic","sites":[\{
+    \{"name":"Clinic","closures":[{closures.trim_suffix(",")}],"sites":[\{
       "travel_minutes":\{"{area}":10},"power_block":"block-0","needs_power":["xray"],"sessions":[
-      \{"services":["xray"],"dates":["2090-01-02"],"opens":"00:00","closes":"24:00"},
+      {sessions}
+      \{"services":["xray"],"dates":[{dates}"2090-01-02"],"opens":"00:00","closes":"24:00"},
       \{"services":["dentist"],"days":["fri"],"opens":"08:00","closes":"12:00"}]}]}
     """
   io.save(
