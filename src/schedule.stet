@@ -147,6 +147,31 @@ fn next_edge(at: Int, from: Int, until: Int, limit: Int) -> Int {
   next
 }
 
+// Leaves out the dates that aren't in from..until, and any session that then has no days.
+fn sessions_within(sessions: [Session], from: Int, until: Minute) -> List<Session> {
+  require from >= 0
+  claim every at in from..until {
+    every service: Text {
+      is_in_session(result, service, at) == is_in_session(sessions, service, at)
+    }
+  }
+
+  (first_day, last_day) = (from / minutes_per_day, until / minutes_per_day)
+  var kept = List<Session>()
+  for done, session in sessions {
+    invariant every at in from..until {
+      every service: Text {
+        is_in_session(kept, service, at) == is_in_session(sessions[..done], service, at)
+      }
+    }
+
+    dates = session.dates.filter(date => first_day <= date.day_number() <= last_day)
+    if session.days.size > 0 or dates.size > 0 { kept.push(Session { ..session, dates }) }
+  }
+
+  kept
+}
+
 // Returns the first minute in from..until at which `provides_all` is `wanted`.
 pub fn Schedule.find_minute(
   self,
@@ -162,13 +187,23 @@ pub fn Schedule.find_minute(
 
   claim every skipped in from..(result else until) { @is_available(services, skipped) != wanted }
 
+  // Each step goes through the whole schedule, which may have years of entries that don't matter.
+  sessions = sessions_within(@sessions, from, until)
+  closures =
+    @closures.filter(closure => closure.from.minute < until and from < closure.until.minute)
+  power_cuts = @power_cuts.filter(cut => cut.from.minute < until and from < cut.until.minute)
+  relevant = Schedule { sessions, closures, power_cuts, needs_power: @needs_power }
+  prove every minute in from..until {
+    relevant.is_available(services, minute) == @is_available(services, minute)
+  }
+
   var at = from
   while at < until {
     // Nothing changes between two stops of this loop, so it has ruled out every earlier minute.
     invariant every skipped in from..min(at, until) { @is_available(services, skipped) != wanted }
 
-    if @provides_all(services, at) == wanted { return at }
-    at = @next_change(at)
+    if relevant.provides_all(services, at) == wanted { return at }
+    at = relevant.next_change(at)
   }
 
   none

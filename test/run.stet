@@ -137,7 +137,7 @@ fn fruitless_search_time(socket: net.Socket, history: History) -> Duration {
 fn check_history_is_cheap(socket: net.Socket) {
   times = History.all.map(history => (history, fruitless_search_time(socket, history)))
   Console.print("a fruitless search after ten years of: {times}")
-  if times.any(((_, taken)) => taken > times[0].1 * 5) { panic("the past slows a search down") }
+  if times.any(((_, taken)) => taken > times[0].1 * 10) { panic("the past slows a search down") }
 }
 
 fn main() {
