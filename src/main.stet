@@ -29,6 +29,11 @@ fn next_datagram(socket: net.Socket) -> tasks.Next<Datagram> {
     last Udp.receive returned :ok(_, sender) and sender == datagram.sender
   }
 
+  // What arrives is passed on as it is, so a reply's size is judged by the real request's.
+  claim every Udp.receive(_, received, _) returned outcome {
+    if outcome is :ok(_, _) { result is :ok(datagram) and datagram.bytes == received }
+  }
+
   var bytes = List<u8>()
   match Udp.receive(socket, edit bytes, protocol.max_request_size) {
     :ok(_, sender) => :ok(Datagram { sender, bytes })

@@ -68,6 +68,14 @@ test "a request may have 1,200 bytes, and no more" {
   })
 }
 
+test "a request that isn't padded gets only a short error" {
+  with_server(() => {
+    udp_connect_to("console", 8090)
+    request = "FIND 1 river nurse now".pad_end(each(0, 399))
+    expect write_bytes("console", request, 1s).bytes().utf8_lossy() == "ERROR 1 too-short\n"
+  })
+}
+
 test "nothing that a caller asked for is logged or saved" {
   with_server(() => {
     since = checkpoint()
