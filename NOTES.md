@@ -6,9 +6,17 @@
   same goes for a stop or an address. Whoever writes the directory has to choose discreet ones.
 - **Are two entries with the same name one clinic?** They're taken as two, since real clinics share
   names. So a clinic that's listed twice may be offered twice, and a closure covers only its entry.
+  With two "Hill Clinic" entries for one area, and one closed, a caller is still sent to "Hill
+  Clinic" that day, and the address that tells them apart may not fit. The alternative is to refuse
+  a directory in which two entries with the same name and stop serve the same area.
+- **Should "none found" say how far the search went?** `OK <id> 0` is the reply both when no clinic
+  has the services and when the search ran out: at `valid_until`, even if that's tonight, or after
+  five weeks, as in a two-month closure. The alternative is to add the search's end to the reply.
 - **Should an option leave time to spare?** The spec asks only about the arrival time, so an arrival
   one minute before a queue cutoff, a closure or a power cut is offered. If it has room, the message
-  says "Be there before" that time, so that the counselor can judge.
+  says "Be there before" that time, so that the counselor can judge. "Tshiṱavha Community Health
+  Centre" has room for neither that nor "Leave at", so the counselor sees only "arrive … 15:59" for
+  a door that shuts at 16:00. The alternatives are a margin, or sending the console those times too.
 - **Do taxis run at every hour?** Travel times have no hours, so an option may mean leaving at 04:00.
 - **Is sooner always better than nearer?** Options are ranked by arrival time, and then by travel
   time. So a far clinic that opens at 07:00 comes before a near one that opens at 07:30.

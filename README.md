@@ -86,8 +86,9 @@ Fields with * may be left out. A period includes its `from`, and not its `until`
   before" is the first minute after the arrival at which a requested service stops.
 - A message has only fixed words, the trip's date and times, and the clinic's name, stop, address
   and phone number. So it names a service only if one of those four does.
-- The server tries to send one reply to each request that it handles, and only to its sender. No
-  reply is over three times the size of its request, or over 1,200 bytes.
+- A datagram is read just as it arrived. The server tries to send one reply to each request that it
+  handles, and only to its sender. No reply is over three times the size of its request, or over
+  1,200 bytes.
 
 **Checked by the compiler:** the code that sees requests can't log, print or save anything. The
 program writes no files, and sends no datagrams but those replies.
@@ -101,9 +102,12 @@ with the code, which are only tested: the GSM alphabet, and the spelling of the 
 
 **Only tested:** decoding the file, accepting a good one, refusing its other mistakes (such as a
 misspelled name, or a mobile clinic at two stops at once), breaking ties, dropping a datagram that's
-too long, reloading, when answers become stale, starting and stopping. Random directories are
-compared, from their JSON to the reply, with a model that tries every minute. They have mobile
-rounds, two areas, names up to the limit in several alphabets, and more than five weeks of schedule.
+too long, handing each one to a worker, reloading, when answers become stale, starting and stopping.
+Random directories are compared, from their JSON to the reply, with a model that tries every minute.
+They have mobile rounds, two areas, names up to the limit in several alphabets, and more than five
+weeks of schedule.
 
-With 5,000 clinics, the server used about 60 MB and answered about 3,000 requests a second. A search
-that found nothing took 7 ms for an area with 100 clinics, and 0.3 s for one with all 5,000.
+With 5,000 clinics, the server used about 70 MB and answered about 4,000 requests a second. A search
+that found nothing took 10 ms for an area with 100 clinics, and 0.5 s for one with all 5,000.
+Keeping a year of old power cuts hardly changed those searches, but brought it down to 1,500
+requests a second and took 120 MB.
