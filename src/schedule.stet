@@ -193,6 +193,8 @@ pub fn Schedule.find_minute(
     @closures.filter(closure => closure.from.minute < until and from < closure.until.minute)
   power_cuts = @power_cuts.filter(cut => cut.from.minute < until and from < cut.until.minute)
   relevant = Schedule { sessions, closures, power_cuts, needs_power: @needs_power }
+
+  // Leaving the rest out changes no answer.
   prove every minute in from..until {
     relevant.is_available(services, minute) == @is_available(services, minute)
   }
