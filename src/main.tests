@@ -24,12 +24,14 @@ const sample = `
   `
 
 // The scenario starts just before 08:00 on Wednesday 6 January, local time.
-fn with_server(scenario: fn()) {
+fn with_server(scenario: fn()) { with_server_on(sample, scenario) }
+
+fn with_server_on(file: Str, scenario: fn()) {
   start = time.parse("2027-01-06T05:59:01Z") else panic("that's a timestamp")
   scenarios.run(
     main,
     settings: ["--listen", "127.0.0.1:8090", "--directory", "clinics.json"],
-    files: [("clinics.json", sample)],
+    files: [("clinics.json", file)],
     () => {
       move_clock(start - Clock.now())
       scenario()
@@ -184,5 +186,63 @@ test "a run of edits that all get loaded never makes an answer stale" {
 
     wait(1m)
     expect ask("FIND 1 river nurse now").starts_with("OK 1 1\n{after_closure}")
+  })
+}
+
+const demo_bytes: [u8] = embed "../demo/clinics.json"
+const demo = demo_bytes.utf8_lossy()
+const riverside = "Riverside Health Centre"
+
+// Starts the server on a file that it has to refuse, and returns its log.
+fn refusal_of(file: Str) -> Text {
+  var log = ""
+  scenarios.run(main, autostart: false, files: [("bad.json", file)], () => {
+    refused = run_command("--listen 127.0.0.1:8090 --directory bad.json")
+    expect refused.exit_code == 2
+    log = refused.stderr
+  })
+
+  log
+}
+
+fn with_riverside_closed(from: Str, until: Str) -> Text {
+  closures = "\"closures\": [\{ \"from\": \"{from}\", \"until\": \"{until}\" }]"
+  demo.replace(`"phone"`, "{closures}, \"phone\"")
+}
+
+const both_wards = `"ward-12": 45, "ward-15": 70`
+
+// The demo with Riverside closed on 9 January, and then a copy of its entry that isn't.
+fn with_copy(name: Str, original_areas: Str = both_wards, copy_areas: Str = both_wards) -> Text {
+  entries = demo.cut_text(`"clinics": [`).1 else panic("the demo has clinics")
+  entry = entries.cut_text("\n    },").0.replace(riverside, name).replace(both_wards, copy_areas)
+  with_riverside_closed("2030-01-09T00:00", "2030-01-10T00:00")
+    .replace(both_wards, original_areas)
+    .replace("\n  ]\n}", ", {entry} }] }")
+}
+
+test "the server doesn't start if an area has two entries with the same name" {
+  name = each(riverside, "riverside  health centre", "Mobile Clinic 2 at Valley Store")
+  log = refusal_of(with_copy(name))
+  expect log.contains(name) and (log.contains("ward-12") or log.contains("ward-15"))
+  expect name.starts_with("Mobile") or log.contains(riverside)
+}
+
+test "an edit that lists a clinic twice makes the answers stale" {
+  with_server_on(demo, () => {
+    wait(5s)
+    since = checkpoint()
+    write_file("clinics.json", with_copy(riverside))
+    wait(3s)
+    expect ask("FIND 1 ward-12 xray 2030-01-09T08:00").starts_with("STALE 1 1\n")
+    expect since.was_logged(riverside) and since.was_logged("ward-12")
+  })
+}
+
+test "entries that share no area may share a name" {
+  with_server_on(with_copy(riverside, `"ward-12": 45`, `"ward-15": 70`), () => {
+    expect ask("FIND 2 ward-12 xray 2030-01-09T08:00")
+      == "OK 2 1\nRiverside Health Centre: arrive Mon 14 Jan 2030 08:00. Leave at 07:15. "
+        + "Be there before 13:00. 12 Main Road. Tel 047 555 0100\n"
   })
 }
