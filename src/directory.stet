@@ -48,6 +48,7 @@ pub type Directory {
   pub readonly clinics: List<Clinic>,
 }
   claim every clinic in @clinics { is_usable(clinic, @power_cuts) }
+  claim has_no_namesakes(@clinics)
 
 // No name will have to be cut, and no power cut can be missed for want of a block.
 pub spec fn is_usable(clinic: Clinic, power_cuts: Map<Text, List<PowerCut>>) -> Bool {
@@ -58,6 +59,26 @@ pub spec fn is_usable(clinic: Clinic, power_cuts: Map<Text, List<PowerCut>>) -> 
 
 pub spec fn has_known_block(site: Site, power_cuts: Map<Text, List<PowerCut>>) -> Bool {
   if site.power_block is some(block) { power_cuts.has(block) } else { site.needs_power.is_empty() }
+}
+
+// What a message calls the site, without its spaces, and with A to Z as a to z.
+pub spec fn compared_name(clinic: Clinic, site: Site) -> [u8] {
+  wording.place_spelling(clinic.name, site.stop).replace(" ", "").lower_ascii()
+}
+
+spec fn goes_by(clinic: Clinic, name: [u8], area: Str) -> Bool {
+  any site in clinic.sites { compared_name(clinic, site) == name and site.travel_minutes.has(area) }
+}
+
+// A closure covers only its own entry, so in each area, a name has to mean just one.
+pub spec fn has_no_namesakes(clinics: [Clinic]) -> Bool {
+  every i, clinic in clinics {
+    every site in clinic.sites {
+      every area, _ in site.travel_minutes {
+        every j, other in clinics { i == j or not goes_by(other, compared_name(clinic, site), area) }
+      }
+    }
+  }
 }
 
 // What's wrong with a file that has the right shape.

@@ -1,5 +1,5 @@
 // Chooses the few trips that get a caller seen soonest.
-import ./directory { Clinic, Directory, Site }
+import ./directory { Clinic, Directory, Site, compared_name }
 import ./local_time { Minute, minutes_per_day }
 import ./schedule { is_closed, is_cut, is_in_session }
 
@@ -104,6 +104,24 @@ pub spec fn are_best(directory: Directory, query: Query, trips: [Trip]) -> Bool 
         }
       }
     }
+}
+
+// Two callers from one area who are given the same name are sent to the same entry, whatever they
+// need and whenever they ask.
+pub proof fn one_name_is_one_entry(
+  directory: Directory,
+  query: Query,
+  trip: Trip,
+  other_query: Query,
+  other_trip: Trip,
+) {
+  require is_sound(directory, query, trip), is_sound(directory, other_query, other_trip)
+  require query.area == other_query.area
+
+  spec one = directory.clinics[trip.clinic]
+  spec other = directory.clinics[other_trip.clinic]
+  claim trip.clinic == other_trip.clinic
+    or compared_name(one, one.sites[trip.site]) != compared_name(other, other.sites[other_trip.site])
 }
 
 // The sooner arrival is better, and then the shorter ride.

@@ -13,7 +13,7 @@ part proofs/wording
 const longest_arrival = LocalTime { minute: 9 * minutes_per_day }
 
 // The claims are stated in the next six terms, which the code doesn't use.
-spec fn place_spelling(name: Str, stop: Label?) -> [u8] {
+pub spec fn place_spelling(name: Str, stop: Label?) -> [u8] {
   if stop is some(place) { name.bytes + " at " + place } else { name.bytes }
 }
 
