@@ -4,11 +4,6 @@
 - **May a clinic's name give away what a caller needs?** "Riverside hiv-test Centre" is loaded and
   sent whole, since the spec forbids cutting a name, and refusing it would hide a real clinic. The
   same goes for a stop or an address. Whoever writes the directory has to choose discreet ones.
-- **Are two entries with the same name one clinic?** They're taken as two, since real clinics share
-  names. So a clinic that's listed twice may be offered twice, and a closure covers only its entry.
-  With two "Hill Clinic" entries for one area, and one closed, a caller is still sent to "Hill
-  Clinic" that day, and the address that tells them apart may not fit. The alternative is to refuse
-  a directory in which two entries with the same name and stop serve the same area.
 - **Should "none found" say how far the search went?** `OK <id> 0` is the reply both when no clinic
   has the services and when the search ran out: at `valid_until`, even if that's tonight, or after
   five weeks, as in a two-month closure. The alternative is to add the search's end to the reply.
@@ -34,6 +29,7 @@
    trip's date and times, and the clinic's name, stop, address and phone number as the directory
    gives them. So it names a service only if one of those four does.
 8. Nobody can use the server to flood someone else with large replies.
+9. No area's callers are sent to two clinic entries by the same name.
 
 ## Other rules
 - A caller who would arrive before the services start, or during a closure or a power cut, is told

@@ -69,6 +69,12 @@ refuses a file with an unknown name or another mistake, and logs what's wrong.
 
 Fields with * may be left out. A period includes its `from`, and not its `until`.
 
+A closure covers only its own entry, so a file is refused if sites of two entries serve the same area
+and are called the same. A site is called by its clinic's name, followed by " at " and its stop if it
+has one. Those are compared with spaces removed and A to Z taken as a to z, **and nothing cleverer**:
+"St Mary's" and "St. Mary's", or "É" and "é", count as different. Sites that share no area may share
+a name.
+
 ## What's proved, and what isn't
 **Proved,** for any loaded directory, any datagram and any time on the clock:
 - A datagram that isn't a request gets no reply, and a bad request gets the error for its first
@@ -82,6 +88,8 @@ Fields with * may be left out. A period includes its `from`, and not its `until`
 - Each line after the first is the message of one of those trips. It fits one text message, and
   begins with the clinic's whole name, the stop, the date and the arrival time. A directory can't be
   loaded unless those fit with any date, and every power block that it needs is known.
+- No area's callers are sent to two entries by the same name, as names are compared above. That
+  check refuses no other directory.
 - A detail is left out only if it doesn't fit whole. "Leave at" is the trip's departure. "Be there
   before" is the first minute after the arrival at which a requested service stops.
 - A message has only fixed words, the trip's date and times, and the clinic's name, stop, address

@@ -67,7 +67,9 @@ pub spec fn compared_name(clinic: Clinic, site: Site) -> [u8] {
 }
 
 spec fn goes_by(clinic: Clinic, name: [u8], area: Str) -> Bool {
-  any site in clinic.sites { compared_name(clinic, site) == name and site.travel_minutes.has(area) }
+  any site in clinic.sites {
+    compared_name(clinic, site) == name and site.travel_minutes.has(area)
+  }
 }
 
 // A closure covers only its own entry, so in each area, a name has to mean just one.
@@ -75,7 +77,9 @@ pub spec fn has_no_namesakes(clinics: [Clinic]) -> Bool {
   every i, clinic in clinics {
     every site in clinic.sites {
       every area, _ in site.travel_minutes {
-        every j, other in clinics { i == j or not goes_by(other, compared_name(clinic, site), area) }
+        every j, other in clinics {
+          i == j or not goes_by(other, compared_name(clinic, site), area)
+        }
       }
     }
   }
@@ -94,6 +98,7 @@ pub type Problem =
   | name_too_long
   | unnamed_stop
   | two_places_at_once(Text, Text)
+  | namesake(place: Text, area: Text, other_clinic: Text)
   | hours_out_of_order
   | ends_before_start(LocalTime)
 
@@ -113,6 +118,8 @@ pub Problem is Shown {
       :name_too_long => "its name and stop leave no room in a text message for the date and time"
       :unnamed_stop => "a clinic with several sites needs a stop name for each"
       :two_places_at_once(first, second) => "it can't be at {first} and {second} at the same time"
+      :namesake(place, area, other) =>
+        "{area} has two entries that are called {place}: this one, and the earlier {other}"
       :hours_out_of_order => "a session needs opens < queue_cutoff <= closes"
       :ends_before_start(from) => "the period from {from} has to end after it starts"
     }
@@ -146,6 +153,8 @@ pub fn Directory.of(take draft: Draft) -> Directory {
     }
   }
 
+  check_names(draft.clinics)
+
   for block, cuts in draft.power_cuts {
     for cut in cuts {
       check_period(cut.from, cut.until) catch problem {
@@ -173,6 +182,101 @@ fn Draft.check_clinic(self, clinic: Clinic) {
     if closure.services is some(services) {
       @check_services(services)
       if services.is_empty() { fail Problem.no_services }
+    }
+  }
+}
+
+fn name_key(clinic: Clinic, site: Site) -> Text {
+  claim result == compared_name(clinic, site)
+
+  wording.place_name(clinic, site).replace(" ", "").lower_ascii()
+}
+
+// A position in the clinics, and one in that clinic's sites.
+data Listing { clinic: Size, site: Size }
+
+spec fn is_called(clinics: [Clinic], listing: Listing, name: [u8]) -> Bool {
+  clinic = clinics.get(listing.clinic) else return false
+  clinic.sites.get(listing.site) is some(site) and compared_name(clinic, site) == name
+}
+
+spec fn serves(clinics: [Clinic], listing: Listing, area: Str) -> Bool {
+  clinic = clinics.get(listing.clinic) else return false
+  clinic.sites.get(listing.site) is some(site) and site.travel_minutes.has(area)
+}
+
+spec fn are_apart(clinics: [Clinic], listings: [Listing]) -> Bool {
+  every one in listings {
+    every other in listings {
+      every area: Text {
+        one.clinic == other.clinic
+          or not (serves(clinics, one, area) and serves(clinics, other, area))
+      }
+    }
+  }
+}
+
+// Most names are used once, and going through those sites' areas would nearly double a load's time.
+fn check_names(clinics: [Clinic]) {
+  claim succeeds == has_no_namesakes(clinics)
+
+  by_name = listings_by_name(clinics)
+  for _, listings in by_name {
+    if listings.size > 1 { check_areas_are_apart(clinics, listings) }
+  }
+
+  prove every _, listings in by_name { are_apart(clinics, listings) }
+}
+
+fn listings_by_name(clinics: [Clinic]) -> Map<Text, List<Listing>> {
+  claim every name, listings in result {
+    every listing in listings { is_called(clinics, listing, name) }
+  }
+
+  claim every i, clinic in clinics {
+    every j, site in clinic.sites {
+      any name, listings in result {
+        name == compared_name(clinic, site) and listings.has(Listing { clinic: i, site: j })
+      }
+    }
+  }
+
+  var by_name = Map<Text, List<Listing>>()
+  for i, clinic in clinics {
+    for j, site in clinic.sites {
+      by_name.get_or_insert(name_key(clinic, site), []).push(Listing { clinic: i, site: j })
+    }
+  }
+
+  by_name
+}
+
+// Two sites of one entry may share an area, since its closures cover both.
+fn check_areas_are_apart(clinics: [Clinic], listings: [Listing]) {
+  claim succeeds == are_apart(clinics, listings)
+
+  var served_by = Map<Text, Size>()
+  for done, listing in listings {
+    invariant every earlier in listings[..done] {
+      every area: Text {
+        if serves(clinics, earlier, area) { served_by.get(area) == earlier.clinic }
+      }
+    }
+
+    invariant every area, entry in served_by {
+      any earlier in listings { earlier.clinic == entry and serves(clinics, earlier, area) }
+    }
+
+    clinic = clinics[listing.clinic]
+    site = clinic.sites[listing.site]
+    for area, _ in site.travel_minutes {
+      first = served_by.get_or_insert(area, listing.clinic)
+      if first != listing.clinic {
+        fail Mistake {
+          clinic_or_block: clinic.name,
+          problem: :namesake(wording.place_name(clinic, site), area, clinics[first].name),
+        }
+      }
     }
   }
 }

@@ -1,4 +1,4 @@
-import ./helpers { session, site, visit }
+import ./helpers { clinic, directory_of, session, site, visit }
 
 const good = `
   {
@@ -108,4 +108,13 @@ test "a name that would have to be cut is refused" {
     `"travel_minutes"`,
     "\"stop\": \"{"ê".repeat(25)}\", \"travel_minutes\"",
   ) fails Mistake { problem: :name_too_long, .. }
+}
+
+test "one entry may list a stop twice, but two entries may not" {
+  school = Site { ..site(10, []), stop: "School" }
+  expect directory_of([clinic("Van", [school, school])]) succeeds
+  expect directory_of([clinic("Van", [school]), clinic("VAN", [school])]) fails Mistake {
+    clinic_or_block: "VAN",
+    problem: :namesake("VAN at School", "river", "Van"),
+  }
 }

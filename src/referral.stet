@@ -121,7 +121,8 @@ pub proof fn one_name_is_one_entry(
   spec one = directory.clinics[trip.clinic]
   spec other = directory.clinics[other_trip.clinic]
   claim trip.clinic == other_trip.clinic
-    or compared_name(one, one.sites[trip.site]) != compared_name(other, other.sites[other_trip.site])
+    or compared_name(one, one.sites[trip.site])
+      != compared_name(other, other.sites[other_trip.site])
 }
 
 // The sooner arrival is better, and then the shorter ride.

@@ -55,12 +55,18 @@ pub spec fn full_spelling(
   text
 }
 
-// The part of a message that's never shortened. A mobile clinic can't be found without its stop.
+// What a message calls the site. A mobile clinic can't be found without its stop.
+pub fn place_name(clinic: Clinic, site: Site) -> Text {
+  claim result == place_spelling(clinic.name, site.stop)
+
+  if site.stop is some(stop) { "{clinic.name} at {stop}" } else { clinic.name }
+}
+
+// The part of a message that's never shortened.
 fn essentials(clinic: Clinic, site: Site, arrival: LocalTime) -> Text {
   claim result == opening(clinic.name, site.stop, arrival.minute)
 
-  place = if site.stop is some(stop) { " at {stop}" } else { "" }
-  "{clinic.name}{place}: arrive {arrival.date_in_words()} {arrival.clock()}."
+  "{place_name(clinic, site)}: arrive {arrival.date_in_words()} {arrival.clock()}."
 }
 
 // Whether the names leave room for any date and time.

@@ -97,19 +97,20 @@ fn save_directory_with(history: History) {
   closures = if history == :closures { past(period_json) } else { "" }
   dates = if history == :dates { past(date => "\"{date}\"") } else { "" }
   sessions = if history == :sessions { past(visit_json) } else { "" }
-  clinic = """
-    \{"name":"Clinic","closures":[{closures.trim_suffix(",")}],"sites":[\{
+  fields = """
+    "closures":[{closures.trim_suffix(",")}],"sites":[\{
       "travel_minutes":\{"{area}":10},"power_block":"block-0","needs_power":["xray"],"sessions":[
       {sessions}
       \{"services":["xray"],"dates":[{dates}"2090-01-02"],"opens":"00:00","closes":"24:00"},
-      \{"services":["dentist"],"days":["fri"],"opens":"08:00","closes":"12:00"}]}]}
+      \{"services":["dentist"],"days":["fri"],"opens":"08:00","closes":"12:00"}]}]
     """
+  clinics = List.filled_by(30, i => "\{\"name\":\"Clinic {i}\",{fields}}")
   io.save(
     "clinics.json",
     """
       \{"valid_until":"2091-01-01T00:00","services":["xray","dentist"],"areas":["{area}"],
       "power_cuts":\{{block_json(0).replace("[", "[{cuts}")}},
-      "clinics":[{List.filled(30, clinic).join(",")}]}
+      "clinics":[{clinics.join(",")}]}
       """,
   )
 }
@@ -140,15 +141,60 @@ fn check_history_is_cheap(socket: net.Socket) {
   if times.any(((_, taken)) => taken > times[0].1 * 10) { panic("the past slows a search down") }
 }
 
-fn main() {
-  program = Env.get("PROGRAM") else panic("PROGRAM isn't set")
-  port = settings.port("PORT") else panic("PORT isn't set")
-  save_directory(closures: "")
+// Returns once the server has loaded clinics.json.
+fn start_server(program: Str, port: net.Port) -> exec.Child {
   command =
     exec.any_program(program, ["--listen", "127.0.0.1:{port}", "--directory", "clinics.json"])
   :started(server) = exec.start(command, exec.Start { output: :pipe, error: :inherit })
     else panic("the server didn't start")
   if Exec.stream(server, :output)?.next() is none { panic("the server didn't start") }
+  server
+}
+
+fn stop_server(server: exec.Child) {
+  if exec.stop(server, :term, 10s) is not :exited(0) { panic("the server didn't stop cleanly") }
+}
+
+// Each clinic has areas of its own, so they may share names. Returns the best of a few tries.
+fn load_time(program: Str, port: net.Port, name_count: Int) -> Duration {
+  areas = List.filled_by(clinic_count * 10, i => "\"area-{i}\"")
+  clinics = List.filled_by(clinic_count, i => {
+    travel = areas[i * 10..(i + 1) * 10].map(area => "{area}:10").join(",")
+    """
+      \{"name":"Clinic {i % name_count}",
+      "sites":[\{"travel_minutes":\{{travel}},"needs_power":[],"sessions":[]}]}
+      """
+  })
+
+  io.save(
+    "clinics.json",
+    """
+      \{"valid_until":"2091-01-01T00:00","services":[],"areas":[{areas.join(",")}],
+      "clinics":[{clinics.join(",")}]}
+      """,
+  )
+  var best = 30s
+  for _ in 0..5 {
+    start = Clock.monotonic()
+    server = start_server(program, port)
+    best = min(best, Clock.monotonic() - start)
+    stop_server(server)
+  }
+
+  best
+}
+
+fn check_shared_names_are_cheap(program: Str, port: net.Port) {
+  (different, same) = (load_time(program, port, clinic_count), load_time(program, port, 1))
+  Console.print("loading clinics with different names: {different}, and with one name: {same}")
+  if same > different * 5 { panic("shared names slow a load down") }
+}
+
+fn main() {
+  program = Env.get("PROGRAM") else panic("PROGRAM isn't set")
+  port = settings.port("PORT") else panic("PORT isn't set")
+  save_directory(closures: "")
+  server = start_server(program, port)
 
   timed("40 consoles, 25 requests each", () => {
     _ = tasks.map_index(40, console => {
@@ -197,6 +243,7 @@ fn main() {
   io.remove("clinics.json")
 
   check_history_is_cheap(socket)
+  stop_server(server)
 
-  if exec.stop(server, :term, 10s) is not :exited(0) { panic("the server didn't stop cleanly") }
+  check_shared_names_are_cheap(program, port)
 }
