@@ -246,3 +246,29 @@ test "entries that share no area may share a name" {
         + "Be there before 13:00. 12 Main Road. Tel 047 555 0100\n"
   })
 }
+
+test "a note gives the warning that a message had no room for" {
+  with_server_on(demo, () => {
+    expect ask("FIND 3 ward-12 hiv-test 2030-01-09T08:00") == """
+      OK 3 3
+      Riverside Health Centre: arrive Wed 9 Jan 2030 08:45. Leave at 08:00. Be there before 14:00. 12 Main Road. Tel 047 555 0100
+      Mobile Clinic 2 at Hilltop School: arrive Wed 9 Jan 2030 09:00. Leave at 08:40. Be there before 11:00.
+      Tshiṱavha Clinic: arrive Thu 10 Jan 2030 08:00. Leave at 07:45.
+      NOTE 3 Be there before 16:00.
+
+      """
+  })
+}
+
+test "a long name can't hide that the door is about to shut" {
+  with_server_on(demo.replace("Tshiṱavha Clinic", "Tshiṱavha Community Health Centre"), () => {
+    expect ask("FIND 4 ward-12 hiv-test 2030-01-10T15:44") == """
+      OK 4 3
+      Tshiṱavha Community Health Centre: arrive Thu 10 Jan 2030 15:59.
+      Riverside Health Centre: arrive Fri 11 Jan 2030 07:00. Leave at 06:15. Be there before 14:00. 12 Main Road. Tel 047 555 0100
+      Mobile Clinic 2 at Hilltop School: arrive Wed 6 Feb 2030 09:00. Leave at 08:40. Be there before 11:00.
+      NOTE 1 Leave at 15:44. Be there before 16:00.
+
+      """
+  })
+}
