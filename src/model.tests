@@ -173,24 +173,40 @@ fn World.details(self, visit: Visit) -> List<Text> {
   optional.filter_map(detail => detail)
 }
 
-fn World.message(self, visit: Visit) -> Text {
+// Returns the message, and the sentences of its note.
+fn World.wording(self, visit: Visit) -> (Text, List<Text>) {
   provider = @providers[visit.provider]
   date = visit.arrival / day
   (month, number) = calendar(date)
   var text = title(provider.name, provider.places[visit.place])
   text.add(": arrive {day_names[date % 7]} {number} {month.name} {month.year}")
   text.add(" {clock(visit.arrival % day)}.")
+  var note = List<Text>()
   for detail in @details(visit) {
-    if fits("{text} {detail}") { text.add(" {detail}") }
+    if fits("{text} {detail}") {
+      text.add(" {detail}")
+    } else if detail.starts_with("Leave at") or detail.starts_with("Be there before") {
+      note.push(detail)
+    }
   }
 
-  text
+  (text, note)
 }
+
+fn World.message(self, visit: Visit) -> Text { @wording(visit).0 }
+
+fn World.note(self, visit: Visit) -> List<Text> { @wording(visit).1 }
 
 fn World.expected_reply(self) -> Text {
   if @request.departure() >= @end { return "ERROR 123456789 no-schedule\n" }
-  lines = @best_visits().map(visit => "{@message(visit)}\n")
-  "{if @is_stale { "STALE" } else { "OK" }} 123456789 {lines.size}\n{lines.join("")}"
+  visits = @best_visits()
+  var reply = "{if @is_stale { "STALE" } else { "OK" }} 123456789 {visits.size}\n"
+  for visit in visits { reply.add("{@message(visit)}\n") }
+  for i, visit in visits {
+    if @note(visit).size > 0 { reply.add("NOTE {i + 1} {@note(visit).join(" ")}\n") }
+  }
+
+  reply
 }
 
 // Returns the month, and the day of it.
@@ -547,6 +563,13 @@ fn World.hard_cases(self) -> List<(Text, Bool)> {
     ("every detail", kept.has([true, true, true, true])),
     ("no detail", kept.has([false, false, false, false])),
     ("a detail after one that's dropped", kept.any(each => not each[0] and each.has(true))),
+    ("a note with both sentences", visits.any(visit => @note(visit).size == 2)),
+    (
+      "a note with just a warning",
+      visits.any(visit => visit.stops_at is not none and @note(visit).size == 1),
+    ),
+    ("a note with no warning", visits.any(visit => visit.stops_at is none and @note(visit) != [])),
+    ("several notes", visits.count(visit => @note(visit) != []) > 1),
     ("a message of 280 bytes", visits.any(visit => @message(visit).size >= 280)),
   ]
 }

@@ -23,7 +23,7 @@ table Refusal     | code: Str {
   no_schedule     | "no-schedule"
 }
 
-// The claims are stated in the next ten terms, which the code doesn't use. `fields` are the words
+// The claims are stated in the next fourteen terms, which the code doesn't use. `fields` are the words
 // that follow a request's id.
 spec fn is_departure(word: [u8], now: LocalTime, departure: Minute) -> Bool {
   if word == "now" { return departure == now.minute }
@@ -85,14 +85,45 @@ spec fn is_message_of(line: [u8], directory: Directory, trip: Trip) -> Bool {
     and sms.is_one_text(line)
 }
 
+spec fn note_of(directory: Directory, trip: Trip) -> [u8] {
+  opaque
+  clinic = directory.clinics.get(trip.clinic) else return []
+  site = clinic.sites.get(trip.site) else return []
+  wording.note_spelling(clinic.name, site.stop, trip)
+}
+
+spec fn note_lines(directory: Directory, trips: [Trip]) -> [List<u8>] {
+  last = trips.last() else return []
+  earlier = note_lines(directory, trips[..trips.size - 1])
+  note = note_of(directory, last)
+  if note.size == 0 { earlier } else { earlier + ["NOTE " + signed_decimal(trips.size) + " " + note] }
+}
+
 // A console that splits the reply at line breaks finds the first line, then a message for each
-// trip, and nothing else.
+// trip, then their notes, and nothing else.
 spec fn lists(reply: [u8], first_line: [u8], directory: Directory, trips: [Trip]) -> Bool {
   lines = reply.parts('\n')
-  lines.size == trips.size + 2
+  lines.size >= trips.size + 2
     and lines[0] == first_line
     and (every i, trip in trips { is_message_of(lines[i + 1], directory, trip) })
-    and lines[trips.size + 1].size == 0
+    and lines[trips.size + 1..] == note_lines(directory, trips) + [[]]
+}
+
+// The counselor can read the sentence in the nth message, or in a note with that number.
+spec fn tells(lines: [List<u8>], n: Int, sentence: [u8]) -> Bool {
+  lines.get(n) is some(message) and message.contains(sentence)
+    or any line in lines {
+      line.starts_with("NOTE " + signed_decimal(n) + " ") and line.contains(sentence)
+    }
+}
+
+// However long the names are, the counselor knows when to leave and when it would be too late.
+spec fn tells_every_time(reply: [u8], trips: [Trip]) -> Bool {
+  lines = reply.parts('\n')
+  every i, trip in trips {
+    tells(lines, i + 1, wording.leave_spelling(trip))
+      and (trip.too_late is not some(end) or tells(lines, i + 1, wording.warning_spelling(trip, end)))
+  }
 }
 
 spec fn status_line(edition: Edition, id: [u8], count: Int) -> [u8] {
@@ -113,6 +144,7 @@ pub spec fn is_right_reply(edition: Edition, now: LocalTime, datagram: [u8], rep
     asks_for(fields, now, query) and any trips: List<Trip> {
       are_best(directory, query, trips)
         and lists(reply, status_line(edition, id, trips.size), directory, trips)
+        and tells_every_time(reply, trips)
     }
   }
 }
@@ -151,6 +183,7 @@ fn trips_reply(edition: Edition, id: Str, trips: [Trip]) -> Text {
   proved require not id.has('\n')
   spec first_line = status_line(edition, id, trips.size)
   claim lists(result, first_line, edition.directory.value, trips)
+  claim tells_every_time(result, trips)
   claim result.size <= first_line.size + 1 + 321 * trips.size
 
   directory = edition.directory.value

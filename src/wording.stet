@@ -12,7 +12,7 @@ part proofs/wording
 // Sat 10 Jan 1970. No date takes more room than one with two digits in its day.
 const longest_arrival = LocalTime { minute: 9 * minutes_per_day }
 
-// The claims are stated in the next six terms, which the code doesn't use.
+// The claims are stated in the next nine terms, which the code doesn't use.
 pub spec fn place_spelling(name: Str, stop: Label?) -> [u8] {
   if stop is some(place) { name.bytes + " at " + place } else { name.bytes }
 }
@@ -36,6 +36,14 @@ spec fn nearby_spelling(arrival: Minute, other: Minute) -> [u8] {
   clock + " on " + weekday_spelling(other)
 }
 
+pub spec fn leave_spelling(trip: Trip) -> [u8] {
+  "Leave at " + nearby_spelling(trip.arrival, trip.departure) + "."
+}
+
+pub spec fn warning_spelling(trip: Trip, too_late: Minute) -> [u8] {
+  "Be there before " + nearby_spelling(trip.arrival, too_late) + "."
+}
+
 // The whole message, which is made of nothing but these four labels and the trip's three times.
 pub spec fn full_spelling(
   name: Str,
@@ -45,14 +53,26 @@ pub spec fn full_spelling(
   trip: Trip,
 ) -> [u8] {
   var text = opening(name, stop, trip.arrival)
-  text = sms.with_detail(text, "Leave at " + nearby_spelling(trip.arrival, trip.departure) + ".")
-  if trip.too_late is some(end) {
-    text = sms.with_detail(text, "Be there before " + nearby_spelling(trip.arrival, end) + ".")
-  }
-
+  text = sms.with_detail(text, leave_spelling(trip))
+  if trip.too_late is some(end) { text = sms.with_detail(text, warning_spelling(trip, end)) }
   if address is some(street) { text = sms.with_detail(text, street.bytes + ".") }
   if phone is some(number) { text = sms.with_detail(text, "Tel " + number) }
   text
+}
+
+// Those of the two sentences that the message had no room for. It's empty if there are none.
+pub spec fn note_spelling(name: Str, stop: Label?, trip: Trip) -> [u8] {
+  start = opening(name, stop, trip.arrival)
+  leave = leave_spelling(trip)
+  is_leave_sent = sms.is_one_text(start + " " + leave)
+  if trip.too_late is some(end) {
+    warning = warning_spelling(trip, end)
+    if not sms.is_one_text(sms.with_detail(start, leave) + " " + warning) {
+      return if is_leave_sent { warning } else { leave + " " + warning }
+    }
+  }
+
+  if is_leave_sent { [] } else { leave }
 }
 
 // What a message calls the site. A mobile clinic can't be found without its stop.
