@@ -7,11 +7,6 @@
 - **Should "none found" say how far the search went?** `OK <id> 0` is the reply both when no clinic
   has the services and when the search ran out: at `valid_until`, even if that's tonight, or after
   five weeks, as in a two-month closure. The alternative is to add the search's end to the reply.
-- **Should an option leave time to spare?** The spec asks only about the arrival time, so an arrival
-  one minute before a queue cutoff, a closure or a power cut is offered. If it has room, the message
-  says "Be there before" that time, so that the counselor can judge. "Tshiṱavha Community Health
-  Centre" has room for neither that nor "Leave at", so the counselor sees only "arrive … 15:59" for
-  a door that shuts at 16:00. The alternatives are a margin, or sending the console those times too.
 - **Do taxis run at every hour?** Travel times have no hours, so an option may mean leaving at 04:00.
 - **Is sooner always better than nearer?** Options are ranked by arrival time, and then by travel
   time. So a far clinic that opens at 07:00 comes before a near one that opens at 07:30.
@@ -30,6 +25,8 @@
    gives them. So it names a service only if one of those four does.
 8. Nobody can use the server to flood someone else with large replies.
 9. No area's callers are sent to two clinic entries by the same name.
+10. The counselor always gets an option's "Leave at", and its "Be there before" if it has one,
+    however long the name.
 
 ## Other rules
 - A caller who would arrive before the services start, or during a closure or a power cut, is told

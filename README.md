@@ -21,6 +21,7 @@ The reply is:
     Riverside Health Centre: arrive Wed 9 Jan 2030 08:45. Leave at 08:00. Be there before 14:00. 12 Main Road. Tel 047 555 0100
     Mobile Clinic 2 at Hilltop School: arrive Wed 9 Jan 2030 09:00. Leave at 08:40. Be there before 11:00.
     Tshiṱavha Clinic: arrive Thu 10 Jan 2030 08:00. Leave at 07:45.
+    NOTE 3 Be there before 16:00.
 
 Ask for `hiv-test,xray`, and the one option is Riverside at 10:30, after its power cut.
 
@@ -42,6 +43,15 @@ A reply is one datagram of UTF-8 lines:
 | `OK <id> <count>` | That many messages follow, one on each line, soonest first. 0 means that no clinic can help a caller who leaves within five weeks of the departure and arrives before the directory's `valid_until`. |
 | `STALE <id> <count>` | The same, but the latest edit to the directory couldn't be loaded, so a closure may be missing. Warn the counselor. |
 | `ERROR <id> <code>` | The code is `too-short`, `bad-request`, `unknown-area`, `unknown-service`, `bad-time`, or `no-schedule` if the departure isn't before `valid_until`. |
+
+If a message had no room for its "Leave at" or its "Be there before", a line after the last message
+has what was left out of those two, for the counselor to read aloud:
+
+    NOTE <n> <sentences>
+
+`n` is the message's place, from 1, and the notes come in that order. They aren't in the count, and
+never have an address or a phone number. An arrival needs no time to spare: one that's a minute
+before the door shuts is offered, and "Be there before" is the counselor's warning.
 
 A datagram that's too long, or doesn't begin with `FIND` and an id, gets no reply.
 
@@ -85,13 +95,15 @@ a name.
 - There are at most three trips, soonest first, each to a different entry in `clinics`. A clinic
   that could help a caller who leaves within the five weeks and arrives before `valid_until` is
   offered at its soonest, unless all three trips are at least as soon.
-- Each line after the first is the message of one of those trips. It fits one text message, and
+- After the first line comes a message for each of those trips. It fits one text message, and
   begins with the clinic's whole name, the stop, the date and the arrival time. A directory can't be
   loaded unless those fit with any date, and every power block that it needs is known.
 - No area's callers are sent to two entries by the same name, as names are compared above. That
   check refuses no other directory.
 - A detail is left out only if it doesn't fit whole. "Leave at" is the trip's departure. "Be there
   before" is the first minute after the arrival at which a requested service stops.
+- Each trip's "Leave at", and its "Be there before" if it has one, is in its message or its note,
+  however long the name. A note has just those of the two that were left out.
 - A message has only fixed words, the trip's date and times, and the clinic's name, stop, address
   and phone number. So it names a service only if one of those four does.
 - A datagram is read just as it arrived. The server tries to send one reply to each request that it

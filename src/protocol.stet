@@ -23,8 +23,8 @@ table Refusal     | code: Str {
   no_schedule     | "no-schedule"
 }
 
-// The claims are stated in the next fourteen terms, which the code doesn't use. `fields` are the words
-// that follow a request's id.
+// The claims are stated in the next fourteen terms, which the code doesn't use. `fields` are the
+// words that follow a request's id.
 spec fn is_departure(word: [u8], now: LocalTime, departure: Minute) -> Bool {
   if word == "now" { return departure == now.minute }
   any asked: Minute { spells(word, asked) and departure == max(asked, now.minute) }
@@ -96,25 +96,34 @@ spec fn note_lines(directory: Directory, trips: [Trip]) -> [List<u8>] {
   last = trips.last() else return []
   earlier = note_lines(directory, trips[..trips.size - 1])
   note = note_of(directory, last)
-  if note.size == 0 { earlier } else { earlier + ["NOTE " + signed_decimal(trips.size) + " " + note] }
+  if note.size == 0 {
+    earlier
+  } else {
+    earlier + ["NOTE " + signed_decimal(trips.size) + " " + note]
+  }
 }
 
 // A console that splits the reply at line breaks finds the first line, then a message for each
-// trip, then their notes, and nothing else.
-spec fn lists(reply: [u8], first_line: [u8], directory: Directory, trips: [Trip]) -> Bool {
+// trip, then `last_lines`, and nothing else.
+spec fn lists(
+  reply: [u8],
+  first_line: [u8],
+  directory: Directory,
+  trips: [Trip],
+  last_lines: [List<u8>],
+) -> Bool {
   lines = reply.parts('\n')
   lines.size >= trips.size + 2
     and lines[0] == first_line
     and (every i, trip in trips { is_message_of(lines[i + 1], directory, trip) })
-    and lines[trips.size + 1..] == note_lines(directory, trips) + [[]]
+    and lines[trips.size + 1..] == last_lines + [[]]
 }
 
 // The counselor can read the sentence in the nth message, or in a note with that number.
 spec fn tells(lines: [List<u8>], n: Int, sentence: [u8]) -> Bool {
-  lines.get(n) is some(message) and message.contains(sentence)
-    or any line in lines {
-      line.starts_with("NOTE " + signed_decimal(n) + " ") and line.contains(sentence)
-    }
+  lines.get(n) is some(message) and message.contains(sentence) or any line in lines {
+    line.starts_with("NOTE " + signed_decimal(n) + " ") and line.contains(sentence)
+  }
 }
 
 // However long the names are, the counselor knows when to leave and when it would be too late.
@@ -122,7 +131,8 @@ spec fn tells_every_time(reply: [u8], trips: [Trip]) -> Bool {
   lines = reply.parts('\n')
   every i, trip in trips {
     tells(lines, i + 1, wording.leave_spelling(trip))
-      and (trip.too_late is not some(end) or tells(lines, i + 1, wording.warning_spelling(trip, end)))
+      and (trip.too_late is not some(end)
+        or tells(lines, i + 1, wording.warning_spelling(trip, end)))
   }
 }
 
@@ -143,7 +153,13 @@ pub spec fn is_right_reply(edition: Edition, now: LocalTime, datagram: [u8], rep
   any query: Query {
     asks_for(fields, now, query) and any trips: List<Trip> {
       are_best(directory, query, trips)
-        and lists(reply, status_line(edition, id, trips.size), directory, trips)
+        and lists(
+          reply,
+          status_line(edition, id, trips.size),
+          directory,
+          trips,
+          note_lines(directory, trips),
+        )
         and tells_every_time(reply, trips)
     }
   }
@@ -171,7 +187,10 @@ pub fn answer(edition: Edition, now: LocalTime, datagram: [u8]) -> Text? {
   directory = edition.directory.value
   query = read_query(directory, now, words[2..]) catch refusal { return error_reply(id, refusal) }
 
-  trips_reply(edition, id, referral.best_trips(directory, query))
+  trips = referral.best_trips(directory, query)
+  reply = trips_reply(edition, id, trips)
+  proof notes_tell_the_rest(reply, status_line(edition, id, trips.size), directory, trips)
+  reply
 }
 
 fn trips_reply(edition: Edition, id: Str, trips: [Trip]) -> Text {
@@ -180,28 +199,38 @@ fn trips_reply(edition: Edition, id: Str, trips: [Trip]) -> Text {
     trip.clinic < clinics.size and trip.site < clinics[trip.clinic].sites.size
   }
 
-  proved require not id.has('\n')
+  proved require trips.size <= 3, not id.has('\n')
   spec first_line = status_line(edition, id, trips.size)
-  claim lists(result, first_line, edition.directory.value, trips)
-  claim tells_every_time(result, trips)
-  claim result.size <= first_line.size + 1 + 321 * trips.size
+  spec last_lines = note_lines(edition.directory.value, trips)
+  claim lists(result, first_line, edition.directory.value, trips, last_lines)
+  claim result.size <= first_line.size + 1 + (321 + 60) * trips.size
 
   directory = edition.directory.value
   var reply = "{if edition.is_stale { "STALE" } else { "OK" }} {id} {trips.size}\n"
+  var notes = ""
   for done, trip in trips {
-    invariant reply.ends_with("\n") and lists(reply, first_line, directory, trips[..done])
-    invariant reply.size <= first_line.size + 1 + 321 * done
+    invariant reply.ends_with("\n") and lists(reply, first_line, directory, trips[..done], [])
+    invariant notes.size == 0 or notes.ends_with("\n")
+    invariant notes.bytes.parts('\n') == note_lines(directory, trips[..done]) + [[]]
+    invariant reply.size <= first_line.size + 1 + 321 * done and notes.size <= 60 * done
 
     clinic = directory.clinics[trip.clinic]
     message = wording.message(clinic, trip)
     spec site = clinic.sites[trip.site]
     proof wording.message_is_one_line(clinic.name, site.stop, site.address, clinic.phone, trip)
-    proof sms.one_text_is_small(message)
-    proof add_line(reply, message)
-    reply.add("{message}\n")
+    proof sms.one_text_is_small(message.text)
+    proof add_line(reply, message.text)
+    reply.add("{message.text}\n")
+    if not message.note.is_empty() {
+      line = "NOTE {done + 1} {message.note}"
+      proof wording.note_is_one_short_line(clinic.name, site.stop, trip)
+      proof add_line(notes, line)
+      notes.add("{line}\n")
+    }
   }
 
-  reply
+  proof add_lines(reply, notes)
+  reply + notes
 }
 
 fn error_reply(id: Str, refusal: Refusal) -> Text { "ERROR {id} {refusal.code}\n" }

@@ -73,11 +73,13 @@ test "no reply is more than three times the size of its request" (rest: List<u8>
 }
 
 test "nor is the largest reply that any directory can give" {
-  // No character has more bytes for the room that it takes in a message.
-  place = site(45, [session(["nurse"], [:wed], "07:00", "16:00")])
+  // No character has more bytes for the room that it takes in a message, and no note is longer
+  // than one with two weekdays.
+  place = site(45, [session(["nurse"], [:wed], "00:30", "24:00")])
   longest = ["é", "è", "à"].map(letter => clinic(letter.repeat(129), [place]))
   request = "FIND 123456789 river nurse now".pad_end(min_request_size)
-  reply = answer(edition_of(longest), at("2027-01-13T08:00"), request) else ""
+  reply = answer(edition_of(longest), at("2027-01-12T08:00"), request) else ""
+  expect reply.ends_with("NOTE 3 Leave at 23:45 on Tue. Be there before 00:00 on Thu.\n")
   expect reply.starts_with("OK 123456789 3\n") and reply.size <= 3 * request.size
 }
 

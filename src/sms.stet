@@ -16,7 +16,7 @@ table septets(char: Char) -> u8 {
   else                                   => 0
 }
 
-// The claims are stated in the next four terms, which the code doesn't use.
+// The claims are stated in the next five terms, which the code doesn't use.
 spec fn septets_of(code_point: Int) -> Int {
   if u32.of(code_point) is some(number) and Char.of(number) is some(char) {
     septets(char)
@@ -44,6 +44,13 @@ pub spec fn with_details(message: [u8], details: [Text]) -> [u8] {
   with_detail(with_details(message, details[..details.size - 1]), last)
 }
 
+pub spec fn details_left_out(message: [u8], details: [Text]) -> [Text] {
+  last = details.last() else return []
+  earlier = details[..details.size - 1]
+  details_left_out(message, earlier)
+    + if is_one_text(with_details(message, earlier) + " " + last) { [] } else { [last] }
+}
+
 pub fn fits(message: Str) -> Bool {
   claim result == is_one_text(message)
 
@@ -55,17 +62,19 @@ pub fn fits(message: Str) -> Bool {
   }
 }
 
-// Returns the essentials, followed by each detail that there's still room for. Nothing is cut.
-pub fn compose(essentials: Str, details: [Text]) -> Text {
+// Returns the essentials, followed by each detail that there's still room for, and then the details
+// that were left out. Nothing is cut.
+pub fn compose(essentials: Str, details: [Text]) -> (Text, List<Text>) {
   proved require is_one_text(essentials)
-  claim is_one_text(result) and result.starts_with(essentials)
-  claim result == with_details(essentials, details)
+  claim is_one_text(result.0) and result.0.starts_with(essentials)
+  claim result.0 == with_details(essentials, details)
+  claim result.1 == details_left_out(essentials, details)
 
-  var message: Text = essentials
+  var message: Text = essentials, left_out = List<Text>()
   for detail in details {
     longer = "{message} {detail}"
-    if fits(longer) { message = longer }
+    if fits(longer) { message = longer } else { left_out.push(detail) }
   }
 
-  message
+  (message, left_out)
 }

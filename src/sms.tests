@@ -30,5 +30,6 @@ test "one character outside the alphabet shrinks the whole message" {
 
 test "a detail that doesn't fit is left out whole, and later ones still get their turn" {
   essentials = "a".repeat(150)
-  expect compose(essentials, ["b".repeat(10), "ê", "cccc", "dddd", "e"]) == "{essentials} cccc dddd"
+  expect compose(essentials, ["b".repeat(10), "ê", "cccc", "dddd", "e"])
+    == ("{essentials} cccc dddd", ["b".repeat(10), "ê", "e"])
 }

@@ -9,6 +9,11 @@ import ./sms
 
 part proofs/wording
 
+pub data Message {
+  text: Text,  // for the caller's phone
+  note: Text,  // the times that it had no room for, if any, for the counselor to read aloud
+}
+
 // Sat 10 Jan 1970. No date takes more room than one with two digits in its day.
 const longest_arrival = LocalTime { minute: 9 * minutes_per_day }
 
@@ -98,8 +103,7 @@ pub fn has_room_for_arrival(clinic: Clinic, site: Site) -> Bool {
   sms.fits(essentials(clinic, site, longest_arrival))
 }
 
-// Returns the most useful first.
-fn details(clinic: Clinic, site: Site, trip: Trip) -> List<Text> {
+fn time_details(trip: Trip) -> List<Text> {
   arrival = LocalTime { minute: trip.arrival }
   var sentences: List<Text> = [
     "Leave at {time_near(arrival, LocalTime { minute: trip.departure })}.",
@@ -108,6 +112,11 @@ fn details(clinic: Clinic, site: Site, trip: Trip) -> List<Text> {
     sentences.push("Be there before {time_near(arrival, LocalTime { minute })}.")
   }
 
+  sentences
+}
+
+fn contact_details(clinic: Clinic, site: Site) -> List<Text> {
+  var sentences = List<Text>()
   if site.address is some(address) { sentences.push("{address}.") }
   if clinic.phone is some(phone) { sentences.push("Tel {phone}") }
   sentences
@@ -121,19 +130,20 @@ fn time_near(arrival: LocalTime, other: LocalTime) -> Text {
   "{other.clock()} on {weekday_of(other.date().day_number()).title}"
 }
 
-pub fn message(clinic: Clinic, trip: Trip) -> Text {
+pub fn message(clinic: Clinic, trip: Trip) -> Message {
   proved require trip.site < clinic.sites.size
   spec place = clinic.sites[trip.site]
   proved require always_fits(clinic.name, place.stop)
-  claim sms.is_one_text(result)
-  claim result.bytes.starts_with(opening(clinic.name, place.stop, trip.arrival))
-  claim result == full_spelling(clinic.name, place.stop, place.address, clinic.phone, trip)
+  claim sms.is_one_text(result.text)
+  claim result.text.bytes.starts_with(opening(clinic.name, place.stop, trip.arrival))
+  claim result.text == full_spelling(clinic.name, place.stop, place.address, clinic.phone, trip)
+  claim result.note == note_spelling(clinic.name, place.stop, trip)
 
   site = clinic.sites[trip.site]
-  sms.compose(
-    essentials(clinic, site, LocalTime { minute: trip.arrival }),
-    details(clinic, site, trip),
-  )
+  start = essentials(clinic, site, LocalTime { minute: trip.arrival })
+  (with_times, times_left_out) = sms.compose(start, time_details(trip))
+  (text, _) = sms.compose(with_times, contact_details(clinic, site))
+  Message { text, note: times_left_out.join(" ") }
 }
 
 // A message says nothing of a clinic's sessions, closures or equipment, and so names none of their

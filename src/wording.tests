@@ -12,7 +12,7 @@ fn trip(departure: Str, arrival: Str, too_late: Str) -> Trip {
   }
 }
 
-fn morning_message(name: Label, stop: Label? = none) -> Text {
+fn morning_message(name: Label, stop: Label? = none) -> Message {
   place = Site { ..site(45, []), stop, address: "12 Main Road" }
   message(
     Clinic { ..clinic(name, [place]), phone: "047 555 0100" },
@@ -21,22 +21,41 @@ fn morning_message(name: Label, stop: Label? = none) -> Text {
 }
 
 test "a short name leaves room for every detail" {
-  expect morning_message("Van", stop: "School")
+  expect morning_message("Van", stop: "School").text
     == "Van at School: arrive Wed 6 Jan 2027 08:45. Leave at 08:00. Be there before 14:00. "
       + "12 Main Road. Tel 047 555 0100"
 }
 
 test "a long name, or one outside the GSM alphabet, pushes out the details" {
   name = "N".repeat(110)
-  expect morning_message(name) == "{name}: arrive Wed 6 Jan 2027 08:45. Leave at 08:00."
-  expect morning_message("Tshiṱereke Clinic")
+  expect morning_message(name).text == "{name}: arrive Wed 6 Jan 2027 08:45. Leave at 08:00."
+  expect morning_message("Tshiṱereke Clinic").text
     == "Tshiṱereke Clinic: arrive Wed 6 Jan 2027 08:45. Leave at 08:00."
 }
 
 test "a time on another day says which" {
   overnight = trip("2027-01-05T23:30", "2027-01-06T00:15", "2027-01-07T00:00")
-  expect message(clinic("Hill", [site(45, [])]), overnight)
+  expect message(clinic("Hill", [site(45, [])]), overnight).text
     == "Hill: arrive Wed 6 Jan 2027 00:15. Leave at 23:30 on Tue. Be there before 00:00 on Thu."
+}
+
+test "a note has just the times that were left out, and never an address or a phone number" {
+  expect morning_message("N".repeat(each(1, 91))).note == ""
+  expect morning_message("N".repeat(each(92, 114))).note == "Be there before 14:00."
+  expect morning_message("N".repeat(each(115, 129))).note
+    == "Leave at 08:00. Be there before 14:00."
+}
+
+test "a note gives the weekday as a message would, and no warning that a message wouldn't" {
+  overnight = trip("2027-01-05T23:30", "2027-01-06T00:15", "2027-01-07T00:00")
+  longest = clinic("š".repeat(39), [site(45, [])])
+  expect message(longest, overnight).note == "Leave at 23:30 on Tue. Be there before 00:00 on Thu."
+  expect message(longest, Trip { ..overnight, too_late: none }).note == "Leave at 23:30 on Tue."
+}
+
+test "a name that has a sentence in it doesn't keep that out of the note" {
+  expect morning_message("Leave at 08:00. ".repeat(8)).note
+    == "Leave at 08:00. Be there before 14:00."
 }
 
 test "the longest name that's accepted fits whole with any arrival" (arrival: Minute) {
@@ -51,7 +70,7 @@ test "the longest name that's accepted fits whole with any arrival" (arrival: Mi
       departure: arrival,
       arrival,
       too_late: none,
-    })
+    }).text
 
     when = LocalTime { minute: arrival }
     expect text == "{name}: arrive {when.date_in_words()} {when.clock()}."

@@ -2,10 +2,79 @@
 part of protocol
 
 proof fn add_line(text: [u8], line: [u8]) {
-  require text.size > 0, text[text.size - 1] == '\n', not line.has('\n')
+  require text.size == 0 or text[text.size - 1] == '\n', not line.has('\n')
 
   spec lines = text.parts('\n')
   claim (text + line + "\n").parts('\n') == lines[..lines.size - 1] + [line, []]
+}
+
+proof fn add_lines(text: [u8], more: [u8]) {
+  require text.size > 0, text[text.size - 1] == '\n'
+
+  spec lines = text.parts('\n')
+  claim (text + more).parts('\n') == lines[..lines.size - 1] + more.parts('\n')
+
+  parts_join(text[..text.size - 1], '\n', more)
+  parts_join(text[..text.size - 1], '\n', [])
+}
+
+proof fn every_note_is_listed(directory: Directory, trips: [Trip]) {
+  decreases trips.size
+  claim every i, trip in trips {
+    note_of(directory, trip).size == 0
+      or note_lines(directory, trips)
+        .has("NOTE " + signed_decimal(i + 1) + " " + note_of(directory, trip))
+  }
+
+  if trips.size > 0 { every_note_is_listed(directory, trips[..trips.size - 1]) }
+}
+
+proof fn message_or_note_tells(lines: [List<u8>], n: Int, note: [u8], sentence: [u8]) {
+  spec start = "NOTE " + signed_decimal(n) + " "
+
+  require 0 <= n < lines.size, sentence.size > 0
+  require note.size == 0 or lines.has(start + note)
+  require lines[n].contains(sentence) or note.starts_with(sentence) or note.ends_with(sentence)
+
+  claim tells(lines, n, sentence)
+
+  if note.starts_with(sentence) { prove appears_at(start + note, sentence, start.size) }
+  if note.ends_with(sentence) {
+    prove appears_at(start + note, sentence, start.size + note.size - sentence.size)
+  }
+}
+
+proof fn trip_is_told(lines: [List<u8>], n: Int, directory: Directory, trip: Trip) {
+  spec note = note_of(directory, trip)
+
+  require 0 <= n < lines.size, is_message_of(lines[n], directory, trip)
+  require note.size == 0 or lines.has("NOTE " + signed_decimal(n) + " " + note)
+
+  claim tells(lines, n, wording.leave_spelling(trip))
+  claim if trip.too_late is some(end) { tells(lines, n, wording.warning_spelling(trip, end)) }
+
+  spec clinic = directory.clinics[trip.clinic]
+  spec site = clinic.sites[trip.site]
+  wording.no_time_is_lost(clinic.name, site.stop, site.address, clinic.phone, trip)
+  message_or_note_tells(lines, n, note, wording.leave_spelling(trip))
+  if trip.too_late is some(end) {
+    message_or_note_tells(lines, n, note, wording.warning_spelling(trip, end))
+  }
+}
+
+proof fn notes_tell_the_rest(reply: [u8], first_line: [u8], directory: Directory, trips: [Trip]) {
+  require lists(reply, first_line, directory, trips, note_lines(directory, trips))
+  claim tells_every_time(reply, trips)
+
+  spec lines = reply.parts('\n')
+  every_note_is_listed(directory, trips)
+  prove every i, trip in trips {
+    tells(lines, i + 1, wording.leave_spelling(trip))
+      and (trip.too_late is not some(end)
+        or tells(lines, i + 1, wording.warning_spelling(trip, end)))
+  } by {
+    trip_is_told(lines, i + 1, directory, trip)
+  }
 }
 
 spec fn ascii_count(bytes: [u8]) -> Int { bytes.count(byte => byte < 128) }
