@@ -272,3 +272,21 @@ test "a long name can't hide that the door is about to shut" {
       """
   })
 }
+
+test "none found says so if the directory merely ends tonight" {
+  with_server_on(demo, () => {
+    expect ask("FIND 5 ward-12 xray 2030-12-31T08:00") == "OK 5 0\nSEARCHED 2031-01-01T00:00\n"
+  })
+}
+
+test "none found says how far the search went if a clinic reopens later, even when it's stale" {
+  with_server_on(with_riverside_closed("2030-01-01T00:00", "2030-03-01T00:00"), () => {
+    request = "FIND 6 ward-12 xray 2030-01-09T08:00"
+    expect ask(request) == "OK 6 0\nSEARCHED 2030-02-13T08:00\n"
+
+    wait(5s)
+    write_file("clinics.json", "broken")
+    wait(3s)
+    expect ask(request) == "STALE 6 0\nSEARCHED 2030-02-13T08:00\n"
+  })
+}
