@@ -27,7 +27,7 @@ pub table Weekday | title: Str {
   sun             | "Sun"
 }
 
-// The claims are stated in the next five terms, which the code doesn't use.
+// The claims are stated in the next six terms, which the code doesn't use.
 spec fn two_digits(number: Int) -> [u8] {
   [u8(48 + number.floor_div(10).floor_mod(10)), u8(48 + number.floor_mod(10))]
 }
@@ -35,6 +35,11 @@ spec fn two_digits(number: Int) -> [u8] {
 // How a number of minutes after midnight is written.
 pub spec fn clock_spelling(minutes: Int) -> [u8] {
   two_digits(minutes / 60) + ":" + two_digits(minutes % 60)
+}
+
+// How a reply writes a time, with midnight as 00:00.
+pub spec fn time_spelling(at: Int) -> [u8] {
+  time.date_text(time.date_of_epoch_day(at / (24 * 60))) + "T" + clock_spelling(at % (24 * 60))
 }
 
 // Whether a request or the file means `at` by this text. A midnight has two spellings.

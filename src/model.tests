@@ -206,8 +206,11 @@ fn World.expected_reply(self) -> Text {
     if @note(visit).size > 0 { reply.add("NOTE {i + 1} {@note(visit).join(" ")}\n") }
   }
 
+  if visits.is_empty() { reply.add("SEARCHED {timestamp(@searched_until())}\n") }
   reply
 }
+
+fn World.searched_until(self) -> Int { min(@end, @request.departure() + 35 * day) }
 
 // Returns the month, and the day of it.
 fn calendar(date: Int) -> (Month, Int) {
@@ -455,6 +458,13 @@ fn World.expect_models_reply(self) {
   reply = protocol.answer(edition, at(timestamp(@request.now)), datagram) else ""
   expect reply == @expected_reply()
   expect reply.size <= 3 * datagram.size
+
+  // A longer search finds nobody who could have seen the caller before the time that was given.
+  if reply.cut_text("SEARCHED ").1 is some(searched) {
+    for visit in @best_visits(search: 6 * week) {
+      expect timestamp(visit.arrival) >= searched.trim()
+    }
+  }
 }
 
 test "every reply is the one that the model gives" (seed: u32) {
@@ -560,6 +570,10 @@ fn World.hard_cases(self) -> List<(Text, Bool)> {
     ("a night's ride", visits.any(visit => visit.travel > visit.arrival % day)),
     ("a tie", visits.size > 1 and visits[0].arrival == visits[1].arrival),
     ("no schedule", start >= @end),
+    ("nothing before the directory ends", visits == [] and start < @end < start + 5 * week),
+    ("nothing in five weeks", visits == [] and start + 5 * week < @end),
+    ("nothing, for a past departure", visits == [] and @request.asked < start < @end - 5 * week),
+    ("nothing before a midnight", visits == [] and start < @end and @searched_until() % day == 0),
     ("every detail", kept.has([true, true, true, true])),
     ("no detail", kept.has([false, false, false, false])),
     ("a detail after one that's dropped", kept.any(each => not each[0] and each.has(true))),

@@ -1,8 +1,8 @@
 // Turns a console's datagram into the datagram that answers it. README.md describes both.
 import ./directory { Code, Directory }
 import ./live { Edition }
-import ./local_time { LocalTime, Minute, spells }
-import ./referral { Query, Trip, are_best }
+import ./local_time { LocalTime, Minute, spells, time_spelling }
+import ./referral { Query, Trip, are_best, is_hopeless_before }
 import ./sms
 import ./wording
 
@@ -23,7 +23,7 @@ table Refusal     | code: Str {
   no_schedule     | "no-schedule"
 }
 
-// The claims are stated in the next fourteen terms, which the code doesn't use. `fields` are the
+// The claims are stated in the next sixteen terms, which the code doesn't use. `fields` are the
 // words that follow a request's id.
 spec fn is_departure(word: [u8], now: LocalTime, departure: Minute) -> Bool {
   if word == "now" { return departure == now.minute }
@@ -103,6 +103,15 @@ spec fn note_lines(directory: Directory, trips: [Trip]) -> [List<u8>] {
   }
 }
 
+spec fn searched_until(directory: Directory, query: Query) -> Int {
+  min(directory.valid_until.minute, query.earliest_departure + 35 * 24 * 60)
+}
+
+spec fn closing_lines(directory: Directory, query: Query, trips: [Trip]) -> [List<u8>] {
+  if trips.size > 0 { return note_lines(directory, trips) }
+  ["SEARCHED " + time_spelling(searched_until(directory, query))]
+}
+
 // A console that splits the reply at line breaks finds the first line, then a message for each
 // trip, then `last_lines`, and nothing else.
 spec fn lists(
@@ -158,9 +167,10 @@ pub spec fn is_right_reply(edition: Edition, now: LocalTime, datagram: [u8], rep
           status_line(edition, id, trips.size),
           directory,
           trips,
-          note_lines(directory, trips),
+          closing_lines(directory, query, trips),
         )
         and tells_every_time(reply, trips)
+        and (trips.size > 0 or is_hopeless_before(directory, query, searched_until(directory, query)))
     }
   }
 }

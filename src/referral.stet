@@ -21,7 +21,7 @@ pub data Trip {
   too_late: Minute?,  // when one of the services next stops, if that's within a day
 }
 
-// The claims are stated in the next six terms, which the code doesn't use.
+// The claims are stated in the next seven terms, which the code doesn't use.
 spec fn can_help(
   directory: Directory,
   clinic: Clinic,
@@ -85,6 +85,19 @@ spec fn can_help_by(directory: Directory, query: Query, clinic: Clinic, deadline
   any site in clinic.sites {
     any arrival: Minute {
       arrival <= deadline and is_possible(directory, query, clinic, site, arrival)
+    }
+  }
+}
+
+// No site could help the caller before `end`, whenever they left. This knows of no search's limits.
+pub spec fn is_hopeless_before(directory: Directory, query: Query, end: Int) -> Bool {
+  every clinic in directory.clinics {
+    every site in clinic.sites {
+      every at: Minute {
+        if site.travel_minutes.get(query.area) is some(travel) and query.earliest_departure + travel <= at < end {
+          not can_help(directory, clinic, site, query.services, at)
+        }
+      }
     }
   }
 }
