@@ -4,9 +4,6 @@
 - **May a clinic's name give away what a caller needs?** "Riverside hiv-test Centre" is loaded and
   sent whole, since the spec forbids cutting a name, and refusing it would hide a real clinic. The
   same goes for a stop or an address. Whoever writes the directory has to choose discreet ones.
-- **Should "none found" say how far the search went?** `OK <id> 0` is the reply both when no clinic
-  has the services and when the search ran out: at `valid_until`, even if that's tonight, or after
-  five weeks, as in a two-month closure. The alternative is to add the search's end to the reply.
 - **Do taxis run at every hour?** Travel times have no hours, so an option may mean leaving at 04:00.
 - **Is sooner always better than nearer?** Options are ranked by arrival time, and then by travel
   time. So a far clinic that opens at 07:00 comes before a near one that opens at 07:30.
@@ -27,6 +24,7 @@
 9. No area's callers are sent to two clinic entries by the same name.
 10. The counselor always gets an option's "Leave at", and its "Be there before" if it has one,
     however long the name.
+11. No clinic could have seen the caller before a SEARCHED time.
 
 ## Other rules
 - A caller who would arrive before the services start, or during a closure or a power cut, is told

@@ -40,7 +40,7 @@ A reply is one datagram of UTF-8 lines:
 
 | First line | Meaning |
 |-|-|
-| `OK <id> <count>` | That many messages follow, one on each line, soonest first. 0 means that no clinic can help a caller who leaves within five weeks of the departure and arrives before the directory's `valid_until`. |
+| `OK <id> <count>` | That many messages follow, one on each line, soonest first. The search covers a caller who leaves within five weeks of the departure and arrives before the directory's `valid_until`. |
 | `STALE <id> <count>` | The same, but the latest edit to the directory couldn't be loaded, so a closure may be missing. Warn the counselor. |
 | `ERROR <id> <code>` | The code is `too-short`, `bad-request`, `unknown-area`, `unknown-service`, `bad-time`, or `no-schedule` if the departure isn't before `valid_until`. |
 
@@ -52,6 +52,14 @@ has what was left out of those two, for the counselor to read aloud:
 `n` is the message's place, from 1, and the notes come in that order. They aren't in the count, and
 never have an address or a phone number. An arrival needs no time to spare: one that's a minute
 before the door shuts is offered, and "Be there before" is the counselor's warning.
+
+A count of 0 is followed by one line, such as:
+
+    SEARCHED 2030-02-13T08:00
+
+No clinic could see this caller before that time, though one may after it. It's the earlier of
+`valid_until` and 35 days after the departure, where a past departure counts as now. Midnight is
+written as `00:00`. Both kinds of line come with `STALE` as with `OK`.
 
 A datagram that's too long, or doesn't begin with `FIND` and an id, gets no reply.
 
@@ -95,6 +103,8 @@ a name.
 - There are at most three trips, soonest first, each to a different entry in `clinics`. A clinic
   that could help a caller who leaves within the five weeks and arrives before `valid_until` is
   offered at its soonest, unless all three trips are at least as soon.
+- A reply has a `SEARCHED` line just when it has no trips. It gives the time described above, and no
+  site in the loaded directory could have helped the caller before then.
 - After the first line comes a message for each of those trips. It fits one text message, and
   begins with the clinic's whole name, the stop, the date and the arrival time. A directory can't be
   loaded unless those fit with any date, and every power block that it needs is known.

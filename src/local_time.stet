@@ -87,7 +87,11 @@ pub ClockTime is FromText {
 }
 
 pub LocalTime is Shown {
-  fn text(self) -> Text { "{@date()}T{@clock()}" }
+  fn text(self) -> Text {
+    claim result == time_spelling(@minute)
+
+    "{@date()}T{@clock()}"
+  }
 }
 
 pub LocalTime is FromText {

@@ -424,6 +424,7 @@ fn draw_end(edit rng: Rng, departure: Int) -> Int {
   match rng.below(16) {
     0 => departure + rng.below(3) - 1
     1..=4 => draw_time(edit rng, departure, departure + 3 * day)
+    5 | 6 => (departure / day + 1) * day  // It ends tonight.
     else => draw_time(edit rng, departure + 4 * week, departure + 8 * week)
   }
 }

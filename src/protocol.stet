@@ -170,7 +170,8 @@ pub spec fn is_right_reply(edition: Edition, now: LocalTime, datagram: [u8], rep
           closing_lines(directory, query, trips),
         )
         and tells_every_time(reply, trips)
-        and (trips.size > 0 or is_hopeless_before(directory, query, searched_until(directory, query)))
+        and (trips.size > 0
+          or is_hopeless_before(directory, query, searched_until(directory, query)))
     }
   }
 }
@@ -198,6 +199,11 @@ pub fn answer(edition: Edition, now: LocalTime, datagram: [u8]) -> Text? {
   query = read_query(directory, now, words[2..]) catch refusal { return error_reply(id, refusal) }
 
   trips = referral.best_trips(directory, query)
+  if trips.is_empty() {
+    proof referral.no_trips_means_no_help(directory, query, trips)
+    return none_found_reply(edition, id, referral.search_horizon(directory, query))
+  }
+
   reply = trips_reply(edition, id, trips)
   proof notes_tell_the_rest(reply, status_line(edition, id, trips.size), directory, trips)
   reply
@@ -216,7 +222,7 @@ fn trips_reply(edition: Edition, id: Str, trips: [Trip]) -> Text {
   claim result.size <= first_line.size + 1 + (321 + 60) * trips.size
 
   directory = edition.directory.value
-  var reply = "{if edition.is_stale { "STALE" } else { "OK" }} {id} {trips.size}\n"
+  var reply = "{status(edition)} {id} {trips.size}\n"
   var notes = ""
   for done, trip in trips {
     invariant reply.ends_with("\n") and lists(reply, first_line, directory, trips[..done], [])
@@ -241,6 +247,20 @@ fn trips_reply(edition: Edition, id: Str, trips: [Trip]) -> Text {
 
   proof add_lines(reply, notes)
   reply + notes
+}
+
+fn none_found_reply(edition: Edition, id: Str, horizon: LocalTime) -> Text {
+  proved require not id.has('\n')
+  spec first_line = status_line(edition, id, 0)
+  spec last_line = "SEARCHED " + time_spelling(horizon.minute)
+  claim result.bytes.parts('\n') == [first_line, last_line, []]
+  claim result.size <= first_line.size + 27
+
+  "{status(edition)} {id} 0\nSEARCHED {horizon}\n"
+}
+
+fn status(edition: Edition) -> Str {
+  if edition.is_stale { "STALE" } else { "OK" }
 }
 
 fn error_reply(id: Str, refusal: Refusal) -> Text { "ERROR {id} {refusal.code}\n" }

@@ -27,11 +27,29 @@ test "a request names an area, the services and a departure" {
   expect_arrival("FIND 1 river nurse now", "Wed 6 Jan 2027 08:45")
   expect_arrival("FIND 1 river nurse 2027-01-06T10:00\r\n", "Wed 6 Jan 2027 10:45")
   expect_arrival("FIND 1 river nurse,xray,nurse now", "Thu 7 Jan 2027 09:00")
-  expect reply_to("FIND 002 river dentist now") == "OK 002 0\n"
+  expect reply_to("FIND 002 river dentist now") == "OK 002 0\nSEARCHED 2027-02-10T08:00\n"
 }
 
 test "a departure that has passed counts as now" {
   expect_arrival("FIND 1 river nurse 2027-01-06T07:00", "Wed 6 Jan 2027 08:45")
+}
+
+test "none found counts five weeks from now at the earliest, and stops at the directory's end" {
+  for (departure, searched) in [
+    ("1970-01-01T00:00", "2027-02-10T08:00"),
+    ("2027-01-06T24:00", "2027-02-11T00:00"),
+    ("2027-01-24T23:59", "2027-02-28T23:59"),
+    ("2027-01-25T00:01", "2027-03-01T00:00"),
+  ] {
+    expect reply_to("FIND 1 river dentist {departure}") == "OK 1 0\nSEARCHED {searched}\n"
+  }
+}
+
+test "five weeks that would run past the year 9999 stop at the directory's end" {
+  draft = Draft { ..draft_of([]), valid_until: at("9999-12-31T23:59") }
+  edition = Edition { directory: Frozen.of(Directory.of(draft)) }
+  request = "FIND 1 river nurse 9999-12-31T23:58".pad_end(min_request_size)
+  expect answer(edition, at("2027-01-06T08:00"), request) == "OK 1 0\nSEARCHED 9999-12-31T23:59\n"
 }
 
 test "a request that can't be answered is told why" {
@@ -64,7 +82,7 @@ test "whatever follows the id, the reply has that id" (rest: List<u8>) {
 test "a request has to be padded" {
   request = "FIND 1 river dentist now"
   expect reply_to_unpadded(request.pad_end(399)) == "ERROR 1 too-short\n"
-  expect reply_to_unpadded(request.pad_end(400)) == "OK 1 0\n"
+  expect reply_to_unpadded(request.pad_end(400)) == "OK 1 0\nSEARCHED 2027-02-10T08:00\n"
 }
 
 test "no reply is more than three times the size of its request" (rest: List<u8>) {

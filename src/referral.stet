@@ -1,6 +1,6 @@
 // Chooses the few trips that get a caller seen soonest.
 import ./directory { Clinic, Directory, Site, compared_name }
-import ./local_time { Minute, minutes_per_day }
+import ./local_time { LocalTime, Minute, minutes_per_day }
 import ./schedule { is_closed, is_cut, is_in_session }
 
 part proofs/referral
@@ -94,7 +94,8 @@ pub spec fn is_hopeless_before(directory: Directory, query: Query, end: Int) -> 
   every clinic in directory.clinics {
     every site in clinic.sites {
       every at: Minute {
-        if site.travel_minutes.get(query.area) is some(travel) and query.earliest_departure + travel <= at < end {
+        if site.travel_minutes.get(query.area) is some(travel)
+            and query.earliest_departure + travel <= at < end {
           not can_help(directory, clinic, site, query.services, at)
         }
       }
@@ -172,6 +173,11 @@ pub fn best_trips(directory: Directory, query: Query) -> List<Trip> {
   }
 
   keep_best(trips)
+}
+
+// Every arrival before this has been tried. A site's own search may go further, by its ride.
+pub fn search_horizon(directory: Directory, query: Query) -> LocalTime {
+  LocalTime { minute: min(query.earliest_departure + search_minutes, directory.valid_until.minute) }
 }
 
 fn keep_best(trips: [Trip]) -> List<Trip> {

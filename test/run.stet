@@ -215,7 +215,10 @@ fn main() {
     () => check_reply(ask(socket, 1, "area-99", "xray,dentist"), "OK 1 0\n"),
   )
   timed("a fruitless search of every clinic", () => {
-    check_reply(ask(socket, 2, "everywhere", "{"nurse,".repeat(190)}xray,dentist"), "OK 2 0\n")
+    check_reply(
+      ask(socket, 2, "everywhere", "{"nurse,".repeat(190)}xray,dentist"),
+      "OK 2 0\nSEARCHED 2090-02-06T08:00\n",
+    )
   })
 
   save_directory(closures: `{"from":"2090-01-02T00:00","until":"2090-01-03T00:00"}`)
