@@ -290,3 +290,25 @@ test "none found says how far the search went if a clinic reopens later, even wh
     expect ask(request) == "STALE 6 0\nSEARCHED 2030-02-13T08:00\n"
   })
 }
+
+const st_marys = "St Mary’s Mariannhill Community Health Centre"
+
+test "a name that's refused for a curly apostrophe says so, at startup and after an edit" {
+  file = demo.replace(riverside, st_marys)
+  wanted = each("U+2019", "129", "39")
+  expect refusal_of(file).contains(wanted)
+  with_server_on(demo, () => {
+    wait(5s)
+    since = checkpoint()
+    write_file("clinics.json", file)
+    wait(3s)
+    expect since.was_logged(wanted)
+  })
+}
+
+test "the same name loads with a straight apostrophe" {
+  name = st_marys.replace("’", "'")
+  with_server_on(demo.replace(riverside, name), () => {
+    expect ask("FIND 7 ward-12 xray 2030-01-09T08:00").starts_with("OK 7 1\n{name}: arrive")
+  })
+}
