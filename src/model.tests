@@ -484,6 +484,37 @@ test "a name is refused as soon as the model has no room for it" (seed: u32) {
   expect directory.parse(world.json()) fails Mistake { problem: :name_too_long, .. }
 }
 
+// The code points of `not_gsm`, in its order.
+const code_points = ["U+00EA", "U+1E71", "U+2019", "U+1F3E5"]
+
+test "a name's refusal gives the first character that lowers its limit, if it has one" (seed: u32) {
+  var world = draw_world(seed), rng = random.new(seed)
+  index = world.providers.find_where(provider => provider.places.size > 0) else return
+  edit provider = world.providers[index]
+  while leaves_room(provider.name, provider.places) {
+    provider.name.add(draw_label(edit rng, 1) + "a".repeat(rng.below(150)))
+  }
+
+  place = provider.places.first_where(place => not leaves_room(provider.name, [place]))
+    else panic("some site has no room")
+  first = title(provider.name, place)
+    .char_list()
+    .filter_map(char => not_gsm.char_list().find(char))
+    .first()
+  _ = directory.parse(world.json()) catch mistake {
+    log = "{mistake}"
+    expect log.count("U+") == Int(first is not none)
+    expect log.contains("from 129 characters to 39") == (first is not none)
+    if first is some(i) {
+      expect log.contains("\"{not_gsm.char_list()[i]}\" ({code_points[i]})")
+    }
+
+    return
+  }
+
+  panic("the name was accepted")
+}
+
 // Some of these are the same but for spaces, capitals or where the stop begins. The others differ
 // in a way that counts, such as a capital that isn't A to Z, or a no-break space.
 const alike_names = ["Zé", " z é", "ZÉ", "Z\u{a0}é", "Zé.", "Zé at A", "zéATa", "Zé at B"]
