@@ -35,7 +35,7 @@
   that's first in the file wins.
 - Public holidays aren't built in. Enter them as closures.
 - A text message holds 160 GSM characters, or 70 if any is outside that alphabet, as ê, š and ṱ are.
-  Names are never respelled, so a name, with " at " and its stop, can have 129 or 39 characters.
+  Names are never respelled.
 - Details are added in this order, each only if it fits whole: when to leave, "Be there before",
   the address and the phone number.
 - "Be there before" is given only if a service stops within a day of the arrival, and before

@@ -87,6 +87,10 @@ refuses a file with an unknown name or another mistake, and logs what's wrong.
 
 Fields with * may be left out. A period includes its `from`, and not its `until`.
 
+A name, with " at " and its stop, can have 129 characters, or 39 if any is outside the GSM alphabet,
+as ê, ṱ and a curly apostrophe are. If one is too long, the log gives the first such character and
+its code point.
+
 A closure covers only its own entry, so a file is refused if sites of two entries serve the same area
 and are called the same. A site is called by its clinic's name, followed by " at " and its stop if it
 has one. Those are compared with spaces removed and A to Z taken as a to z, **and nothing cleverer**:

@@ -2,6 +2,7 @@
 import json { Json }
 import ./local_time { LocalTime }
 import ./schedule { Closure, PowerCut, Schedule, Session }
+import ./sms
 import ./wording
 
 // A name for consoles to use, such as "hiv-test".
@@ -95,7 +96,7 @@ pub type Problem =
   | no_block
   | no_services
   | no_days
-  | name_too_long
+  | name_too_long(first_outside_gsm: Char?)
   | unnamed_stop
   | two_places_at_once(Text, Text)
   | namesake(place: Text, area: Text, other_clinic: Text)
@@ -115,7 +116,7 @@ pub Problem is Shown {
       :no_block => "a site with services that need power has no power_block"
       :no_services => "a list of services is empty"
       :no_days => "a session has no days or dates"
-      :name_too_long => "its name and stop leave no room in a text message for the date and time"
+      :name_too_long(first_outside_gsm) => too_long_text(first_outside_gsm)
       :unnamed_stop => "a clinic with several sites needs a stop name for each"
       :two_places_at_once(first, second) => "it can't be at {first} and {second} at the same time"
       :namesake(place, area, other) =>
@@ -124,6 +125,14 @@ pub Problem is Shown {
       :ends_before_start(from) => "the period from {from} has to end after it starts"
     }
   }
+}
+
+// A character such as a curly apostrophe is hard to spot, and may even be invisible.
+fn too_long_text(first_outside_gsm: Char?) -> LogLine {
+  reason: LogLine = "its name and stop leave no room in a text message for the date and time"
+  char = first_outside_gsm else return reason
+  culprit: LogLine = "{char} (U+{Int(char).hex(4).upper_ascii()})"
+  "{reason}: {culprit} isn't in the GSM alphabet, which lowers the limit from 129 characters to 39"
 }
 
 fn is_code(text: Str) -> Bool {
@@ -172,7 +181,9 @@ fn Draft.check_clinic(self, clinic: Clinic) {
 
   for site in clinic.sites {
     @check_site(site)
-    if not wording.has_room_for_arrival(clinic, site) { fail Problem.name_too_long }
+    if not wording.has_room_for_arrival(clinic, site) {
+      fail Problem.name_too_long(sms.first_outside_gsm(wording.place_name(clinic, site)))
+    }
   }
 
   if clinic.sites.size > 1 { check_round(clinic.sites) }

@@ -103,11 +103,15 @@ test "a file's rounds are checked" {
 }
 
 test "a name that would have to be cut is refused" {
-  expect parse_with("Hill Clinic", "N".repeat(130)) fails Mistake { problem: :name_too_long, .. }
+  expect parse_with("Hill Clinic", "N".repeat(130)) fails Mistake {
+    problem: :name_too_long(none),
+    ..,
+  }
+
   expect parse_with(
     `"travel_minutes"`,
     "\"stop\": \"{"ê".repeat(25)}\", \"travel_minutes\"",
-  ) fails Mistake { problem: :name_too_long, .. }
+  ) fails Mistake { problem: :name_too_long(some('ê')), .. }
 }
 
 test "one entry may list a stop twice, but two entries may not" {

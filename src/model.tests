@@ -481,7 +481,7 @@ test "a name is refused as soon as the model has no room for it" (seed: u32) {
   expect directory.parse(world.json()) succeeds
 
   world.providers[index].name.add("a")
-  expect directory.parse(world.json()) fails Mistake { problem: :name_too_long, .. }
+  expect directory.parse(world.json()) fails Mistake { problem: :name_too_long(_), .. }
 }
 
 // The code points of `not_gsm`, in its order.

@@ -62,6 +62,8 @@ pub fn fits(message: Str) -> Bool {
   }
 }
 
+pub fn first_outside_gsm(text: Str) -> Char? { text.chars.first_where(char => septets(char) == 0) }
+
 // Returns the essentials, followed by each detail that there's still room for, and then the details
 // that were left out. Nothing is cut.
 pub fn compose(essentials: Str, details: [Text]) -> (Text, List<Text>) {
