@@ -1,14 +1,7 @@
 # Notes
 
 ## Open questions
-- **May a clinic's name give away what a caller needs?** "Riverside hiv-test Centre" is loaded and
-  sent whole, since the spec forbids cutting a name, and refusing it would hide a real clinic. The
-  same goes for a stop or an address. Whoever writes the directory has to choose discreet ones.
-- **Do taxis run at every hour?** Travel times have no hours, so an option may mean leaving at 04:00.
-- **Is sooner always better than nearer?** Options are ranked by arrival time, and then by travel
-  time. So a far clinic that opens at 07:00 comes before a near one that opens at 07:30.
-- **Should the hotline stop when an edit to the directory is broken?** That edit may have held a
-  closure. The server goes on from the last good directory, and marks its answers as stale.
+None.
 
 ## Rules that must always hold
 1. Nobody is sent to a clinic unless every service that they need is available when they arrive.
@@ -31,8 +24,9 @@
   to leave later. Nobody is told to wait at the clinic.
 - A departure in the past counts as now, which is rounded up to a whole minute.
 - All the services have to be available in one visit. A request is never split between clinics.
-- A clinic is offered once, at its best stop. If both the arrival and the travel time tie, the one
-  that's first in the file wins.
+- A clinic is offered once, at its best stop. Sooner ranks before nearer. If both the arrival and the
+  travel time tie, the one that's first in the file wins.
+- A name, stop or address that gives away a service is loaded, and isn't cut or changed.
 - Public holidays aren't built in. Enter them as closures.
 - A text message holds 160 GSM characters, or 70 if any is outside that alphabet, as ê, š and ṱ are.
   Names are never respelled.

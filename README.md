@@ -25,6 +25,10 @@ The reply is:
 
 Ask for `hiv-test,xray`, and the one option is Riverside at 10:30, after its power cut.
 
+Taxis are taken to run at every hour, so an option may mean leaving at 04:00. An arrival needs no
+time to spare: one that's a minute before the door shuts is offered, and "Be there before" is the
+counselor's warning.
+
 There's no sign-in or encryption, so run it on the hotline's private network.
 
 ## The protocol
@@ -50,8 +54,7 @@ has what was left out of those two, for the counselor to read aloud:
     NOTE <n> <sentences>
 
 `n` is the message's place, from 1, and the notes come in that order. They aren't in the count, and
-never have an address or a phone number. An arrival needs no time to spare: one that's a minute
-before the door shuts is offered, and "Be there before" is the counselor's warning.
+never have an address or a phone number.
 
 A count of 0 is followed by one line, such as:
 
@@ -135,8 +138,9 @@ with the code, which are only tested: the GSM alphabet, and the spelling of the 
 **Checked on every request:** the clock is between 1970 and 9999. If it isn't, there's no reply.
 
 **Only tested:** decoding the file, accepting a good one, refusing its other mistakes (such as a
-misspelled name, or a mobile clinic at two stops at once), breaking ties, dropping a datagram that's
-too long, handing each one to a worker, reloading, when answers become stale, starting and stopping.
+misspelled name, or a mobile clinic at two stops at once), what the log says of a refusal, breaking
+ties, dropping a datagram that's too long, handing each one to a worker, reloading, when answers
+become stale, starting and stopping.
 Random directories are compared, from their JSON to the reply, with a model that tries every minute.
 They have mobile rounds, two areas, names up to the limit in several alphabets, and more than five
 weeks of schedule.
