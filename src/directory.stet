@@ -227,16 +227,13 @@ spec fn are_apart(clinics: [Clinic], listings: [Listing]) -> Bool {
   }
 }
 
-// Most names are used once, and going through those sites' areas would nearly double a load's time.
 fn check_names(clinics: [Clinic]) {
   claim succeeds == has_no_namesakes(clinics)
 
-  by_name = listings_by_name(clinics)
-  for _, listings in by_name {
+  // Most names are used once, and looking at every site's areas would nearly double a load's time.
+  for _, listings in listings_by_name(clinics) {
     if listings.size > 1 { check_areas_are_apart(clinics, listings) }
   }
-
-  prove every _, listings in by_name { are_apart(clinics, listings) }
 }
 
 fn listings_by_name(clinics: [Clinic]) -> Map<Text, List<Listing>> {

@@ -226,7 +226,6 @@ fn trips_reply(edition: Edition, id: Str, trips: [Trip]) -> Text {
   var notes = ""
   for done, trip in trips {
     invariant reply.ends_with("\n") and lists(reply, first_line, directory, trips[..done], [])
-    invariant notes.size == 0 or notes.ends_with("\n")
     invariant notes.bytes.parts('\n') == note_lines(directory, trips[..done]) + [[]]
     invariant reply.size <= first_line.size + 1 + 321 * done and notes.size <= 60 * done
 
@@ -235,7 +234,6 @@ fn trips_reply(edition: Edition, id: Str, trips: [Trip]) -> Text {
     spec site = clinic.sites[trip.site]
     proof wording.message_is_one_line(clinic.name, site.stop, site.address, clinic.phone, trip)
     proof sms.one_text_is_small(message.text)
-    proof add_line(reply, message.text)
     reply.add("{message.text}\n")
     if not message.note.is_empty() {
       line = "NOTE {done + 1} {message.note}"

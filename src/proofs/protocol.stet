@@ -14,7 +14,6 @@ proof fn add_lines(text: [u8], more: [u8]) {
   spec lines = text.parts('\n')
   claim (text + more).parts('\n') == lines[..lines.size - 1] + more.parts('\n')
 
-  parts_join(text[..text.size - 1], '\n', more)
   parts_join(text[..text.size - 1], '\n', [])
 }
 
@@ -29,21 +28,6 @@ proof fn every_note_is_listed(directory: Directory, trips: [Trip]) {
   if trips.size > 0 { every_note_is_listed(directory, trips[..trips.size - 1]) }
 }
 
-proof fn message_or_note_tells(lines: [List<u8>], n: Int, note: [u8], sentence: [u8]) {
-  spec start = "NOTE " + signed_decimal(n) + " "
-
-  require 0 <= n < lines.size, sentence.size > 0
-  require note.size == 0 or lines.has(start + note)
-  require lines[n].contains(sentence) or note.starts_with(sentence) or note.ends_with(sentence)
-
-  claim tells(lines, n, sentence)
-
-  if note.starts_with(sentence) { prove appears_at(start + note, sentence, start.size) }
-  if note.ends_with(sentence) {
-    prove appears_at(start + note, sentence, start.size + note.size - sentence.size)
-  }
-}
-
 proof fn trip_is_told(lines: [List<u8>], n: Int, directory: Directory, trip: Trip) {
   spec note = note_of(directory, trip)
 
@@ -56,10 +40,6 @@ proof fn trip_is_told(lines: [List<u8>], n: Int, directory: Directory, trip: Tri
   spec clinic = directory.clinics[trip.clinic]
   spec site = clinic.sites[trip.site]
   wording.no_time_is_lost(clinic.name, site.stop, site.address, clinic.phone, trip)
-  message_or_note_tells(lines, n, note, wording.leave_spelling(trip))
-  if trip.too_late is some(end) {
-    message_or_note_tells(lines, n, note, wording.warning_spelling(trip, end))
-  }
 }
 
 proof fn notes_tell_the_rest(reply: [u8], first_line: [u8], directory: Directory, trips: [Trip]) {

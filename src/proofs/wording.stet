@@ -40,9 +40,7 @@ pub proof fn message_is_one_line(
   if stop is some(label) { label_is_one_line(label) }
   if address is some(label) { label_is_one_line(label) }
   if phone is some(label) { label_is_one_line(label) }
-  arrival_is_short_and_plain(trip.arrival)
   nearby_is_one_line(trip.arrival, trip.departure)
-  if trip.too_late is some(end) { nearby_is_one_line(trip.arrival, end) }
 }
 
 pub proof fn note_is_one_short_line(name: Str, stop: Label?, trip: Trip) {
@@ -50,7 +48,6 @@ pub proof fn note_is_one_short_line(name: Str, stop: Label?, trip: Trip) {
   claim note_spelling(name, stop, trip).size <= 52
 
   nearby_is_one_line(trip.arrival, trip.departure)
-  if trip.too_late is some(end) { nearby_is_one_line(trip.arrival, end) }
 }
 
 pub proof fn no_time_is_lost(name: Str, stop: Label?, address: Label?, phone: Label?, trip: Trip) {
@@ -60,13 +57,5 @@ pub proof fn no_time_is_lost(name: Str, stop: Label?, address: Label?, phone: La
   claim text.contains(leave) or note.starts_with(leave)
   claim if trip.too_late is some(end) {
     text.contains(warning_spelling(trip, end)) or note.ends_with(warning_spelling(trip, end))
-  }
-
-  spec start = opening(name, stop, trip.arrival)
-  prove appears_at(text, leave, start.size + 1) or note.starts_with(leave)
-  if trip.too_late is some(end) {
-    spec warning = warning_spelling(trip, end)
-    prove appears_at(text, warning, sms.with_detail(start, leave).size + 1)
-      or note.ends_with(warning)
   }
 }
