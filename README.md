@@ -90,15 +90,15 @@ refuses a file with an unknown name or another mistake, and logs what's wrong.
 
 Fields with * may be left out. A period includes its `from`, and not its `until`.
 
-A name, with " at " and its stop, can have 129 characters, or 39 if any is outside the GSM alphabet,
-as ê, ṱ and a curly apostrophe are. If one is too long, the log gives the first such character and
-its code point.
+A name, with " at " and its stop, can have 129 characters, and a few such as € count twice. It can
+have only 39 if any is outside the GSM alphabet, as ê, ṱ and a curly apostrophe are. If one is too
+long, the log gives the first such character and its code point.
 
-A closure covers only its own entry, so a file is refused if sites of two entries serve the same area
-and are called the same. A site is called by its clinic's name, followed by " at " and its stop if it
-has one. Those are compared with spaces removed and A to Z taken as a to z, **and nothing cleverer**:
-"St Mary's" and "St. Mary's", or "É" and "é", count as different. Sites that share no area may share
-a name.
+A closure covers only its own entry, so a file is refused if sites of two entries serve the same
+area and are called the same. A site is called by its clinic's name, followed by " at " and its stop
+if it has one. Those are compared with spaces removed and A to Z taken as a to z, **and nothing
+cleverer**. So "St Mary's" and "St. Mary's" count as different, as do straight and curly
+apostrophes, or "É" and "é". Sites that share no area may share a name.
 
 ## What's proved, and what isn't
 **Proved,** for any loaded directory, any datagram and any time on the clock:
@@ -148,4 +148,5 @@ weeks of schedule.
 With 5,000 clinics, the server used about 70 MB and answered about 4,000 requests a second. A search
 that found nothing took 10 ms for an area with 100 clinics, and 0.5 s for one with all 5,000.
 Keeping a year of old power cuts hardly changed those searches, but brought it down to 1,500
-requests a second and took 120 MB.
+requests a second and took 120 MB. Those clinics load in about 50 ms. Comparing their names adds
+up to a tenth, or a third if they all share names.
