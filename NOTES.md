@@ -7,7 +7,7 @@ None.
 1. Nobody is sent to a clinic unless every service that they need is available when they arrive.
 2. Nobody is sent to a clinic during a temporary closure, whatever its regular hours say.
 3. Nobody is given an arrival time that they can't make.
-4. Nobody is told to wait, or that there's nowhere to go, when a clinic could see them sooner.
+4. No trip that keeps these rules is passed over for a later one, or for none.
 5. Each option fits one text message, and has the clinic's whole name, the date and the arrival time.
 6. Nothing that a caller asked for is saved or logged.
 7. The server never adds a service's name to a text message. A message has only fixed words, the
@@ -17,7 +17,9 @@ None.
 9. No area's callers are sent to two clinic entries by the same name.
 10. The counselor always gets an option's "Leave at", and its "Be there before" if it has one,
     however long the name.
-11. No clinic could have seen the caller before a SEARCHED time.
+11. No trip that keeps these rules arrives before a SEARCHED time.
+12. Nobody is offered a trip without a taxi out, time for the whole visit and a taxi home.
+13. Nobody is offered a trip outside their limits.
 
 ## Other rules
 - A caller who would arrive before the services start, or during a closure or a power cut, is told
@@ -32,8 +34,11 @@ None.
   Names are never respelled.
 - Details are added in this order, each only if it fits whole: when to leave, "Be there before",
   the address and the phone number.
-- "Be there before" is given only if a service stops within a day of the arrival, and before
-  `valid_until`.
+- "Be there before" is given only if it's within a day of the arrival, and before `valid_until`. It
+  holds the caller to the `hours` of the day on which the offered trip leaves, even if a later
+  arrival would fall on another day that they're free.
+- A visit of 0 minutes still needs a taxi home, though it gets no HOME line.
+- A caller who would get home after the year 9999 is told so, with a year of five digits.
 - A directory that has a mobile clinic at two stops at once is refused.
 - Answers are also marked as stale if the file's contents have changed and still aren't loaded about
   five seconds later, as when it's rewritten in place every second. An edit that keeps the file's
