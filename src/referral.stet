@@ -30,7 +30,7 @@ spec fn can_help(
   at: Minute,
 ) -> Bool {
   every service in services {
-    is_in_session(site.sessions, service, at)
+    is_in_session(site.sessions, service, at, :arrival)
       and not is_closed(clinic.closures, service, at)
       and (not site.needs_power.has(service)
         or site.power_block is some(block)
@@ -232,10 +232,12 @@ fn first_trip_to_site(directory: Directory, query: Query, clinic: Size, site: Si
 
   place = directory.clinics[clinic].sites[site]
   travel = try place.travel_minutes.get(query.area)
-  schedule = directory.schedule_at(directory.clinics[clinic], place)
   known_until = directory.valid_until.minute
   soonest = query.earliest_departure + travel
   search_end = min(soonest + search_minutes, known_until)
+  excerpt = directory.schedule_at(directory.clinics[clinic], place)
+    .excerpt(soonest, min(search_end + minutes_per_day, known_until))
+  schedule = excerpt.schedule()
   arrival = try schedule.find_minute(query.services, soonest, search_end, wanted: true)
   too_late = schedule.find_minute(
     query.services,

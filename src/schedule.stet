@@ -27,8 +27,11 @@ pub data Schedule {
   needs_power: [Text] = [],  // the services that a power cut stops
 }
 
+// A queue cutoff turns away a new arrival, but doesn't end a visit that has begun.
+pub type Stage = arrival | visit
+
 // The claims are stated in the next four terms, which the code doesn't use.
-pub spec fn is_in_session(sessions: [Session], service: Str, at: Minute) -> Bool {
+pub spec fn is_in_session(sessions: [Session], service: Str, at: Minute, stage: Stage) -> Bool {
   day = at / minutes_per_day
   clock = at % minutes_per_day
   any session in sessions {
@@ -36,7 +39,7 @@ pub spec fn is_in_session(sessions: [Session], service: Str, at: Minute) -> Bool
       and (session.days.has(weekday_of(day))
         or any date in session.dates { date.day_number() == day })
       and session.opens.minute <= clock < session.closes.minute
-      and (session.queue_cutoff is not some(cutoff) or clock < cutoff.minute)
+      and (stage == :visit or session.queue_cutoff is not some(cutoff) or clock < cutoff.minute)
   }
 }
 
@@ -51,16 +54,17 @@ pub spec fn is_cut(cuts: [PowerCut], at: Minute) -> Bool {
   any cut in cuts { cut.from.minute <= at < cut.until.minute }
 }
 
-pub spec fn Schedule.is_available(self, services: [Text], at: Minute) -> Bool {
+pub spec fn Schedule.is_available(self, services: [Text], at: Minute, stage: Stage) -> Bool {
   every service in services {
-    is_in_session(@sessions, service, at)
+    is_in_session(@sessions, service, at, stage)
       and not is_closed(@closures, service, at)
       and not (@needs_power.has(service) and is_cut(@power_cuts, at))
   }
 }
 
-// The first minute of the day at which a new arrival is turned away.
-fn Session.admits_until(self) -> MinuteOfDay {
+// The first minute of the day that's too late for this stage.
+fn Session.serves_until(self, stage: Stage) -> MinuteOfDay {
+  if stage == :visit { return @closes.minute }
   if @queue_cutoff is some(cutoff) { min(cutoff.minute, @closes.minute) } else { @closes.minute }
 }
 
@@ -75,8 +79,8 @@ pub fn Session.overlaps(self, other: Session) -> Bool {
     or other.dates.any(date => @is_held_on(date.day_number()))
 }
 
-fn Session.admits(self, service: Str, at: Minute) -> Bool {
-  @opens.minute <= at % minutes_per_day < @admits_until()
+fn Session.serves(self, service: Str, at: Minute, stage: Stage) -> Bool {
+  @opens.minute <= at % minutes_per_day < @serves_until(stage)
     and @is_held_on(at / minutes_per_day)
     and @services.has(service)
 }
@@ -89,16 +93,16 @@ fn Schedule.lacks_power_for(self, service: Str, at: Minute) -> Bool {
   @needs_power.has(service) and @power_cuts.any(cut => cut.from.minute <= at < cut.until.minute)
 }
 
-fn Schedule.provides(self, service: Str, at: Minute) -> Bool {
-  @sessions.any(session => session.admits(service, at))
+fn Schedule.provides(self, service: Str, at: Minute, stage: Stage) -> Bool {
+  @sessions.any(session => session.serves(service, at, stage))
     and not @closures.any(closure => closure.stops(service, at))
     and not @lacks_power_for(service, at)
 }
 
-fn Schedule.provides_all(self, services: [Text], at: Minute) -> Bool {
-  claim result == @is_available(services, at)
+fn Schedule.provides_all(self, services: [Text], at: Minute, stage: Stage) -> Bool {
+  claim result == @is_available(services, at, stage)
 
-  services.all(service => @provides(service, at))
+  services.all(service => @provides(service, at, stage))
 }
 
 spec fn has_no_edge(from: Int, until: Int, start: Int, end: Int) -> Bool {
@@ -106,10 +110,10 @@ spec fn has_no_edge(from: Int, until: Int, start: Int, end: Int) -> Bool {
 }
 
 // Nothing starts or stops after `start` and before `end`, which are on the same day.
-spec fn Schedule.is_steady(self, start: Minute, end: Int) -> Bool {
+spec fn Schedule.is_steady(self, start: Minute, end: Int, stage: Stage) -> Bool {
   midnight = start - start % minutes_per_day
   (every session in @sessions {
-    has_no_edge(midnight + session.opens.minute, midnight + session.admits_until(), start, end)
+    has_no_edge(midnight + session.opens.minute, midnight + session.serves_until(stage), start, end)
   })
     and (every closure in @closures {
       has_no_edge(closure.from.minute, closure.until.minute, start, end)
@@ -118,14 +122,15 @@ spec fn Schedule.is_steady(self, start: Minute, end: Int) -> Bool {
 }
 
 // Returns the next minute at which anything starts or ends, which is midnight at the latest.
-fn Schedule.next_change(self, at: Minute) -> Int {
+fn Schedule.next_change(self, at: Minute, stage: Stage) -> Int {
   claim at < result <= at - at % minutes_per_day + minutes_per_day
-  claim @is_steady(at, result)
+  claim @is_steady(at, result, stage)
 
   midnight = at - at % minutes_per_day
   var next = midnight + minutes_per_day
   for session in @sessions {
-    next = next_edge(at, midnight + session.opens.minute, midnight + session.admits_until(), next)
+    next =
+      next_edge(at, midnight + session.opens.minute, midnight + session.serves_until(stage), next)
   }
 
   for closure in @closures {
@@ -152,7 +157,9 @@ fn sessions_within(sessions: [Session], from: Int, until: Minute) -> List<Sessio
   require from >= 0
   claim every at in from..until {
     every service: Text {
-      is_in_session(result, service, at) == is_in_session(sessions, service, at)
+      every stage: Stage {
+        is_in_session(result, service, at, stage) == is_in_session(sessions, service, at, stage)
+      }
     }
   }
 
@@ -161,7 +168,10 @@ fn sessions_within(sessions: [Session], from: Int, until: Minute) -> List<Sessio
   for done, session in sessions {
     invariant every at in from..until {
       every service: Text {
-        is_in_session(kept, service, at) == is_in_session(sessions[..done], service, at)
+        every stage: Stage {
+          is_in_session(kept, service, at, stage)
+            == is_in_session(sessions[..done], service, at, stage)
+        }
       }
     }
 
@@ -172,6 +182,46 @@ fn sessions_within(sessions: [Session], from: Int, until: Minute) -> List<Sessio
   kept
 }
 
+// The part of a schedule that one search can meet. Each step of a search goes through all of its
+// schedule, which may otherwise have years of entries that don't matter.
+pub data Excerpt {
+  sessions: List<Session>,
+  closures: List<Closure>,
+  power_cuts: List<PowerCut>,
+  needs_power: [Text],
+}
+
+pub fn Excerpt.schedule(self) -> Schedule {
+  Schedule {
+    sessions: @sessions,
+    closures: @closures,
+    power_cuts: @power_cuts,
+    needs_power: @needs_power,
+  }
+}
+
+pub fn Schedule.excerpt(self, from: Int, until: Minute) -> Excerpt {
+  require from >= 0
+
+  // Leaving the rest out changes no answer.
+  claim every at in from..until {
+    every services: List<Text> {
+      every stage: Stage {
+        result.schedule().is_available(services, at, stage) == @is_available(services, at, stage)
+      }
+    }
+  }
+
+  Excerpt {
+    sessions: sessions_within(@sessions, from, until),
+    closures: @closures.filter(
+      closure => closure.from.minute < until and from < closure.until.minute
+    ),
+    power_cuts: @power_cuts.filter(cut => cut.from.minute < until and from < cut.until.minute),
+    needs_power: @needs_power,
+  }
+}
+
 // Returns the first minute in from..until at which `provides_all` is `wanted`.
 pub fn Schedule.find_minute(
   self,
@@ -179,33 +229,26 @@ pub fn Schedule.find_minute(
   from: Int,
   until: Minute,
   wanted: Bool,
+  stage: Stage = :arrival,
 ) -> Minute? {
   require from >= 0
   claim if result is some(found) {
-    from <= found < until and @is_available(services, found) == wanted
+    from <= found < until and @is_available(services, found, stage) == wanted
   }
 
-  claim every skipped in from..(result else until) { @is_available(services, skipped) != wanted }
-
-  // Each step goes through the whole schedule, which may have years of entries that don't matter.
-  sessions = sessions_within(@sessions, from, until)
-  closures =
-    @closures.filter(closure => closure.from.minute < until and from < closure.until.minute)
-  power_cuts = @power_cuts.filter(cut => cut.from.minute < until and from < cut.until.minute)
-  relevant = Schedule { sessions, closures, power_cuts, needs_power: @needs_power }
-
-  // Leaving the rest out changes no answer.
-  prove every minute in from..until {
-    relevant.is_available(services, minute) == @is_available(services, minute)
+  claim every skipped in from..(result else until) {
+    @is_available(services, skipped, stage) != wanted
   }
 
   var at = from
   while at < until {
     // Nothing changes between two stops of this loop, so it has ruled out every earlier minute.
-    invariant every skipped in from..min(at, until) { @is_available(services, skipped) != wanted }
+    invariant every skipped in from..min(at, until) {
+      @is_available(services, skipped, stage) != wanted
+    }
 
-    if relevant.provides_all(services, at) == wanted { return at }
-    at = relevant.next_change(at)
+    if @provides_all(services, at, stage) == wanted { return at }
+    at = @next_change(at, stage)
   }
 
   none

@@ -25,6 +25,19 @@ test "a service is available from opening time until just before the queue cutof
   expect schedule.opening(["nurse"], "2027-01-08T15:00") == "2027-01-11T07:00"
 }
 
+test "a visit may go on past the queue cutoff, until closing time" {
+  sessions = weekly_sessions()
+  from = at("2027-01-04T13:59").minute
+  end = Schedule { sessions }.find_minute(
+    ["nurse"],
+    from,
+    from + minutes_per_day,
+    wanted: false,
+    stage: :visit,
+  )
+  expect end == at("2027-01-04T16:00").minute
+}
+
 test "without a cutoff, a session admits people until it closes" {
   sessions = weekly_sessions()
   schedule = Schedule { sessions }
