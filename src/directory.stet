@@ -12,6 +12,7 @@ pub type Code = Text where is_code(it), "must be 1 to 64 lower-case letters, dig
 pub type Label = Text where is_label(it), "must be one line that isn't blank"
 
 pub type TravelMinutes = Int where 0 <= it <= 24 * 60
+pub type VisitMinutes = Int where 0 <= it <= 480
 
 // A place where a clinic sees people. It's offered only to the areas in `travel_minutes`.
 pub data Site {
@@ -36,7 +37,8 @@ pub data Draft is Json {
   valid_until: LocalTime,  // The schedules aren't known from this time on.
   areas: Set<Code>,
   services: Set<Code>,
-  power_cuts: Map<Text, List<PowerCut>> = Map(),  // for each load-shedding block
+  power_cuts: Map<Text, List<PowerCut>> = Map(),   // for each load-shedding block
+  visit_minutes: Map<Text, VisitMinutes> = Map(),  // A service that isn't listed takes 0.
   clinics: List<Clinic>,
 }
 
@@ -46,6 +48,7 @@ pub type Directory {
   pub readonly areas: Set<Code>,
   pub readonly services: Set<Code>,
   pub readonly power_cuts: Map<Text, List<PowerCut>>,
+  pub readonly visit_minutes: Map<Text, VisitMinutes>,
   pub readonly clinics: List<Clinic>,
 }
   claim every clinic in @clinics { is_usable(clinic, @power_cuts) }
@@ -86,8 +89,8 @@ pub spec fn has_no_namesakes(clinics: [Clinic]) -> Bool {
   }
 }
 
-// What's wrong with a file that has the right shape.
-pub data Mistake { clinic_or_block: Text, problem: Problem }
+// What's wrong with a file that has the right shape. The subject is a clinic, a block or a field.
+pub data Mistake { subject: Text, problem: Problem }
 
 pub type Problem =
   | unknown_area(Text)
@@ -104,7 +107,7 @@ pub type Problem =
   | ends_before_start(LocalTime)
 
 pub Mistake is Shown {
-  fn text(self) -> LogLine { "{@clinic_or_block}: {@problem}" }
+  fn text(self) -> LogLine { "{@subject}: {@problem}" }
 }
 
 pub Problem is Shown {
@@ -151,29 +154,30 @@ pub fn Directory.of(take draft: Draft) -> Directory {
   claim if succeeds {
     identical(result.clinics, old draft.clinics)
       and identical(result.power_cuts, old draft.power_cuts)
+      and identical(result.visit_minutes, old draft.visit_minutes)
       and result.valid_until == old draft.valid_until
       and result.areas == old draft.areas
       and result.services == old draft.services
   }
 
   for clinic in draft.clinics {
-    draft.check_clinic(clinic) catch problem {
-      fail Mistake { clinic_or_block: clinic.name, problem }
-    }
+    draft.check_clinic(clinic) catch problem { fail Mistake { subject: clinic.name, problem } }
   }
 
   check_names(draft.clinics)
 
   for block, cuts in draft.power_cuts {
     for cut in cuts {
-      check_period(cut.from, cut.until) catch problem {
-        fail Mistake { clinic_or_block: block, problem }
-      }
+      check_period(cut.from, cut.until) catch problem { fail Mistake { subject: block, problem } }
     }
   }
 
-  Draft { valid_until, areas, services, power_cuts, clinics } = take draft
-  Directory { valid_until, areas, services, power_cuts, clinics }
+  draft.check_services(draft.visit_minutes.keys()) catch problem {
+    fail Mistake { subject: "visit_minutes", problem }
+  }
+
+  Draft { valid_until, areas, services, power_cuts, visit_minutes, clinics } = take draft
+  Directory { valid_until, areas, services, power_cuts, visit_minutes, clinics }
 }
 
 fn Draft.check_clinic(self, clinic: Clinic) {
@@ -281,7 +285,7 @@ fn check_areas_are_apart(clinics: [Clinic], listings: [Listing]) {
       first = served_by.get_or_insert(area, listing.clinic)
       if first != listing.clinic {
         fail Mistake {
-          clinic_or_block: clinic.name,
+          subject: clinic.name,
           problem: :namesake(wording.place_name(clinic, site), area, clinics[first].name),
         }
       }

@@ -78,7 +78,7 @@ test "a mistake that would hide a power cut is refused" {
 
   expect parse_with(`, "needs_power": ["ultrasound"]`, "") fails json.Error { .. }
   expect parse_with("T12:30", "T00:30") fails Mistake {
-    clinic_or_block: "block-7",
+    subject: "block-7",
     problem: :ends_before_start(_),
   }
 
@@ -118,7 +118,22 @@ test "one entry may list a stop twice, but two entries may not" {
   school = Site { ..site(10, []), stop: "School" }
   expect directory_of([clinic("Van", [school, school])]) succeeds
   expect directory_of([clinic("Van", [school]), clinic("VAN", [school])]) fails Mistake {
-    clinic_or_block: "VAN",
+    subject: "VAN",
     problem: :namesake("VAN at School", "river", "Van"),
+  }
+}
+
+fn parse_with_field(field: Str) -> Directory { parse_with(`"clinics"`, "{field}, \"clinics\"") }
+
+test "a known service may take 0 to 480 whole minutes" {
+  minutes = each(0, 480)
+  directory = parse_with_field("\"visit_minutes\": \{ \"xray\": {minutes} }")
+  expect directory.visit_minutes.get("xray") == minutes
+  expect parse_with_field(
+    "\"visit_minutes\": \{ \"xray\": {each("-1", "481", "1.5")} }"
+  ) fails json.Error { .. }
+  expect parse_with_field(`"visit_minutes": { "x-ray": 5 }`) fails Mistake {
+    subject: "visit_minutes",
+    problem: :unknown_service("x-ray"),
   }
 }

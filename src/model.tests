@@ -58,6 +58,7 @@ data Request { area: Int, services: List<Text>, asked: Int, now: Int }
 data World {
   providers: List<Provider>,
   cuts: List<List<Period>>,
+  visit_minutes: Map<Text, Int>,
   end: Int,
   is_stale: Bool,
   request: Request,
@@ -71,9 +72,17 @@ fn Hours.are_on(self, date: Int) -> Bool { @weekdays.has(date % 7) or @dates.has
 
 fn Request.departure(self) -> Int { max(@asked, @now) }
 
-fn World.can_give(self, provider: Provider, place: Place, service: Str, minute: Int) -> Bool {
+// The queue cutoff means nothing to someone who is inside.
+fn World.can_give(
+  self,
+  provider: Provider,
+  place: Place,
+  service: Str,
+  minute: Int,
+  is_inside: Bool,
+) -> Bool {
   if not place.hours.any(
-    hours => hours.opens <= minute % day < hours.cutoff
+    hours => hours.opens <= minute % day < (if is_inside { hours.closes } else { hours.cutoff })
       and hours.are_on(minute / day)
       and hours.services.has(service)
   ) {
@@ -88,9 +97,34 @@ fn World.can_give(self, provider: Provider, place: Place, service: Str, minute: 
   not (place.needs_power.has(service) and @cuts[block].any(cut => cut.holds(minute)))
 }
 
-fn World.can_give_all(self, provider: Provider, place: Place, minute: Int) -> Bool {
+fn World.can_give_all(
+  self,
+  provider: Provider,
+  place: Place,
+  minute: Int,
+  is_inside: Bool,
+) -> Bool {
   for service in @request.services {
-    if not @can_give(provider, place, service, minute) { return false }
+    if not @can_give(provider, place, service, minute, is_inside) { return false }
+  }
+
+  true
+}
+
+fn World.visit_length(self) -> Int {
+  @visit_minutes
+    .filter_map((service, minutes) => if @request.services.has(service) { minutes } else { none })
+    .sum()
+}
+
+fn World.can_finish(self, provider: Provider, place: Place, arrival: Int) -> Bool {
+  if not @can_give_all(provider, place, arrival, is_inside: false) { return false }
+
+  // A visit that fails mostly does so at its end, so going backward keeps the test quick.
+  for minute in reverse arrival..arrival + @visit_length() {
+    if minute >= @end or not @can_give_all(provider, place, minute, is_inside: true) {
+      return false
+    }
   }
 
   true
@@ -111,11 +145,11 @@ fn World.first_visit(self, provider_index: Int, place_index: Int, search: Int) -
     }
 
     for arrival in max(start, date * day)..min(limit, (date + 1) * day) {
-      if not @can_give_all(provider, place, arrival) { continue }
+      if not @can_finish(provider, place, arrival) { continue }
 
       var stop = arrival
       horizon = min(arrival + day, @end)
-      while stop < horizon and @can_give_all(provider, place, stop) { stop += 1 }
+      while stop < horizon and @can_finish(provider, place, stop) { stop += 1 }
       stops_at: Int? = if stop < horizon { stop } else { none }
       return Visit { provider: provider_index, place: place_index, travel, arrival, stops_at }
     }
@@ -287,10 +321,12 @@ fn Provider.json(self) -> Text {
 
 fn World.json(self) -> Text {
   blocks = @cuts.map(cuts => cuts.map(cut => "\{ {cut.json_fields()} }").join(","))
+  visits = @visit_minutes.map((service, minutes) => "\"{service}\": {minutes}")
   """
     \{ "valid_until": "{timestamp(@end)}",
       "areas": ["river", "coast"], "services": ["nurse", "xray", "dentist"],
       "power_cuts": \{ "b0": [{blocks[0]}], "b1": [{blocks[1]}] },
+      "visit_minutes": \{ {visits.join(",")} },
       "clinics": [{@providers.map(provider => provider.json()).join(",")}] }
     """
 }
@@ -446,10 +482,26 @@ fn draw_world(seed: u32) -> World {
       2,
       _ => List.filled_by(rng.below(4), _ => draw_period(edit rng, departure)),
     ),
+    visit_minutes: Map(),
     end: draw_end(edit rng, departure),
     is_stale: one_in(edit rng, 4),
     request,
   }
+}
+
+// Draws a world in which a trip takes more than an open door.
+fn draw_strict_world(seed: u32) -> World {
+  var world = draw_world(seed), rng = random.new(seed +% 1)
+  for service in service_names {
+    if one_in(edit rng, 2) { continue }
+    world.visit_minutes[service] = match rng.below(8) {
+      0 => 480
+      1 | 2 => rng.below(60)
+      else => draw_time(edit rng, 0, 181)
+    }
+  }
+
+  world
 }
 
 fn World.expect_models_reply(self) {
@@ -471,6 +523,11 @@ fn World.expect_models_reply(self) {
 test "every reply is the one that the model gives" (seed: u32) {
   set_time_limit(120s)
   draw_world(seed).expect_models_reply()
+}
+
+test "so is every reply in a strict world" (seed: u32) {
+  set_time_limit(120s)
+  draw_strict_world(seed).expect_models_reply()
 }
 
 test "a name is refused as soon as the model has no room for it" (seed: u32) {

@@ -1,7 +1,7 @@
 // Chooses the few trips that get a caller seen soonest.
 import ./directory { Clinic, Directory, Site, compared_name }
 import ./local_time { LocalTime, Minute, minutes_per_day }
-import ./schedule { is_closed, is_cut, is_in_session }
+import ./schedule { Schedule, Stage, is_closed, is_cut, is_in_session }
 
 part proofs/referral
 
@@ -18,25 +18,45 @@ pub data Trip {
   site: Size,    // a position in that clinic's sites
   departure: Minute,
   arrival: Minute,
-  too_late: Minute?,  // when one of the services next stops, if that's within a day
+  too_late: Minute?,  // the first later arrival that wouldn't do, if that's within a day
 }
 
-// The claims are stated in the next seven terms, which the code doesn't use.
+// The claims are stated in the next nine terms, which the code doesn't use.
 spec fn can_help(
   directory: Directory,
   clinic: Clinic,
   site: Site,
   services: [Text],
   at: Minute,
+  stage: Stage,
 ) -> Bool {
   every service in services {
-    is_in_session(site.sessions, service, at, :arrival)
+    is_in_session(site.sessions, service, at, stage)
       and not is_closed(clinic.closures, service, at)
       and (not site.needs_power.has(service)
         or site.power_block is some(block)
           and directory.power_cuts.get(block) is some(cuts)
           and not is_cut(cuts, at))
   }
+}
+
+spec fn visit_length(directory: Directory, query: Query) -> Int {
+  query.services.sum(service => directory.visit_minutes.get(service) else 0)
+}
+
+// Someone who arrived then would be let in, and nothing would cut the visit short.
+spec fn can_finish(
+  directory: Directory,
+  query: Query,
+  clinic: Clinic,
+  site: Site,
+  arrival: Minute,
+) -> Bool {
+  can_help(directory, clinic, site, query.services, arrival, :arrival)
+    and every at in arrival..arrival + visit_length(directory, query) {
+      at < directory.valid_until.minute
+        and can_help(directory, clinic, site, query.services, at, :visit)
+    }
 }
 
 // The caller could leave within five weeks, be at this site at `arrival`, and be helped.
@@ -50,24 +70,24 @@ spec fn is_possible(
   site.travel_minutes.get(query.area) is some(travel)
     and query.earliest_departure <= arrival - travel < query.earliest_departure + 35 * 24 * 60
     and arrival < directory.valid_until.minute
-    and can_help(directory, clinic, site, query.services, arrival)
+    and can_finish(directory, query, clinic, site, arrival)
 }
 
-// The services go on from the arrival until `too_late`, and one of them stops just then. It's none
-// only if they go on for a day, or for as long as the schedules are known.
+// Any arrival from the trip's until `too_late` would do, and one just then wouldn't. It's none only
+// if that goes on for a day, or for as long as the schedules are known.
 spec fn is_warned_in_time(
   directory: Directory,
+  query: Query,
   clinic: Clinic,
   site: Site,
-  services: [Text],
   trip: Trip,
 ) -> Bool {
   horizon = min(trip.arrival + 24 * 60, directory.valid_until.minute)
   (every at in trip.arrival..(trip.too_late else horizon) {
-    can_help(directory, clinic, site, services, at)
+    can_finish(directory, query, clinic, site, at)
   })
     and (trip.too_late is not some(end)
-      or trip.arrival < end < horizon and not can_help(directory, clinic, site, services, end))
+      or trip.arrival < end < horizon and not can_finish(directory, query, clinic, site, end))
 }
 
 // All that the trip tells the caller is true.
@@ -78,7 +98,7 @@ spec fn is_sound(directory: Directory, query: Query, trip: Trip) -> Bool {
   is_possible(directory, query, clinic, site, trip.arrival)
     and site.travel_minutes.get(query.area) is some(travel)
     and trip.departure + travel == trip.arrival
-    and is_warned_in_time(directory, clinic, site, query.services, trip)
+    and is_warned_in_time(directory, query, clinic, site, trip)
 }
 
 spec fn can_help_by(directory: Directory, query: Query, clinic: Clinic, deadline: Int) -> Bool {
@@ -96,7 +116,7 @@ pub spec fn is_hopeless_before(directory: Directory, query: Query, end: Int) -> 
       every at: Minute {
         if site.travel_minutes.get(query.area) is some(travel)
             and query.earliest_departure + travel <= at < end {
-          not can_help(directory, clinic, site, query.services, at)
+          not can_finish(directory, query, clinic, site, at)
         }
       }
     }
@@ -232,18 +252,40 @@ fn first_trip_to_site(directory: Directory, query: Query, clinic: Size, site: Si
 
   place = directory.clinics[clinic].sites[site]
   travel = try place.travel_minutes.get(query.area)
+  visit = query.services.sum(service => directory.visit_minutes.get(service) else 0)
   known_until = directory.valid_until.minute
   soonest = query.earliest_departure + travel
-  search_end = min(soonest + search_minutes, known_until)
+
+  // A visit that began then, or later, would run on to a time when the schedules aren't known.
+  arrivals_end = known_until - max(visit - 1, 0)
+  if soonest >= arrivals_end { return none }
+
+  search_end = min(soonest + search_minutes, arrivals_end)
   excerpt = directory.schedule_at(directory.clinics[clinic], place)
-    .excerpt(soonest, min(search_end + minutes_per_day, known_until))
+    .excerpt(soonest, min(search_end + minutes_per_day + visit, known_until))
   schedule = excerpt.schedule()
-  arrival = try schedule.find_minute(query.services, soonest, search_end, wanted: true)
-  too_late = schedule.find_minute(
-    query.services,
-    arrival,
-    min(arrival + minutes_per_day, known_until),
-    wanted: false,
-  )
+  arrival = try first_arrival(schedule, query.services, visit, soonest, search_end)
+
+  horizon = min(arrival + minutes_per_day, known_until)
+  end = schedule.end_of_arrivals(query.services, visit, arrival, min(horizon, arrivals_end))
+  too_late: Minute? = if end < horizon { end } else { none }
   Trip { clinic, site, departure: arrival - travel, arrival, too_late }
+}
+
+fn first_arrival(
+  schedule: Schedule,
+  services: [Text],
+  visit: Size,
+  from: Minute,
+  until: Minute,
+) -> Minute? {
+  var at = from
+  while at < until {
+    at = try schedule.find_minute(services, at, until, wanted: true)
+    stop =
+      schedule.find_minute(services, at, at + visit, wanted: false, stage: :visit) else return at
+    at = stop + 1  // Any visit that began sooner would be cut short there too.
+  }
+
+  none
 }

@@ -1,6 +1,6 @@
 import time
-import ./directory { Draft, Label, TravelMinutes }
-import ./helpers { at, clinic, directory_of, draft_of, session, site, visit }
+import ./directory { Draft, Label, TravelMinutes, VisitMinutes }
+import ./helpers { at, clinic, clock, directory_of, draft_of, session, site, visit }
 import ./local_time { LocalTime, MinuteOfDay, Weekday }
 import ./schedule { Closure, PowerCut, Session }
 
@@ -124,4 +124,45 @@ test "a clinic that comes every month is offered, whenever and however far away 
   for day in new_year..new_year + 180 {
     expect offers(directory, "{LocalTime { minute: day * minutes_per_day + clock }}").size == 1
   }
+}
+
+// A directory of one clinic, which is ten minutes away.
+fn draft_with_visit(minutes: VisitMinutes, sessions: [Session]) -> Draft {
+  Draft {
+    ..draft_of([clinic("Hill", [site(10, sessions)])]),
+    visit_minutes: Map.of_pairs([("nurse", minutes)]),
+  }
+}
+
+// Returns the arrival, and then the first one that would be too late, if there is one.
+fn arrivals(draft: Draft, departure: Str) -> List<Text> {
+  trip = nurse_trips(Directory.of(draft), departure).first() else return []
+  times: List<Minute?> = [trip.arrival, trip.too_late]
+  times.filter_map(known => known.map(minute => "{LocalTime { minute }}"))
+}
+
+test "a visit has to end by closing time, but may go on past the queue cutoff" {
+  morning = Session { ..session(["nurse"], [:wed], "08:00", "12:00"), queue_cutoff: clock("11:00") }
+  short = draft_with_visit(30, [morning])
+  expect arrivals(short, "2027-01-06T10:49") == ["2027-01-06T10:59", "2027-01-06T11:00"]
+
+  long = draft_with_visit(90, [morning])
+  expect arrivals(long, "2027-01-06T10:20") == ["2027-01-06T10:30", "2027-01-06T10:31"]
+  expect arrivals(long, "2027-01-06T10:21") == ["2027-01-13T08:00", "2027-01-13T10:31"]
+  expect arrivals(draft_with_visit(241, [morning]), "2027-01-06T07:00") == []
+}
+
+test "a visit may span sessions that touch, and not a gap of one minute" {
+  evening = session(["nurse"], [:wed], "22:00", "24:00")
+  touching = draft_with_visit(300, [evening, session(["nurse"], [:thu], "00:00", "04:00")])
+  expect arrivals(touching, "2027-01-06T08:00") == ["2027-01-06T22:00", "2027-01-06T23:01"]
+
+  apart = draft_with_visit(300, [evening, session(["nurse"], [:thu], "00:01", "04:00")])
+  expect arrivals(apart, "2027-01-06T08:00") == []
+}
+
+test "a visit has to end by the time that the directory does" {
+  draft = draft_with_visit(60, [session(["nurse"], Weekday.all, "00:00", "24:00")])
+  expect arrivals(draft, "2027-02-28T22:50") == ["2027-02-28T23:00", "2027-02-28T23:01"]
+  expect arrivals(draft, "2027-02-28T22:51") == []
 }

@@ -253,3 +253,19 @@ pub fn Schedule.find_minute(
 
   none
 }
+
+// Given an arrival that leaves time for the visit, returns the next that doesn't or is turned away,
+// or `until` if that's sooner.
+pub fn Schedule.end_of_arrivals(
+  self,
+  services: [Text],
+  visit: Size,
+  arrival: Minute,
+  until: Minute,
+) -> Minute {
+  end = @find_minute(services, arrival, until, wanted: false) else until
+  if visit == 0 { return end }
+  stop = @find_minute(services, arrival + visit, end + visit - 1, wanted: false, stage: :visit)
+    else return end
+  stop - visit + 1
+}
