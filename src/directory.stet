@@ -1,8 +1,9 @@
 // The operator's file: the clinics, their schedules, and how long it takes to reach them.
 import json { Json }
-import ./local_time { LocalTime }
+import ./local_time { ClockTime, LocalTime }
 import ./schedule { Closure, PowerCut, Schedule, Session }
 import ./sms
+import ./taxis { TaxiHours }
 import ./wording
 
 // A name for consoles to use, such as "hiv-test".
@@ -38,6 +39,7 @@ pub data Draft is Json {
   areas: Set<Code>,
   services: Set<Code>,
   power_cuts: Map<Text, List<PowerCut>> = Map(),   // for each load-shedding block
+  taxi_hours: Map<Text, List<TaxiHours>> = Map(),  // An area that isn't listed always has taxis.
   visit_minutes: Map<Text, VisitMinutes> = Map(),  // A service that isn't listed takes 0.
   clinics: List<Clinic>,
 }
@@ -48,6 +50,7 @@ pub type Directory {
   pub readonly areas: Set<Code>,
   pub readonly services: Set<Code>,
   pub readonly power_cuts: Map<Text, List<PowerCut>>,
+  pub readonly taxi_hours: Map<Text, List<TaxiHours>>,
   pub readonly visit_minutes: Map<Text, VisitMinutes>,
   pub readonly clinics: List<Clinic>,
 }
@@ -105,6 +108,9 @@ pub type Problem =
   | namesake(place: Text, area: Text, other_clinic: Text)
   | hours_out_of_order
   | ends_before_start(LocalTime)
+  | no_taxi_entries(area: Text)
+  | no_taxi_days(area: Text)
+  | taxi_hours_out_of_order(area: Text, from: ClockTime, until: ClockTime)
 
 pub Mistake is Shown {
   fn text(self) -> LogLine { "{@subject}: {@problem}" }
@@ -126,6 +132,10 @@ pub Problem is Shown {
         "{area} has two entries that are called {place}: this one, and the earlier {other}"
       :hours_out_of_order => "a session needs opens < queue_cutoff <= closes"
       :ends_before_start(from) => "the period from {from} has to end after it starts"
+      :no_taxi_entries(area) => "the list for {area} is empty"
+      :no_taxi_days(area) => "an entry for {area} has no days"
+      :taxi_hours_out_of_order(area, from, until) =>
+        "the entry for {area} from {from} until {until} has to end after it starts"
     }
   }
 }
@@ -150,10 +160,11 @@ pub fn parse(file: [u8]) -> Directory { Directory.of(json.decode_strict<Draft>(f
 
 // Refuses a name that it doesn't know, since ignoring a misspelled one would change the answers.
 pub fn Directory.of(take draft: Draft) -> Directory {
-  // No closure, power cut or session is lost on the way.
+  // No closure, power cut, session, taxi or visit is lost on the way.
   claim if succeeds {
     identical(result.clinics, old draft.clinics)
       and identical(result.power_cuts, old draft.power_cuts)
+      and identical(result.taxi_hours, old draft.taxi_hours)
       and identical(result.visit_minutes, old draft.visit_minutes)
       and result.valid_until == old draft.valid_until
       and result.areas == old draft.areas
@@ -172,12 +183,19 @@ pub fn Directory.of(take draft: Draft) -> Directory {
     }
   }
 
+  for area, entries in draft.taxi_hours {
+    draft.check_taxi_hours(area, entries) catch problem {
+      fail Mistake { subject: "taxi_hours", problem }
+    }
+  }
+
   draft.check_services(draft.visit_minutes.keys()) catch problem {
     fail Mistake { subject: "visit_minutes", problem }
   }
 
-  Draft { valid_until, areas, services, power_cuts, visit_minutes, clinics } = take draft
-  Directory { valid_until, areas, services, power_cuts, visit_minutes, clinics }
+  Draft { valid_until, areas, services, power_cuts, taxi_hours, visit_minutes, clinics } =
+    take draft
+  Directory { valid_until, areas, services, power_cuts, taxi_hours, visit_minutes, clinics }
 }
 
 fn Draft.check_clinic(self, clinic: Clinic) {
@@ -328,6 +346,17 @@ fn Draft.check_session(self, session: Session) {
   cutoff = session.queue_cutoff else session.closes
   if not (session.opens.minute < cutoff.minute <= session.closes.minute) {
     fail Problem.hours_out_of_order
+  }
+}
+
+fn Draft.check_taxi_hours(self, area: Str, entries: [TaxiHours]) {
+  if not @areas.has(area) { fail Problem.unknown_area(area) }
+  if entries.is_empty() { fail Problem.no_taxi_entries(area) }
+  for entry in entries {
+    if entry.days.is_empty() { fail Problem.no_taxi_days(area) }
+    if entry.until.minute <= entry.from.minute {
+      fail Problem.taxi_hours_out_of_order(area, entry.from, entry.until)
+    }
   }
 }
 

@@ -1,4 +1,4 @@
-import ./helpers { clinic, directory_of, session, site, visit }
+import ./helpers { clinic, directory_of, session, site, taxi_hours, visit }
 
 const good = `
   {
@@ -136,4 +136,31 @@ test "a known service may take 0 to 480 whole minutes" {
     subject: "visit_minutes",
     problem: :unknown_service("x-ray"),
   }
+}
+
+test "taxi hours that are misspelled, or would carry nobody, are refused" {
+  entry = `{ "days": ["mon"], "from": "06:00", "until": "24:00" }`
+  field = "\"taxi_hours\": \{ \"river\": [{entry}] }"
+  expect parse_with_field(field).taxi_hours.get("river") == [taxi_hours([:mon], "06:00", "24:00")]
+  expect parse_with_field(field.replace("river", "rivr")) fails Mistake {
+    subject: "taxi_hours",
+    problem: :unknown_area("rivr"),
+  }
+
+  expect parse_with_field(field.replace(entry, "")) fails Mistake {
+    problem: :no_taxi_entries("river"),
+    ..,
+  }
+
+  expect parse_with_field(field.replace(`"mon"`, "")) fails Mistake {
+    problem: :no_taxi_days("river"),
+    ..,
+  }
+
+  expect parse_with_field(field.replace("24:00", each("06:00", "05:59"))) fails Mistake {
+    problem: :taxi_hours_out_of_order("river", _, _),
+    ..,
+  }
+
+  expect parse_with_field(field.replace(each("mon", "days", "24:00"), "x")) fails json.Error { .. }
 }

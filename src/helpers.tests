@@ -3,6 +3,7 @@ import time
 import ./directory { Clinic, Directory, Draft, Label, Site, TravelMinutes }
 import ./local_time { ClockTime, LocalTime, Weekday }
 import ./schedule { Session }
+import ./taxis { TaxiHours }
 
 pub fn at(text: Str) -> LocalTime { LocalTime.read(text) else panic("that's a date and time") }
 
@@ -17,6 +18,10 @@ pub fn visit(date: Str, opens: Str, closes: Str) -> Session {
     ..session(["nurse"], [], opens, closes),
     dates: [time.Date.parse(date) else panic("that's a date")],
   }
+}
+
+pub fn taxi_hours(days: [Weekday], from: Str, until: Str) -> TaxiHours {
+  TaxiHours { days, from: clock(from), until: clock(until) }
 }
 
 // A site that's this far from the area "river".

@@ -41,6 +41,7 @@ data Hours {
   closes: Int,
 }
 
+data Taxis { weekdays: List<Int>, hours: Period }
 data Shut { period: Period, services: List<Text>? }
 
 data Place {
@@ -58,6 +59,7 @@ data Request { area: Int, services: List<Text>, asked: Int, now: Int }
 data World {
   providers: List<Provider>,
   cuts: List<List<Period>>,
+  taxis: Map<Text, List<Taxis>>,
   visit_minutes: Map<Text, Int>,
   end: Int,
   is_stale: Bool,
@@ -130,6 +132,20 @@ fn World.can_finish(self, provider: Provider, place: Place, arrival: Int) -> Boo
   true
 }
 
+fn World.has_taxi(self, minute: Int) -> Bool {
+  entries = @taxis.get(area_names[@request.area]) else return true
+  entries.any(taxis => taxis.hours.holds(minute % day) and taxis.weekdays.has(minute / day % 7))
+}
+
+fn World.home_time(self, travel: Int, arrival: Int) -> Int? {
+  visit_end = arrival + @visit_length()
+  for start in visit_end..=visit_end + 360 {
+    if @has_taxi(start) { return start + travel }
+  }
+
+  none
+}
+
 fn World.first_visit(self, provider_index: Int, place_index: Int, search: Int) -> Visit? {
   provider = @providers[provider_index]
   place = provider.places[place_index]
@@ -145,11 +161,17 @@ fn World.first_visit(self, provider_index: Int, place_index: Int, search: Int) -
     }
 
     for arrival in max(start, date * day)..min(limit, (date + 1) * day) {
-      if not @can_finish(provider, place, arrival) { continue }
+      if not (@has_taxi(arrival - travel) and @can_finish(provider, place, arrival)) { continue }
+      if @home_time(travel, arrival) is none { continue }
 
       var stop = arrival
       horizon = min(arrival + day, @end)
-      while stop < horizon and @can_finish(provider, place, stop) { stop += 1 }
+      while stop < horizon
+          and @can_finish(provider, place, stop)
+          and @home_time(travel, stop) is not none {
+        stop += 1
+      }
+
       stops_at: Int? = if stop < horizon { stop } else { none }
       return Visit { provider: provider_index, place: place_index, travel, arrival, stops_at }
     }
@@ -291,6 +313,13 @@ fn Hours.json(self) -> Text {
     """
 }
 
+fn Taxis.json(self) -> Text {
+  """
+    \{ "days": {json_list(@weekdays.map(weekday => day_names[weekday].lower_ascii()))},
+      "from": "{clock(@hours.from)}", "until": "{clock(@hours.until)}" }
+    """
+}
+
 fn Shut.json(self) -> Text {
   services = if @services is some(listed) { ", \"services\": {json_list(listed)}" } else { "" }
   "\{ {@period.json_fields()}{services} }"
@@ -321,12 +350,14 @@ fn Provider.json(self) -> Text {
 
 fn World.json(self) -> Text {
   blocks = @cuts.map(cuts => cuts.map(cut => "\{ {cut.json_fields()} }").join(","))
+  taxis =
+    @taxis.map((area, entries) => "\"{area}\": [{entries.map(entry => entry.json()).join(",")}]")
   visits = @visit_minutes.map((service, minutes) => "\"{service}\": {minutes}")
   """
     \{ "valid_until": "{timestamp(@end)}",
       "areas": ["river", "coast"], "services": ["nurse", "xray", "dentist"],
       "power_cuts": \{ "b0": [{blocks[0]}], "b1": [{blocks[1]}] },
-      "visit_minutes": \{ {visits.join(",")} },
+      "taxi_hours": \{ {taxis.join(",")} }, "visit_minutes": \{ {visits.join(",")} },
       "clinics": [{@providers.map(provider => provider.json()).join(",")}] }
     """
 }
@@ -482,11 +513,22 @@ fn draw_world(seed: u32) -> World {
       2,
       _ => List.filled_by(rng.below(4), _ => draw_period(edit rng, departure)),
     ),
+    taxis: Map(),
     visit_minutes: Map(),
     end: draw_end(edit rng, departure),
     is_stale: one_in(edit rng, 4),
     request,
   }
+}
+
+fn draw_weekdays(edit rng: Rng) -> List<Int> {
+  if one_in(edit rng, 2) { return [0, 1, 2, 3, 4, 5, 6] }
+  List.filled_by(1 + rng.below(6), _ => rng.below(7))
+}
+
+fn draw_part_of_day(edit rng: Rng) -> Period {
+  from = draw_time(edit rng, 0, day - 1)
+  Period { from, until: draw_time(edit rng, from + 1, day) }
 }
 
 // Draws a world in which a trip takes more than an open door.
@@ -499,6 +541,14 @@ fn draw_strict_world(seed: u32) -> World {
       1 | 2 => rng.below(60)
       else => draw_time(edit rng, 0, 181)
     }
+  }
+
+  for area in area_names {
+    if one_in(edit rng, 3) { continue }
+    world.taxis[area] = List.filled_by(1 + rng.below(4), _ => Taxis {
+      weekdays: draw_weekdays(edit rng),
+      hours: draw_part_of_day(edit rng),
+    })
   }
 
   world

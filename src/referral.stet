@@ -1,7 +1,9 @@
 // Chooses the few trips that get a caller seen soonest.
 import ./directory { Clinic, Directory, Site, compared_name }
+import ./journey { Journey }
 import ./local_time { LocalTime, Minute, minutes_per_day }
 import ./schedule { Schedule, Stage, is_closed, is_cut, is_in_session }
+import ./taxis { Timetable, has_taxi }
 
 part proofs/referral
 
@@ -21,7 +23,7 @@ pub data Trip {
   too_late: Minute?,  // the first later arrival that wouldn't do, if that's within a day
 }
 
-// The claims are stated in the next nine terms, which the code doesn't use.
+// The claims are stated in the next eleven terms, which the code doesn't use.
 spec fn can_help(
   directory: Directory,
   clinic: Clinic,
@@ -59,7 +61,28 @@ spec fn can_finish(
     }
 }
 
-// The caller could leave within five weeks, be at this site at `arrival`, and be helped.
+// A taxi starts within six hours of the visit's end.
+spec fn can_get_home(directory: Directory, query: Query, arrival: Minute) -> Bool {
+  end = arrival + visit_length(directory, query)
+  any start in end..=end + 360 { has_taxi(directory.taxi_hours.get(query.area), start) }
+}
+
+// The caller could leave, be at this site at `arrival`, have the whole visit and get home.
+spec fn keeps_rules(
+  directory: Directory,
+  query: Query,
+  clinic: Clinic,
+  site: Site,
+  arrival: Minute,
+) -> Bool {
+  site.travel_minutes.get(query.area) is some(travel)
+    and query.earliest_departure <= arrival - travel
+    and has_taxi(directory.taxi_hours.get(query.area), arrival - travel)
+    and can_finish(directory, query, clinic, site, arrival)
+    and can_get_home(directory, query, arrival)
+}
+
+// Such a trip also leaves within five weeks, and arrives while the schedules are known.
 spec fn is_possible(
   directory: Directory,
   query: Query,
@@ -68,9 +91,9 @@ spec fn is_possible(
   arrival: Minute,
 ) -> Bool {
   site.travel_minutes.get(query.area) is some(travel)
-    and query.earliest_departure <= arrival - travel < query.earliest_departure + 35 * 24 * 60
+    and arrival - travel < query.earliest_departure + 35 * 24 * 60
     and arrival < directory.valid_until.minute
-    and can_finish(directory, query, clinic, site, arrival)
+    and keeps_rules(directory, query, clinic, site, arrival)
 }
 
 // Any arrival from the trip's until `too_late` would do, and one just then wouldn't. It's none only
@@ -84,10 +107,12 @@ spec fn is_warned_in_time(
 ) -> Bool {
   horizon = min(trip.arrival + 24 * 60, directory.valid_until.minute)
   (every at in trip.arrival..(trip.too_late else horizon) {
-    can_finish(directory, query, clinic, site, at)
+    can_finish(directory, query, clinic, site, at) and can_get_home(directory, query, at)
   })
     and (trip.too_late is not some(end)
-      or trip.arrival < end < horizon and not can_finish(directory, query, clinic, site, end))
+      or trip.arrival < end < horizon
+        and not (can_finish(directory, query, clinic, site, end)
+          and can_get_home(directory, query, end)))
 }
 
 // All that the trip tells the caller is true.
@@ -109,15 +134,12 @@ spec fn can_help_by(directory: Directory, query: Query, clinic: Clinic, deadline
   }
 }
 
-// No site could help the caller before `end`, whenever they left. This knows of no search's limits.
+// No trip that keeps the rules arrives before `end`. This knows of no search's limits.
 pub spec fn is_hopeless_before(directory: Directory, query: Query, end: Int) -> Bool {
   every clinic in directory.clinics {
     every site in clinic.sites {
       every at: Minute {
-        if site.travel_minutes.get(query.area) is some(travel)
-            and query.earliest_departure + travel <= at < end {
-          not can_finish(directory, query, clinic, site, at)
-        }
+        at >= end or not keeps_rules(directory, query, clinic, site, at)
       }
     }
   }
@@ -177,6 +199,7 @@ pub fn best_trips(directory: Directory, query: Query) -> List<Trip> {
     sound_trips_avoid_closures(directory, query, result)
   }
 
+  timetable = Timetable.of(directory.taxi_hours.get(query.area))
   var trips = List<Trip>()
   for clinic in 0..directory.clinics.size {
     invariant every trip in trips { trip.clinic < clinic and is_sound(directory, query, trip) }
@@ -189,7 +212,7 @@ pub fn best_trips(directory: Directory, query: Query) -> List<Trip> {
       }
     }
 
-    if best_trip_to_clinic(directory, query, clinic) is some(trip) { trips.push(trip) }
+    if best_trip_to_clinic(directory, query, timetable, clinic) is some(trip) { trips.push(trip) }
   }
 
   keep_best(trips)
@@ -215,7 +238,13 @@ fn keep_best(trips: [Trip]) -> List<Trip> {
   best
 }
 
-fn best_trip_to_clinic(directory: Directory, query: Query, clinic: Size) -> Trip? {
+fn best_trip_to_clinic(
+  directory: Directory,
+  query: Query,
+  timetable: Timetable,
+  clinic: Size,
+) -> Trip? {
+  proved require identical(timetable.hours, directory.taxi_hours.get(query.area))
   require clinic < directory.clinics.size
   claim if result is some(trip) { trip.clinic == clinic and is_sound(directory, query, trip) }
   claim every deadline: Minute {
@@ -226,7 +255,7 @@ fn best_trip_to_clinic(directory: Directory, query: Query, clinic: Size) -> Trip
 
   var best: Trip? = none
   for site in 0..directory.clinics[clinic].sites.size {
-    trip = first_trip_to_site(directory, query, clinic, site) else continue
+    trip = first_trip_to_site(directory, query, timetable, clinic, site) else continue
     if best is some(earlier) and earlier.rank() <= trip.rank() { continue }
     best = trip
   }
@@ -235,7 +264,14 @@ fn best_trip_to_clinic(directory: Directory, query: Query, clinic: Size) -> Trip
 }
 
 // A caller who would arrive before the services start is told to leave later.
-fn first_trip_to_site(directory: Directory, query: Query, clinic: Size, site: Size) -> Trip? {
+fn first_trip_to_site(
+  directory: Directory,
+  query: Query,
+  timetable: Timetable,
+  clinic: Size,
+  site: Size,
+) -> Trip? {
+  proved require identical(timetable.hours, directory.taxi_hours.get(query.area))
   require clinic < directory.clinics.size and site < directory.clinics[clinic].sites.size
   claim if result is some(trip) { trip.clinic == clinic and is_sound(directory, query, trip) }
   claim every arrival: Minute {
@@ -264,27 +300,38 @@ fn first_trip_to_site(directory: Directory, query: Query, clinic: Size, site: Si
   excerpt = directory.schedule_at(directory.clinics[clinic], place)
     .excerpt(soonest, min(search_end + minutes_per_day + visit, known_until))
   schedule = excerpt.schedule()
-  arrival = try first_arrival(schedule, query.services, visit, soonest, search_end)
+  journey = Journey { timetable, travel, visit }
+  arrival = try first_arrival(journey, schedule, query.services, soonest, search_end)
 
   horizon = min(arrival + minutes_per_day, known_until)
-  end = schedule.end_of_arrivals(query.services, visit, arrival, min(horizon, arrivals_end))
+  turned_away = schedule.end_of_arrivals(query.services, visit, arrival, min(horizon, arrivals_end))
+  end = journey.first_stranded(arrival, turned_away)
   too_late: Minute? = if end < horizon { end } else { none }
   Trip { clinic, site, departure: arrival - travel, arrival, too_late }
 }
 
+// The journey, the door and the visit each say how far ahead to skip, until all three agree.
 fn first_arrival(
+  journey: Journey,
   schedule: Schedule,
   services: [Text],
-  visit: Size,
   from: Minute,
   until: Minute,
 ) -> Minute? {
-  var at = from
+  var at: Int = from
   while at < until {
-    at = try schedule.find_minute(services, at, until, wanted: true)
-    stop =
-      schedule.find_minute(services, at, at + visit, wanted: false, stage: :visit) else return at
-    at = stop + 1  // Any visit that began sooner would be cut short there too.
+    var next = journey.next_to_try(at)
+    if next == at {
+      next = try schedule.find_minute(services, at, until, wanted: true)
+    }
+
+    if next == at {
+      stop = schedule.find_minute(services, at, at + journey.visit, wanted: false, stage: :visit)
+        else return at
+      next = stop + 1  // Any visit that began sooner would be cut short there too.
+    }
+
+    at = next
   }
 
   none

@@ -1,6 +1,6 @@
 import time
 import ./directory { Draft, Label, TravelMinutes, VisitMinutes }
-import ./helpers { at, clinic, clock, directory_of, draft_of, session, site, visit }
+import ./helpers { at, clinic, clock, directory_of, draft_of, session, site, taxi_hours, visit }
 import ./local_time { LocalTime, MinuteOfDay, Weekday }
 import ./schedule { Closure, PowerCut, Session }
 
@@ -165,4 +165,37 @@ test "a visit has to end by the time that the directory does" {
   draft = draft_with_visit(60, [session(["nurse"], Weekday.all, "00:00", "24:00")])
   expect arrivals(draft, "2027-02-28T22:50") == ["2027-02-28T23:00", "2027-02-28T23:01"]
   expect arrivals(draft, "2027-02-28T22:51") == []
+}
+
+test "the ride out starts within the taxi hours, and nobody arrives early to wait" {
+  var draft = draft_with_visit(0, [session(["nurse"], [:wed], "08:00", "12:00")])
+  afternoon = taxi_hours([:wed], "12:00", "13:00")
+  draft.taxi_hours["river"] = [taxi_hours([:wed], "06:00", "07:51"), afternoon]
+  expect arrivals(draft, "2027-01-06T04:00") == ["2027-01-06T08:00", "2027-01-06T12:00"]
+
+  draft.taxi_hours["river"] = [taxi_hours([:wed], "06:00", "07:50"), afternoon]
+  expect arrivals(draft, "2027-01-06T04:00") == []
+}
+
+test "the wait for a taxi home may be six hours, and no more" {
+  minutes = each(0, 30)
+  var draft = draft_with_visit(minutes, [session(["nurse"], [:wed], "08:00", "12:00")])
+  morning = taxi_hours([:wed], "07:00", "08:00")
+  draft.taxi_hours["river"] = [
+    morning,
+    taxi_hours([:wed], "14:{(minutes + 9).zero_pad(2)}", "15:00"),
+  ]
+  expect arrivals(draft, "2027-01-06T04:00").first() == "2027-01-06T08:09"
+
+  draft.taxi_hours["river"] = [morning, taxi_hours([:wed], "14:{minutes + 10}", "15:00")]
+  expect arrivals(draft, "2027-01-06T04:00") == []
+}
+
+test "the last taxi home makes the warning earlier, and another area's taxis don't" {
+  var draft = draft_with_visit(30, [session(["nurse"], [:wed], "08:00", "16:00")])
+  draft.taxi_hours["coast"] = [taxi_hours([:wed], "09:00", "10:00")]
+  expect arrivals(draft, "2027-01-06T04:00") == ["2027-01-06T08:00", "2027-01-06T15:31"]
+
+  draft.taxi_hours["river"] = [taxi_hours([:wed], "06:00", "12:00")]
+  expect arrivals(draft, "2027-01-06T04:00") == ["2027-01-06T08:00", "2027-01-06T11:30"]
 }
