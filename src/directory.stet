@@ -13,7 +13,8 @@ pub type Code = Text where is_code(it), "must be 1 to 64 lower-case letters, dig
 pub type Label = Text where is_label(it), "must be one line that isn't blank"
 
 pub type TravelMinutes = Int where 0 <= it <= 24 * 60
-pub type VisitMinutes = Int where 0 <= it <= 480
+
+const max_visit_minutes = 480
 
 // A place where a clinic sees people. It's offered only to the areas in `travel_minutes`.
 pub data Site {
@@ -40,7 +41,7 @@ pub data Draft is Json {
   services: Set<Code>,
   power_cuts: Map<Text, List<PowerCut>> = Map(),   // for each load-shedding block
   taxi_hours: Map<Text, List<TaxiHours>> = Map(),  // An area that isn't listed always has taxis.
-  visit_minutes: Map<Text, VisitMinutes> = Map(),  // A service that isn't listed takes 0.
+  visit_minutes: Map<Text, Int> = Map(),           // A service that isn't listed takes 0.
   clinics: List<Clinic>,
 }
 
@@ -51,11 +52,12 @@ pub type Directory {
   pub readonly services: Set<Code>,
   pub readonly power_cuts: Map<Text, List<PowerCut>>,
   pub readonly taxi_hours: Map<Text, List<TaxiHours>>,
-  pub readonly visit_minutes: Map<Text, VisitMinutes>,
+  pub readonly visit_minutes: Map<Text, Int>,
   pub readonly clinics: List<Clinic>,
 }
   claim every clinic in @clinics { is_usable(clinic, @power_cuts) }
   claim has_no_namesakes(@clinics)
+  claim every _, minutes in @visit_minutes { 0 <= minutes <= 480 }
 
 // No name will have to be cut, and no power cut can be missed for want of a block.
 pub spec fn is_usable(clinic: Clinic, power_cuts: Map<Text, List<PowerCut>>) -> Bool {
@@ -111,6 +113,7 @@ pub type Problem =
   | no_taxi_entries(area: Text)
   | no_taxi_days(area: Text)
   | taxi_hours_out_of_order(area: Text, from: ClockTime, until: ClockTime)
+  | visit_out_of_range(service: Text, minutes: Int)
 
 pub Mistake is Shown {
   fn text(self) -> LogLine { "{@subject}: {@problem}" }
@@ -136,6 +139,8 @@ pub Problem is Shown {
       :no_taxi_days(area) => "an entry for {area} has no days"
       :taxi_hours_out_of_order(area, from, until) =>
         "the entry for {area} from {from} until {until} has to end after it starts"
+      :visit_out_of_range(service, minutes) =>
+        "{service} takes {minutes} minutes, and has to take 0 to {max_visit_minutes}"
     }
   }
 }
@@ -189,8 +194,10 @@ pub fn Directory.of(take draft: Draft) -> Directory {
     }
   }
 
-  draft.check_services(draft.visit_minutes.keys()) catch problem {
-    fail Mistake { subject: "visit_minutes", problem }
+  for service, minutes in draft.visit_minutes {
+    draft.check_visit(service, minutes) catch problem {
+      fail Mistake { subject: "visit_minutes", problem }
+    }
   }
 
   Draft { valid_until, areas, services, power_cuts, taxi_hours, visit_minutes, clinics } =
@@ -358,6 +365,12 @@ fn Draft.check_taxi_hours(self, area: Str, entries: [TaxiHours]) {
       fail Problem.taxi_hours_out_of_order(area, entry.from, entry.until)
     }
   }
+}
+
+// A type could hold the range, but the JSON reader's error wouldn't say which service broke it.
+fn Draft.check_visit(self, service: Str, minutes: Int) {
+  if not @services.has(service) { fail Problem.unknown_service(service) }
+  if not (0 <= minutes <= max_visit_minutes) { fail Problem.visit_out_of_range(service, minutes) }
 }
 
 fn Draft.check_services(self, services: [Text]) {

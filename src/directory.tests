@@ -129,9 +129,12 @@ test "a known service may take 0 to 480 whole minutes" {
   minutes = each(0, 480)
   directory = parse_with_field("\"visit_minutes\": \{ \"xray\": {minutes} }")
   expect directory.visit_minutes.get("xray") == minutes
-  expect parse_with_field(
-    "\"visit_minutes\": \{ \"xray\": {each("-1", "481", "1.5")} }"
-  ) fails json.Error { .. }
+  expect parse_with_field("\"visit_minutes\": \{ \"xray\": {each(-1, 481)} }") fails Mistake {
+    problem: :visit_out_of_range("xray", _),
+    ..,
+  }
+
+  expect parse_with_field(`"visit_minutes": { "xray": 1.5 }`) fails json.Error { .. }
   expect parse_with_field(`"visit_minutes": { "x-ray": 5 }`) fails Mistake {
     subject: "visit_minutes",
     problem: :unknown_service("x-ray"),

@@ -20,6 +20,11 @@ pub fn Journey.next_to_try(self, arrival: Minute) -> Int {
   max(arrival, ride_home - max_wait_minutes - @visit)
 }
 
+// If there's no taxi home within a day, this is just some time that's too late.
+pub fn Journey.home_time(self, arrival: Minute) -> Int {
+  @timetable.next_taxi(arrival + @visit) + @travel
+}
+
 // Returns the first arrival in from..until that the caller couldn't get home from, or else `until`.
 pub fn Journey.first_stranded(self, from: Minute, until: Minute) -> Minute {
   if @timetable.hours is none { return until }

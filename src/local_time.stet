@@ -9,6 +9,9 @@ const last_day_number = 2_932_896  // 9999-12-31
 // Minutes since 1970-01-01 00:00, local time.
 pub type Minute = Int where 0 <= it < (last_day_number + 1) * minutes_per_day
 
+// A ride home may end after the directory does, and so up to two days into the year 10000.
+pub type LateMinute = Int where 0 <= it < (last_day_number + 3) * minutes_per_day
+
 // It's written as 2027-01-06T08:30.
 pub data LocalTime { minute: Minute }
 
@@ -27,7 +30,7 @@ pub table Weekday | title: Str {
   sun             | "Sun"
 }
 
-// The claims are stated in the next six terms, which the code doesn't use.
+// The claims are stated in the next seven terms, which the code doesn't use.
 spec fn two_digits(number: Int) -> [u8] {
   [u8(48 + number.floor_div(10).floor_mod(10)), u8(48 + number.floor_mod(10))]
 }
@@ -40,6 +43,12 @@ pub spec fn clock_spelling(minutes: Int) -> [u8] {
 // How a reply writes a time, with midnight as 00:00.
 pub spec fn time_spelling(at: Int) -> [u8] {
   time.date_text(time.date_of_epoch_day(at / (24 * 60))) + "T" + clock_spelling(at % (24 * 60))
+}
+
+pub spec fn late_time_spelling(at: Int) -> [u8] {
+  days_past_9999 = at / (24 * 60) - 2_932_896
+  if days_past_9999 <= 0 { return time_spelling(at) }
+  "10000-01-" + two_digits(days_past_9999) + "T" + clock_spelling(at % (24 * 60))
 }
 
 // Whether a request or the file means `at` by this text. A midnight has two spellings.
@@ -92,6 +101,15 @@ pub LocalTime is Shown {
 
     "{@date()}T{@clock()}"
   }
+}
+
+// Writes it as a LocalTime would be, though the library's calendar ends with 9999.
+pub fn late_time_text(at: LateMinute) -> Text {
+  claim result == late_time_spelling(at)
+
+  if Minute.of(at) is some(minute) { return "{LocalTime { minute }}" }
+  day = at / minutes_per_day - last_day_number
+  "10000-01-{day.zero_pad(2)}T{ClockTime { minute: at % minutes_per_day }}"
 }
 
 pub LocalTime is FromText {

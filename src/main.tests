@@ -312,3 +312,119 @@ test "the same name loads with a straight apostrophe" {
     expect ask("FIND 7 ward-12 xray 2030-01-09T08:00").starts_with("OK 7 1\n{name}: arrive")
   })
 }
+
+const taxis_and_visits = `
+  "taxi_hours": {
+    "ward-12": [{ "days": ["mon", "tue", "wed", "thu", "fri", "sat"], "from": "06:30", "until": "18:00" }],
+    "ward-15": [
+      { "days": ["mon", "tue", "wed", "thu", "fri"], "from": "06:00", "until": "09:00" },
+      { "days": ["mon", "tue", "wed", "thu", "fri"], "from": "14:00", "until": "17:00" }
+    ]
+  },
+  "visit_minutes": { "hiv-test": 30, "xray": 45 },
+  `
+
+const taxi_demo = demo.replace(`"clinics"`, "{taxis_and_visits} \"clinics\"")
+
+// The demo with taxis and visits, and these entries in place of ward-15's.
+fn with_ward_15_taxis(entries: Str) -> Text {
+  (start, rest) = taxi_demo.cut_text(`"ward-15": [`)
+  end = rest?.cut_text("\n  ]").1 else panic("ward-15 has taxis")
+  "{start}\"ward-15\": [{entries}]{end}"
+}
+
+fn riverside_option(arrival: Str, leave: Str, before: Str) -> Text {
+  "{riverside}: arrive {arrival}. Leave at {leave}. Be there before {before}. "
+    + "12 Main Road. Tel 047 555 0100"
+}
+
+test "a caller waits for the first taxi, and the counselor is told when they'd be home" {
+  with_server_on(taxi_demo, () => {
+    options = """
+      1 3
+      Riverside Health Centre: arrive Thu 10 Jan 2030 07:15. Leave at 06:30. Be there before 14:00. 12 Main Road. Tel 047 555 0100
+      Tshiṱavha Clinic: arrive Thu 10 Jan 2030 08:00. Leave at 07:45.
+      Mobile Clinic 2 at Hilltop School: arrive Wed 6 Feb 2030 09:00. Leave at 08:40. Be there before 10:31.
+      NOTE 2 Be there before 15:31.
+      HOME 1 2030-01-10T08:30
+      HOME 2 2030-01-10T08:45
+      HOME 3 2030-02-06T09:50
+
+      """
+    expect ask("FIND 1 ward-12 hiv-test 2030-01-10T05:00") == "OK {options}"
+
+    wait(5s)
+    write_file("clinics.json", "broken")
+    wait(3s)
+    expect ask("FIND 1 ward-12 hiv-test 2030-01-10T05:00") == "STALE {options}"
+  })
+}
+
+test "a visit may end just at closing time, and a service that's named twice counts once" {
+  with_server_on(taxi_demo, () => {
+    today = riverside_option("Wed 9 Jan 2030 12:15", leave: "11:30", before: "12:16")
+    expect ask("FIND 2 ward-12 xray,xray 2030-01-09T11:30")
+      == "OK 2 1\n{today}\nHOME 1 2030-01-09T13:45\n"
+
+    monday = riverside_option("Mon 14 Jan 2030 08:00", leave: "07:15", before: "12:16")
+    expect ask("FIND 2 ward-12 xray,xray 2030-01-09T11:31")
+      == "OK 2 1\n{monday}\nHOME 1 2030-01-14T09:30\n"
+  })
+}
+
+test "an X-ray isn't begun if a power cut would interrupt it" {
+  cut = `{ "from": "2030-01-14T08:30", "until": "2030-01-14T10:30" }`
+  with_server_on(taxi_demo.replace(`"block-7": [`, "\"block-7\": [{cut},"), () => {
+    option = riverside_option("Mon 14 Jan 2030 10:30", leave: "09:45", before: "12:16")
+    expect ask("FIND 3 ward-12 xray 2030-01-14T07:00")
+      == "OK 3 1\n{option}\nHOME 1 2030-01-14T12:00\n"
+  })
+}
+
+test "a caller may wait for the afternoon taxi home, and a stop that no taxi reaches is left out" {
+  with_server_on(taxi_demo, () => {
+    option = riverside_option("Wed 9 Jan 2030 09:10", leave: "08:00", before: "14:00")
+    expect ask("FIND 4 ward-15 hiv-test 2030-01-09T08:00")
+      == "OK 4 1\n{option}\nHOME 1 2030-01-09T15:10\n"
+  })
+}
+
+test "a visit lasts for all of its services together" {
+  with_server_on(taxi_demo, () => {
+    option = riverside_option("Mon 14 Jan 2030 08:00", leave: "06:50", before: "11:46")
+    expect ask("FIND 5 ward-15 hiv-test,xray 2030-01-09T06:00")
+      == "OK 5 1\n{option}\nHOME 1 2030-01-14T15:10\n"
+  })
+}
+
+test "a caller who would be stranded is offered nothing" {
+  mornings = `{ "days": ["mon", "tue", "wed", "thu", "fri"], "from": "06:00", "until": "09:00" }`
+  with_server_on(with_ward_15_taxis(mornings), () => {
+    expect ask("FIND 5 ward-15 hiv-test,xray 2030-01-09T06:00")
+      == "OK 5 0\nSEARCHED 2030-02-13T06:00\n"
+  })
+}
+
+test "a mistake in the taxis or the visits is logged, at startup and after an edit" {
+  (file, wanted) = each(
+    (taxi_demo.replace(`"ward-15": [`, `"ward-99": [`), `"taxi_hours": "ward-99" isn't in areas`),
+    (with_ward_15_taxis(""), `"taxi_hours": the list for ward-15 is empty`),
+    (
+      with_ward_15_taxis(`{ "days": ["mon"], "from": "18:00", "until": "06:00" }`),
+      `ward-15 from 18:00 until 06:00 has to end after it starts`,
+    ),
+    (
+      taxi_demo.replace(`"xray": 45`, `"xray": 481`),
+      `"xray" takes 481 minutes, and has to take 0 to 480`,
+    ),
+  )
+  expect refusal_of(file).contains(wanted)
+  with_server_on(taxi_demo, () => {
+    wait(5s)
+    since = checkpoint()
+    write_file("clinics.json", file)
+    wait(3s)
+    expect ask("FIND 8 ward-12 xray 2030-01-09T08:00").starts_with("STALE 8 1\n")
+    expect since.was_logged(wanted)
+  })
+}

@@ -66,7 +66,7 @@ data World {
   request: Request,
 }
 
-data Visit { provider: Int, place: Int, travel: Int, arrival: Int, stops_at: Int? }
+data Visit { provider: Int, place: Int, travel: Int, arrival: Int, stops_at: Int?, home: Int }
 
 fn Period.holds(self, minute: Int) -> Bool { @from <= minute < @until }
 
@@ -162,7 +162,7 @@ fn World.first_visit(self, provider_index: Int, place_index: Int, search: Int) -
 
     for arrival in max(start, date * day)..min(limit, (date + 1) * day) {
       if not (@has_taxi(arrival - travel) and @can_finish(provider, place, arrival)) { continue }
-      if @home_time(travel, arrival) is none { continue }
+      home = @home_time(travel, arrival) else continue
 
       var stop = arrival
       horizon = min(arrival + day, @end)
@@ -173,7 +173,7 @@ fn World.first_visit(self, provider_index: Int, place_index: Int, search: Int) -
       }
 
       stops_at: Int? = if stop < horizon { stop } else { none }
-      return Visit { provider: provider_index, place: place_index, travel, arrival, stops_at }
+      return Visit { provider: provider_index, place: place_index, travel, arrival, stops_at, home }
     }
   }
 
@@ -260,6 +260,10 @@ fn World.expected_reply(self) -> Text {
   for visit in visits { reply.add("{@message(visit)}\n") }
   for i, visit in visits {
     if @note(visit).size > 0 { reply.add("NOTE {i + 1} {@note(visit).join(" ")}\n") }
+  }
+
+  for i, visit in visits {
+    if @visit_length() > 0 { reply.add("HOME {i + 1} {timestamp(visit.home)}\n") }
   }
 
   if visits.is_empty() { reply.add("SEARCHED {timestamp(@searched_until())}\n") }

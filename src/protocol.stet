@@ -1,7 +1,7 @@
 // Turns a console's datagram into the datagram that answers it. README.md describes both.
 import ./directory { Code, Directory }
 import ./live { Edition }
-import ./local_time { LocalTime, Minute, spells, time_spelling }
+import ./local_time { LocalTime, Minute, late_time_spelling, late_time_text, spells, time_spelling }
 import ./referral { Query, Trip, are_best, is_hopeless_before }
 import ./sms
 import ./wording
@@ -23,7 +23,7 @@ table Refusal     | code: Str {
   no_schedule     | "no-schedule"
 }
 
-// The claims are stated in the next sixteen terms, which the code doesn't use. `fields` are the
+// The claims are stated in the next seventeen terms, which the code doesn't use. `fields` are the
 // words that follow a request's id.
 spec fn is_departure(word: [u8], now: LocalTime, departure: Minute) -> Bool {
   if word == "now" { return departure == now.minute }
@@ -37,9 +37,10 @@ spec fn are_services(word: [u8], services: [Text]) -> Bool {
     and (every service in services {
       any asked in word.parts(',') { service == asked }
     })
+    and services.all_distinct(service => service)
 }
 
-// The query has the area, the departure and all the services that were asked for, and no others.
+// The query has the area, the departure and each service that was asked for once, and no others.
 spec fn asks_for(fields: [List<u8>], now: LocalTime, query: Query) -> Bool {
   fields.size == 3
     and query.area == fields[0]
@@ -103,12 +104,19 @@ spec fn note_lines(directory: Directory, trips: [Trip]) -> [List<u8>] {
   }
 }
 
+spec fn home_lines(trips: [Trip]) -> [List<u8>] {
+  last = trips.last() else return []
+  earlier = home_lines(trips[..trips.size - 1])
+  home = last.home else return earlier
+  earlier + ["HOME " + signed_decimal(trips.size) + " " + late_time_spelling(home)]
+}
+
 spec fn searched_until(directory: Directory, query: Query) -> Int {
   min(directory.valid_until.minute, query.earliest_departure + 35 * 24 * 60)
 }
 
 spec fn closing_lines(directory: Directory, query: Query, trips: [Trip]) -> [List<u8>] {
-  if trips.size > 0 { return note_lines(directory, trips) }
+  if trips.size > 0 { return note_lines(directory, trips) + home_lines(trips) }
   ["SEARCHED " + time_spelling(searched_until(directory, query))]
 }
 
@@ -217,9 +225,9 @@ fn trips_reply(edition: Edition, id: Str, trips: [Trip]) -> Text {
 
   proved require trips.size <= 3, not id.has('\n')
   spec first_line = status_line(edition, id, trips.size)
-  spec last_lines = note_lines(edition.directory.value, trips)
+  spec last_lines = note_lines(edition.directory.value, trips) + home_lines(trips)
   claim lists(result, first_line, edition.directory.value, trips, last_lines)
-  claim result.size <= first_line.size + 1 + (321 + 60) * trips.size
+  claim result.size <= first_line.size + 1 + (291 + 60 + 25) * trips.size
 
   directory = edition.directory.value
   var reply = "{status(edition)} {id} {trips.size}\n"
@@ -227,7 +235,7 @@ fn trips_reply(edition: Edition, id: Str, trips: [Trip]) -> Text {
   for done, trip in trips {
     invariant reply.ends_with("\n") and lists(reply, first_line, directory, trips[..done], [])
     invariant notes.bytes.parts('\n') == note_lines(directory, trips[..done]) + [[]]
-    invariant reply.size <= first_line.size + 1 + 321 * done and notes.size <= 60 * done
+    invariant reply.size <= first_line.size + 1 + 291 * done and notes.size <= 60 * done
 
     clinic = directory.clinics[trip.clinic]
     message = wording.message(clinic, trip)
@@ -244,7 +252,20 @@ fn trips_reply(edition: Edition, id: Str, trips: [Trip]) -> Text {
   }
 
   proof add_lines(reply, notes)
-  reply + notes
+  reply + notes + home_text(trips)
+}
+
+fn home_text(trips: [Trip]) -> Text {
+  proved require trips.size <= 3
+  claim result.bytes.parts('\n') == home_lines(trips) + [[]]
+  claim result.size <= 25 * trips.size
+
+  var text = ""
+  for done, trip in trips {
+    if trip.home is some(home) { text.add("HOME {done + 1} {late_time_text(home)}\n") }
+  }
+
+  text
 }
 
 fn none_found_reply(edition: Edition, id: Str, horizon: LocalTime) -> Text {

@@ -1,5 +1,5 @@
 import ./directory { Clinic, Draft, Label, Site }
-import ./helpers { at, clinic, directory_of, draft_of, session, site }
+import ./helpers { at, clinic, directory_of, draft_of, session, site, taxi_hours }
 
 fn edition_of(clinics: [Clinic]) -> Edition {
   Edition { directory: Frozen.of(directory_of(clinics)) }
@@ -16,6 +16,11 @@ fn reply_to_unpadded(request: [u8]) -> Text? {
 
 fn reply_to(request: [u8]) -> Text? {
   reply_to_unpadded(concat([request, " ".repeat(max(min_request_size - request.size, 0))]))
+}
+
+fn reply_by(draft: Draft, request: Str) -> Text {
+  edition = Edition { directory: Frozen.of(Directory.of(draft)) }
+  answer(edition, at("2027-01-06T08:00"), request) else ""
 }
 
 fn expect_arrival(request: Str, arrival: Str) {
@@ -50,6 +55,20 @@ test "five weeks that would run past the year 9999 stop at the directory's end" 
   edition = Edition { directory: Frozen.of(Directory.of(draft)) }
   request = "FIND 1 river nurse 9999-12-31T23:58".pad_end(min_request_size)
   expect answer(edition, at("2027-01-06T08:00"), request) == "OK 1 0\nSEARCHED 9999-12-31T23:59\n"
+}
+
+test "a caller may get home after the directory ends, even in the year 10000" {
+  place = site(1440, [session(["nurse"], [:fri], "23:00", "24:00")])
+  var draft = Draft { ..draft_of([clinic("Hill", [place])]), valid_until: at("9999-12-31T23:59") }
+  draft.visit_minutes["nurse"] = 59
+  request = "FIND 1 river nurse 9999-12-30T08:00".pad_end(min_request_size)
+  expect reply_by(draft, request).ends_with("\nHOME 1 10000-01-01T23:59\n")
+
+  draft.taxi_hours["river"] = [
+    taxi_hours([:thu], "23:00", "24:00"),
+    taxi_hours([:sat], "05:59", "06:00"),
+  ]
+  expect reply_by(draft, request).ends_with("\nHOME 1 10000-01-02T05:59\n")
 }
 
 test "a request that can't be answered is told why" {
@@ -99,6 +118,16 @@ test "nor is the largest reply that any directory can give" {
   reply = answer(edition_of(longest), at("2027-01-12T08:00"), request) else ""
   expect reply.ends_with("NOTE 3 Leave at 23:45 on Tue. Be there before 00:00 on Thu.\n")
   expect reply.starts_with("OK 123456789 3\n") and reply.size <= 3 * request.size
+}
+
+test "nor is that reply with its HOME lines" {
+  place = site(45, [session(["nurse"], [:wed], "00:30", "24:00")])
+  var draft = draft_of(["é", "è", "à"].map(letter => clinic(letter.repeat(129), [place])))
+  draft.visit_minutes["nurse"] = 1
+  request = "FIND 123456789 river nurse 2027-01-12T08:00".pad_end(min_request_size)
+  reply = reply_by(draft, request)
+  expect reply.contains("NOTE 3 Leave at 23:45 on Tue. Be there before 00:00 on Thu.\nHOME 1 ")
+  expect reply.ends_with("HOME 3 2027-01-13T01:16\n") and reply.size <= 3 * request.size
 }
 
 // The reply from a clinic that has just these services, to a caller who needs them all.

@@ -1,7 +1,7 @@
 // Chooses the few trips that get a caller seen soonest.
 import ./directory { Clinic, Directory, Site, compared_name }
 import ./journey { Journey }
-import ./local_time { LocalTime, Minute, minutes_per_day }
+import ./local_time { LateMinute, LocalTime, Minute, minutes_per_day }
 import ./schedule { Schedule, Stage, is_closed, is_cut, is_in_session }
 import ./taxis { Timetable, has_taxi }
 
@@ -20,10 +20,11 @@ pub data Trip {
   site: Size,    // a position in that clinic's sites
   departure: Minute,
   arrival: Minute,
-  too_late: Minute?,  // the first later arrival that wouldn't do, if that's within a day
+  too_late: Minute?,         // the first later arrival that wouldn't do, if that's within a day
+  home: LateMinute? = none,  // when the caller gets back, unless the visit takes no time
 }
 
-// The claims are stated in the next eleven terms, which the code doesn't use.
+// The claims are stated in the next twelve terms, which the code doesn't use.
 spec fn can_help(
   directory: Directory,
   clinic: Clinic,
@@ -115,6 +116,18 @@ spec fn is_warned_in_time(
           and can_get_home(directory, query, end)))
 }
 
+// The caller comes home by the first taxi after the visit, on a ride as long as the one out.
+spec fn has_right_home_time(directory: Directory, query: Query, trip: Trip) -> Bool {
+  visit = visit_length(directory, query)
+  home = trip.home else return visit == 0
+  taxis = directory.taxi_hours.get(query.area)
+  start = home - (trip.arrival - trip.departure)
+  visit > 0
+    and start >= trip.arrival + visit
+    and has_taxi(taxis, start)
+    and every at in trip.arrival + visit..start { not has_taxi(taxis, at) }
+}
+
 // All that the trip tells the caller is true.
 spec fn is_sound(directory: Directory, query: Query, trip: Trip) -> Bool {
   opaque
@@ -124,6 +137,7 @@ spec fn is_sound(directory: Directory, query: Query, trip: Trip) -> Bool {
     and site.travel_minutes.get(query.area) is some(travel)
     and trip.departure + travel == trip.arrival
     and is_warned_in_time(directory, query, clinic, site, trip)
+    and has_right_home_time(directory, query, trip)
 }
 
 spec fn can_help_by(directory: Directory, query: Query, clinic: Clinic, deadline: Int) -> Bool {
@@ -307,7 +321,8 @@ fn first_trip_to_site(
   turned_away = schedule.end_of_arrivals(query.services, visit, arrival, min(horizon, arrivals_end))
   end = journey.first_stranded(arrival, turned_away)
   too_late: Minute? = if end < horizon { end } else { none }
-  Trip { clinic, site, departure: arrival - travel, arrival, too_late }
+  home: LateMinute? = if visit > 0 { journey.home_time(arrival) } else { none }
+  Trip { clinic, site, departure: arrival - travel, arrival, too_late, home }
 }
 
 // The journey, the door and the visit each say how far ahead to skip, until all three agree.

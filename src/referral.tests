@@ -1,5 +1,5 @@
 import time
-import ./directory { Draft, Label, TravelMinutes, VisitMinutes }
+import ./directory { Draft, Label, TravelMinutes }
 import ./helpers { at, clinic, clock, directory_of, draft_of, session, site, taxi_hours, visit }
 import ./local_time { LocalTime, MinuteOfDay, Weekday }
 import ./schedule { Closure, PowerCut, Session }
@@ -127,7 +127,7 @@ test "a clinic that comes every month is offered, whenever and however far away 
 }
 
 // A directory of one clinic, which is ten minutes away.
-fn draft_with_visit(minutes: VisitMinutes, sessions: [Session]) -> Draft {
+fn draft_with_visit(minutes: Int, sessions: [Session]) -> Draft {
   Draft {
     ..draft_of([clinic("Hill", [site(10, sessions)])]),
     visit_minutes: Map.of_pairs([("nurse", minutes)]),

@@ -43,7 +43,13 @@ proof fn trip_is_told(lines: [List<u8>], n: Int, directory: Directory, trip: Tri
 }
 
 proof fn notes_tell_the_rest(reply: [u8], first_line: [u8], directory: Directory, trips: [Trip]) {
-  require lists(reply, first_line, directory, trips, note_lines(directory, trips))
+  require lists(
+    reply,
+    first_line,
+    directory,
+    trips,
+    note_lines(directory, trips) + home_lines(trips),
+  )
   claim tells_every_time(reply, trips)
 
   spec lines = reply.parts('\n')
