@@ -405,6 +405,41 @@ test "a caller who would be stranded is offered nothing" {
   })
 }
 
+test "a caller who has to be home by three needs a morning taxi home" {
+  with_server_on(taxi_demo, () => {
+    option = riverside_option("Thu 10 Jan 2030 07:10", leave: "06:00", before: "08:30")
+    expect ask("FIND 4 ward-15 hiv-test 2030-01-09T08:00 hours=06:00-15:00")
+      == "OK 4 1\n{option}\nHOME 1 2030-01-10T08:50\n"
+  })
+}
+
+test "all three limits hold together, and a visit that takes no time has no HOME line" {
+  with_server_on(taxi_demo, () => {
+    expect ask("FIND 6 ward-12 vaccination 2030-01-09T08:00 hours=10:00-13:00 ride=20 days=fri,sat")
+      == """
+        OK 6 1
+        Tshiṱavha Clinic: arrive Fri 11 Jan 2030 10:15. Leave at 10:00.
+        NOTE 1 Be there before 12:46.
+
+        """
+  })
+}
+
+test "a bad limit has an error of its own" {
+  with_server_on(taxi_demo, () => {
+    request = "FIND 7 ward-12 xray 2030-01-09T08:00"
+    for limit in ["ride=1441", "days=", "days=Mon", "hours=14:00-08:00"] {
+      expect ask("{request} {limit}") == "ERROR 7 bad-limit\n"
+    }
+
+    for extra in ["ride=20 ride=30", "Thandi"] {
+      expect ask("{request} {extra}") == "ERROR 7 bad-request\n"
+    }
+
+    expect ask("FIND 7 ward-99 xray 2030-01-09T08:00 ride=x") == "ERROR 7 unknown-area\n"
+  })
+}
+
 test "a mistake in the taxis or the visits is logged, at startup and after an edit" {
   (file, wanted) = each(
     (taxi_demo.replace(`"ward-15": [`, `"ward-99": [`), `"taxi_hours": "ward-99" isn't in areas`),

@@ -54,7 +54,16 @@ data Place {
 }
 
 data Provider { name: Text, phone: Text?, places: List<Place>, shut: List<Shut> }
-data Request { area: Int, services: List<Text>, asked: Int, now: Int }
+
+data Request {
+  area: Int,
+  services: List<Text>,
+  asked: Int,
+  now: Int,
+  ride: Int? = none,
+  weekdays: List<Int>? = none,
+  hours: Period? = none,
+}
 
 data World {
   providers: List<Provider>,
@@ -73,6 +82,27 @@ fn Period.holds(self, minute: Int) -> Bool { @from <= minute < @until }
 fn Hours.are_on(self, date: Int) -> Bool { @weekdays.has(date % 7) or @dates.has(date) }
 
 fn Request.departure(self) -> Int { max(@asked, @now) }
+
+// Returns the first time to leave and the last to be home on that date, if the caller has any.
+fn Request.free_time(self, date: Int) -> Period? {
+  if @weekdays is none and @hours is none { return none }
+  hours = @hours else Period { from: 0, until: day }
+  Period { from: date * day + hours.from, until: date * day + hours.until }
+}
+
+fn Request.can_leave(self, minute: Int) -> Bool {
+  free = @free_time(minute / day) else return true
+  minute >= free.from and (@weekdays?.has(minute / day % 7) else true)
+}
+
+fn Request.limit_words(self) -> List<Text> {
+  optional: List<Text?> = [
+    @ride.map(minutes => "ride={minutes}"),
+    @weekdays.map(days => "days={days.map(weekday => day_names[weekday].lower_ascii()).join(",")}"),
+    @hours.map(hours => "hours={clock(hours.from)}-{clock(hours.until)}"),
+  ]
+  optional.filter_map(word => word)
+}
 
 // The queue cutoff means nothing to someone who is inside.
 fn World.can_give(
@@ -137,10 +167,13 @@ fn World.has_taxi(self, minute: Int) -> Bool {
   entries.any(taxis => taxis.hours.holds(minute % day) and taxis.weekdays.has(minute / day % 7))
 }
 
-fn World.home_time(self, travel: Int, arrival: Int) -> Int? {
+// `date` is the day of leaving.
+fn World.home_time(self, date: Int, travel: Int, arrival: Int) -> Int? {
   visit_end = arrival + @visit_length()
   for start in visit_end..=visit_end + 360 {
-    if @has_taxi(start) { return start + travel }
+    if not @has_taxi(start) { continue }
+    if @request.free_time(date) is some(free) and start + travel > free.until { return none }
+    return start + travel
   }
 
   none
@@ -150,6 +183,7 @@ fn World.first_visit(self, provider_index: Int, place_index: Int, search: Int) -
   provider = @providers[provider_index]
   place = provider.places[place_index]
   travel = try place.travel[@request.area]
+  if @request.ride is some(longest) and travel > longest { return none }
   start = @request.departure() + travel
   limit = min(start + search, @end)
   for date in start / day..=limit / day {
@@ -161,14 +195,17 @@ fn World.first_visit(self, provider_index: Int, place_index: Int, search: Int) -
     }
 
     for arrival in max(start, date * day)..min(limit, (date + 1) * day) {
-      if not (@has_taxi(arrival - travel) and @can_finish(provider, place, arrival)) { continue }
-      home = @home_time(travel, arrival) else continue
+      leaving = arrival - travel
+      if not (@has_taxi(leaving) and @request.can_leave(leaving)) { continue }
+      if not @can_give_all(provider, place, arrival, is_inside: false) { continue }
+      home = @home_time(leaving / day, travel, arrival) else continue
+      if not @can_finish(provider, place, arrival) { continue }
 
       var stop = arrival
       horizon = min(arrival + day, @end)
       while stop < horizon
           and @can_finish(provider, place, stop)
-          and @home_time(travel, stop) is not none {
+          and @home_time(leaving / day, travel, stop) is not none {
         stop += 1
       }
 
@@ -555,13 +592,16 @@ fn draw_strict_world(seed: u32) -> World {
     })
   }
 
+  if one_in(edit rng, 4) { world.request.ride = draw_travel(edit rng) }
+  if one_in(edit rng, 3) { world.request.weekdays = draw_weekdays(edit rng) }
+  if one_in(edit rng, 3) { world.request.hours = draw_part_of_day(edit rng) }
   world
 }
 
 fn World.expect_models_reply(self) {
   edition = Edition { directory: Frozen.of(directory.parse(@json())), is_stale: @is_stale }
   fields = "{area_names[@request.area]} {@request.services.join(",")} {timestamp(@request.asked)}"
-  datagram = "FIND 123456789 {fields}".pad_end(400)
+  datagram = "FIND 123456789 {fields} {@request.limit_words().join(" ")}".pad_end(400)
   reply = protocol.answer(edition, at(timestamp(@request.now)), datagram) else ""
   expect reply == @expected_reply()
   expect reply.size <= 3 * datagram.size

@@ -1,5 +1,6 @@
 // Turns a console's datagram into the datagram that answers it. README.md describes both.
 import ./directory { Code, Directory }
+import ./limits { Limits }
 import ./live { Edition }
 import ./local_time { LocalTime, Minute, late_time_spelling, late_time_text, spells, time_spelling }
 import ./referral { Query, Trip, are_best, is_hopeless_before }
@@ -21,6 +22,7 @@ table Refusal     | code: Str {
   unknown_service | "unknown-service"
   bad_time        | "bad-time"
   no_schedule     | "no-schedule"
+  bad_limit       | "bad-limit"
 }
 
 // The claims are stated in the next seventeen terms, which the code doesn't use. `fields` are the
@@ -40,12 +42,14 @@ spec fn are_services(word: [u8], services: [Text]) -> Bool {
     and services.all_distinct(service => service)
 }
 
-// The query has the area, the departure and each service that was asked for once, and no others.
+// The query has the area, the departure, the limits and each service that was asked for, once, and
+// no others.
 spec fn asks_for(fields: [List<u8>], now: LocalTime, query: Query) -> Bool {
-  fields.size == 3
+  fields.size >= 3
     and query.area == fields[0]
     and are_services(fields[1], query.services)
     and is_departure(fields[2], now, query.earliest_departure)
+    and limits.give(fields[3..], query.limits)
 }
 
 spec fn is_listed(word: [u8], codes: Set<Code>) -> Bool {
@@ -54,7 +58,7 @@ spec fn is_listed(word: [u8], codes: Set<Code>) -> Bool {
 
 // The first thing that's wrong with the fields, or none if they're valid.
 spec fn refusal_for(directory: Directory, now: LocalTime, fields: [List<u8>]) -> Refusal? {
-  if fields.size != 3 { return :bad_request }
+  if fields.size < 3 or not limits.name_limits(fields[3..]) { return :bad_request }
   if not is_listed(fields[0], directory.areas) { return :unknown_area }
   if any asked in fields[1].parts(',') { not is_listed(asked, directory.services) } {
     return :unknown_service
@@ -66,6 +70,8 @@ spec fn refusal_for(directory: Directory, now: LocalTime, fields: [List<u8>]) ->
   } {
     return :no_schedule
   }
+
+  if not any given: Limits { limits.give(fields[3..], given) } { return :bad_limit }
 
   none
 }
@@ -299,12 +305,14 @@ fn read_query(directory: Directory, now: LocalTime, words: [Str]) -> Query fails
   claim succeeds == (refusal_for(directory, now, fields) is none)
   claim if fails refusal { refusal_for(directory, now, fields) == refusal }
 
-  [area, service_list, departure_text] = words else fail :bad_request
+  [area, service_list, departure_text, ..] = words else fail :bad_request
+  if not limits.are_named_once(words[3..]) { fail :bad_request }
   if not directory.areas.has(area) { fail :unknown_area }
   services = read_services(directory, service_list) else fail :unknown_service
   earliest_departure = read_departure(now, departure_text) else fail :bad_time
   if earliest_departure >= directory.valid_until.minute { fail :no_schedule }
-  Query { area, services, earliest_departure }
+  given = Limits.read(words[3..]) else fail :bad_limit
+  Query { area, services, earliest_departure, limits: given }
 }
 
 fn read_services(directory: Directory, word: Str) -> List<Text>? {

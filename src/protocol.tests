@@ -81,6 +81,55 @@ test "a request that can't be answered is told why" {
   expect reply_to("FIND 1 river nurse 2027-03-01T00:00") == "ERROR 1 no-schedule\n"
 }
 
+test "limits may come in any order, and each holds up to its very edge" {
+  today = each(
+    "ride=45",
+    "ride=0045 days=wed,wed",
+    "hours=08:00-09:30 ride=1440",
+    "days=sun,wed hours=00:00-24:00 ride=45",
+  )
+  expect_arrival("FIND 1 river nurse now {today}", "Wed 6 Jan 2027 08:45")
+  expect_arrival("FIND 1 river nurse now hours=08:01-24:00", "Wed 6 Jan 2027 08:46")
+  tomorrow = each("days=thu", "hours=00:00-09:29")
+  expect_arrival("FIND 1 river nurse now {tomorrow}", "Thu 7 Jan 2027 07:00")
+  expect reply_to("FIND 1 river nurse now {each("ride=44", "ride=0", "days=fri")}")
+    == "OK 1 0\nSEARCHED 2027-02-10T08:00\n"
+}
+
+test "a limit with a bad value is refused" {
+  for (prefix, values) in [
+    ("ride=", " 1441 00045 -1 +45 4.5 4_5 45m é"),
+    ("days=", " , wed, ,wed Wed wednesday wed;thu"),
+    ("hours=", " - 08:00 08:00- 8:00-14:00 08:00-08:00 08:00-24:01 24:00-24:00 08:00-09:00-10:00"),
+  ] {
+    for value in values.split(' ') {
+      expect reply_to("FIND 1 river nurse now {prefix}{value}") == "ERROR 1 bad-limit\n"
+    }
+  }
+}
+
+test "a stray or repeated word is the first fault to be reported, and a bad value is the last" {
+  extra = each("ride", "Ride=45", "day=wed", "days=wed days=wed", "hours= ride=x hours=")
+  expect reply_to("FIND 1 rivr nurse now {extra}") == "ERROR 1 bad-request\n"
+  expect reply_to("FIND 1 river nurs now ride=x") == "ERROR 1 unknown-service\n"
+  expect reply_to("FIND 1 river nurse ride=x now") == "ERROR 1 bad-request\n"
+  expect reply_to("FIND 1 river nurse ride=x") == "ERROR 1 bad-time\n"
+  expect reply_to("FIND 1 river nurse 2027-03-01T00:00 ride=x") == "ERROR 1 no-schedule\n"
+}
+
+test "a trip may cross midnight only if the caller gave neither days nor hours" {
+  draft =
+    draft_of([clinic("Hill", [site(30, [session(["nurse"], [:wed, :thu], "00:00", "24:00")])])])
+  for (words, times) in [
+    ("23:01 ride=30", "Wed 6 Jan 2027 23:31. Leave at 23:01."),
+    ("23:00 days=wed,thu", "Wed 6 Jan 2027 23:30. Leave at 23:00. Be there before 23:31."),
+    ("23:01 days=wed,thu", "Thu 7 Jan 2027 00:30. Leave at 00:00. Be there before 23:31."),
+  ] {
+    expect reply_by(draft, "FIND 1 river nurse 2027-01-06T{words}".pad_end(min_request_size))
+      == "OK 1 1\nHill: arrive {times}\n"
+  }
+}
+
 test "a datagram that isn't a request gets no reply" {
   datagram = each(
     "",

@@ -1,6 +1,7 @@
 // Chooses the few trips that get a caller seen soonest.
 import ./directory { Clinic, Directory, Site, compared_name }
 import ./journey { Journey }
+import ./limits { Limits }
 import ./local_time { LateMinute, LocalTime, Minute, minutes_per_day }
 import ./schedule { Schedule, Stage, is_closed, is_cut, is_in_session }
 import ./taxis { Timetable, has_taxi }
@@ -13,7 +14,12 @@ pub const max_trips = 3
 // counted from the soonest arrival, so a caller who can't reach one visit is told of the next.
 const search_minutes = 35 * minutes_per_day
 
-pub data Query { area: Text, services: List<Text>, earliest_departure: Minute }
+pub data Query {
+  area: Text,
+  services: List<Text>,
+  earliest_departure: Minute,
+  limits: Limits = Limits {},
+}
 
 pub data Trip {
   clinic: Size,  // a position in the directory's clinics
@@ -62,13 +68,24 @@ spec fn can_finish(
     }
 }
 
-// A taxi starts within six hours of the visit's end.
-spec fn can_get_home(directory: Directory, query: Query, arrival: Minute) -> Bool {
+// A taxi starts within six hours of the visit's end, and gets home within the hours of the day of
+// `departure`.
+spec fn can_get_home(
+  directory: Directory,
+  query: Query,
+  departure: Int,
+  travel: Int,
+  arrival: Minute,
+) -> Bool {
   end = arrival + visit_length(directory, query)
-  any start in end..=end + 360 { has_taxi(directory.taxi_hours.get(query.area), start) }
+  any start in end..=end + 360 {
+    has_taxi(directory.taxi_hours.get(query.area), start)
+      and query.limits.allow_return(departure, start + travel)
+  }
 }
 
-// The caller could leave, be at this site at `arrival`, have the whole visit and get home.
+// The caller could leave, be at this site at `arrival`, have the whole visit and get home, all
+// within their limits.
 spec fn keeps_rules(
   directory: Directory,
   query: Query,
@@ -78,9 +95,11 @@ spec fn keeps_rules(
 ) -> Bool {
   site.travel_minutes.get(query.area) is some(travel)
     and query.earliest_departure <= arrival - travel
+    and (query.limits.ride is not some(longest) or travel <= longest)
+    and query.limits.allow_leaving(arrival - travel)
     and has_taxi(directory.taxi_hours.get(query.area), arrival - travel)
     and can_finish(directory, query, clinic, site, arrival)
-    and can_get_home(directory, query, arrival)
+    and can_get_home(directory, query, arrival - travel, travel, arrival)
 }
 
 // Such a trip also leaves within five weeks, and arrives while the schedules are known.
@@ -107,13 +126,15 @@ spec fn is_warned_in_time(
   trip: Trip,
 ) -> Bool {
   horizon = min(trip.arrival + 24 * 60, directory.valid_until.minute)
+  travel = trip.arrival - trip.departure
   (every at in trip.arrival..(trip.too_late else horizon) {
-    can_finish(directory, query, clinic, site, at) and can_get_home(directory, query, at)
+    can_finish(directory, query, clinic, site, at)
+      and can_get_home(directory, query, trip.departure, travel, at)
   })
     and (trip.too_late is not some(end)
       or trip.arrival < end < horizon
         and not (can_finish(directory, query, clinic, site, end)
-          and can_get_home(directory, query, end)))
+          and can_get_home(directory, query, trip.departure, travel, end)))
 }
 
 // The caller comes home by the first taxi after the visit, on a ride as long as the one out.
@@ -302,6 +323,8 @@ fn first_trip_to_site(
 
   place = directory.clinics[clinic].sites[site]
   travel = try place.travel_minutes.get(query.area)
+  if query.limits.ride is some(longest) and travel > longest { return none }
+
   visit = query.services.sum(service => directory.visit_minutes.get(service) else 0)
   known_until = directory.valid_until.minute
   soonest = query.earliest_departure + travel
@@ -314,15 +337,16 @@ fn first_trip_to_site(
   excerpt = directory.schedule_at(directory.clinics[clinic], place)
     .excerpt(soonest, min(search_end + minutes_per_day + visit, known_until))
   schedule = excerpt.schedule()
-  journey = Journey { timetable, travel, visit }
+  journey = Journey { timetable, limits: query.limits, travel, visit }
   arrival = try first_arrival(journey, schedule, query.services, soonest, search_end)
 
+  departure = arrival - travel
   horizon = min(arrival + minutes_per_day, known_until)
   turned_away = schedule.end_of_arrivals(query.services, visit, arrival, min(horizon, arrivals_end))
-  end = journey.first_stranded(arrival, turned_away)
+  end = journey.first_stranded(departure, arrival, turned_away)
   too_late: Minute? = if end < horizon { end } else { none }
   home: LateMinute? = if visit > 0 { journey.home_time(arrival) } else { none }
-  Trip { clinic, site, departure: arrival - travel, arrival, too_late, home }
+  Trip { clinic, site, departure, arrival, too_late, home }
 }
 
 // The journey, the door and the visit each say how far ahead to skip, until all three agree.
