@@ -14,6 +14,9 @@ pub const max_trips = 3
 // counted from the soonest arrival, so a caller who can't reach one visit is told of the next.
 const search_minutes = 35 * minutes_per_day
 
+// Each step of a search goes through its whole schedule, so it takes a few days of that at a time.
+const piece_minutes = 3 * minutes_per_day
+
 pub data Query {
   area: Text,
   services: List<Text>,
@@ -336,32 +339,42 @@ fn first_trip_to_site(
   search_end = min(soonest + search_minutes, arrivals_end)
   excerpt = directory.schedule_at(directory.clinics[clinic], place)
     .excerpt(soonest, min(search_end + minutes_per_day + visit, known_until))
-  schedule = excerpt.schedule()
   journey = Journey { timetable, limits: query.limits, travel, visit }
-  arrival = try first_arrival(journey, schedule, query.services, soonest, search_end)
+  var arrival = soonest
+  while arrival < search_end {
+    piece_end = min(arrival + piece_minutes, search_end)
+    piece =
+      excerpt.schedule().excerpt(arrival, min(piece_end + minutes_per_day + visit, known_until))
+    arrival = first_arrival(journey, piece.schedule(), query.services, arrival, piece_end)
+    if arrival >= piece_end { continue }
 
-  departure = arrival - travel
-  horizon = min(arrival + minutes_per_day, known_until)
-  turned_away = schedule.end_of_arrivals(query.services, visit, arrival, min(horizon, arrivals_end))
-  end = journey.first_stranded(departure, arrival, turned_away)
-  too_late: Minute? = if end < horizon { end } else { none }
-  home: LateMinute? = if visit > 0 { journey.home_time(arrival) } else { none }
-  Trip { clinic, site, departure, arrival, too_late, home }
+    departure = arrival - travel
+    horizon = min(arrival + minutes_per_day, known_until)
+    turned_away =
+      piece.schedule().end_of_arrivals(query.services, visit, arrival, min(horizon, arrivals_end))
+    end = journey.first_stranded(departure, arrival, turned_away)
+    too_late: Minute? = if end < horizon { end } else { none }
+    home: LateMinute? = if visit > 0 { journey.home_time(arrival) } else { none }
+    return Trip { clinic, site, departure, arrival, too_late, home }
+  }
+
+  none
 }
 
-// The journey, the door and the visit each say how far ahead to skip, until all three agree.
+// The journey, the door and the visit each say how far ahead to skip, until all three agree. If
+// they don't before `until`, this returns the next time to try.
 fn first_arrival(
   journey: Journey,
   schedule: Schedule,
   services: [Text],
   from: Minute,
   until: Minute,
-) -> Minute? {
+) -> Int {
   var at: Int = from
   while at < until {
     var next = journey.next_to_try(at)
     if next == at {
-      next = try schedule.find_minute(services, at, until, wanted: true)
+      next = schedule.find_minute(services, at, until, wanted: true) else until
     }
 
     if next == at {
@@ -373,5 +386,5 @@ fn first_arrival(
     at = next
   }
 
-  none
+  at
 }

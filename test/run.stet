@@ -50,8 +50,8 @@ fn save_directory(closures: Str) {
 }
 
 // Asks for a departure at 08:00 on Monday 2 January 2090.
-fn ask(socket: net.Socket, id: Int, area: Str, services: Str) -> Text {
-  request = "FIND {id} {area} {services} 2090-01-02T08:00".pad_end(400)
+fn ask(socket: net.Socket, id: Int, area: Str, services: Str, limits: Str = "") -> Text {
+  request = "FIND {id} {area} {services} 2090-01-02T08:00 {limits}".pad_end(400)
   if Udp.write(socket, request) is not :sent { panic("the request wasn't sent") }
   var reply = List<u8>()
   received = tasks.limit_waits(30s, () => Udp.receive(socket, edit reply, 65_536))
@@ -115,10 +115,14 @@ fn save_directory_with(history: History) {
   )
 }
 
-// Returns the best of many tries, which a busy machine hardly changes.
-fn fruitless_search_time(socket: net.Socket, history: History) -> Duration {
-  save_directory_with(history)
-  area = history.name.replace("_", "-")
+// Waits until the directory with this area is loaded. Returns the best of many tries, which a busy
+// machine hardly changes.
+fn fruitless_search_time(
+  socket: net.Socket,
+  area: Str,
+  services: Str,
+  limits: Str = "",
+) -> Duration {
   deadline = Clock.monotonic() + 30s
   while ask(socket, 7, area, "xray").starts_with("ERROR") and Clock.monotonic() < deadline {
     _ = tasks.sleep(100ms)
@@ -127,7 +131,7 @@ fn fruitless_search_time(socket: net.Socket, history: History) -> Duration {
   var best = 30s
   for _ in 0..30 {
     start = Clock.monotonic()
-    check_reply(ask(socket, 8, area, "xray,dentist"), "OK 8 0\n")
+    check_reply(ask(socket, 8, area, services, limits), "OK 8 0\n")
     best = min(best, Clock.monotonic() - start)
   }
 
@@ -136,9 +140,52 @@ fn fruitless_search_time(socket: net.Socket, history: History) -> Duration {
 
 // One slow search holds up every console, so a search mustn't slow down as the file gets older.
 fn check_history_is_cheap(socket: net.Socket) {
-  times = History.all.map(history => (history, fruitless_search_time(socket, history)))
+  times = History.all.map(history => {
+    save_directory_with(history)
+    (history, fruitless_search_time(socket, history.name.replace("_", "-"), "xray,dentist"))
+  })
+
   Console.print("a fruitless search after ten years of: {times}")
   if times.any(((_, taken)) => taken > times[0].1 * 10) { panic("the past slows a search down") }
+}
+
+const every_day = `"days":["mon","tue","wed","thu","fri","sat","sun"]`
+
+fn taxi_json(from: Int, until: Int) -> Text {
+  times = [from, until].map(minute => "{(minute / 60).zero_pad(2)}:{(minute % 60).zero_pad(2)}")
+  "\{{every_day},\"from\":\"{times[0]}\",\"until\":\"{times[1]}\"}"
+}
+
+// The 100 clinics never close, but their power is never on for long enough for an X-ray. One area
+// has a taxi every other minute, and the other has none after the early morning.
+fn save_strict_directory() {
+  clinics = List.filled_by(100, i => """
+    \{"name":"Clinic {i}","sites":[\{"travel_minutes":\{"busy":{10 + i},"remote":{10 + i}},
+      "power_block":"block-0","needs_power":["xray"],
+      "sessions":[\{"services":["nurse","xray"],{every_day},"opens":"00:00","closes":"24:00"}]}]}
+    """)
+  busy = List.filled_by(720, i => taxi_json(2 * i, 2 * i + 1))
+  io.save(
+    "clinics.json",
+    """
+      \{"valid_until":"2090-02-01T00:00","services":["nurse","xray"],"areas":["busy","remote"],
+      "taxi_hours":\{"busy":[{busy.join(",")}],"remote":[{taxi_json(360, 420)}]},
+      "visit_minutes":\{"nurse":60,"xray":480},"power_cuts":\{{block_json(0)}},
+      "clinics":[{clinics.join(",")}]}
+      """,
+  )
+}
+
+fn check_strict_searches_are_quick(socket: net.Socket) {
+  save_strict_directory()
+  times = [
+    fruitless_search_time(socket, "busy", "xray"),
+    fruitless_search_time(socket, "busy", "nurse,xray", "ride=1440 hours=00:00-24:00"),
+    fruitless_search_time(socket, "busy", "nurse", "days=mon,wed,fri hours=08:00-09:00"),
+    fruitless_search_time(socket, "remote", "nurse"),
+  ]
+  Console.print("fruitless searches with taxis, visits and limits: {times}")
+  if times.any(taken => taken >= 100ms) { panic("a search of 100 clinics is too slow") }
 }
 
 // Returns once the server has loaded clinics.json.
@@ -246,6 +293,7 @@ fn main() {
   io.remove("clinics.json")
 
   check_history_is_cheap(socket)
+  check_strict_searches_are_quick(socket)
   stop_server(server)
 
   check_shared_names_are_cheap(program, port)
