@@ -5,6 +5,7 @@ import time
 pub const minutes_per_day = 24 * 60
 const utc_offset_minutes = 2 * 60
 const last_day_number = 2_932_896  // 9999-12-31
+pub const last_minute = (last_day_number + 1) * minutes_per_day - 1
 
 // Minutes since 1970-01-01 00:00, local time.
 pub type Minute = Int where 0 <= it < (last_day_number + 1) * minutes_per_day
@@ -106,6 +107,7 @@ pub LocalTime is Shown {
 // Writes it as a LocalTime would be, though the library's calendar ends with 9999.
 pub fn late_time_text(at: LateMinute) -> Text {
   claim result == late_time_spelling(at)
+  claim result.size <= 17 and not result.has('\n')
 
   if Minute.of(at) is some(minute) { return "{LocalTime { minute }}" }
   day = at / minutes_per_day - last_day_number

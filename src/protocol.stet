@@ -247,7 +247,7 @@ fn trips_reply(edition: Edition, id: Str, trips: [Trip]) -> Text {
     message = wording.message(clinic, trip)
     spec site = clinic.sites[trip.site]
     proof wording.message_is_one_line(clinic.name, site.stop, site.address, clinic.phone, trip)
-    proof sms.one_text_is_small(message.text)
+    proof wording.message_is_small(clinic.name, site.stop, trip.arrival, message.text)
     reply.add("{message.text}\n")
     if not message.note.is_empty() {
       line = "NOTE {done + 1} {message.note}"
@@ -257,8 +257,10 @@ fn trips_reply(edition: Edition, id: Str, trips: [Trip]) -> Text {
     }
   }
 
+  homes = home_text(trips)
   proof add_lines(reply, notes)
-  reply + notes + home_text(trips)
+  proof add_lines(reply + notes, homes)
+  reply + notes + homes
 }
 
 fn home_text(trips: [Trip]) -> Text {
@@ -268,7 +270,13 @@ fn home_text(trips: [Trip]) -> Text {
 
   var text = ""
   for done, trip in trips {
-    if trip.home is some(home) { text.add("HOME {done + 1} {late_time_text(home)}\n") }
+    invariant text.bytes.parts('\n') == home_lines(trips[..done]) + [[]]
+    invariant text.size <= 25 * done and (text.size == 0 or text.ends_with("\n"))
+
+    home = trip.home else continue
+    line = "HOME {done + 1} {late_time_text(home)}"
+    proof add_line(text, line)
+    text.add("{line}\n")
   }
 
   text

@@ -1,9 +1,9 @@
 // Chooses the few trips that get a caller seen soonest.
-import ./directory { Clinic, Directory, Site, compared_name }
-import ./journey { Journey }
+import ./directory { Clinic, Directory, Site, compared_name, has_known_block }
+import ./journey { Journey, can_get_home }
 import ./limits { Limits }
 import ./local_time { LateMinute, LocalTime, Minute, minutes_per_day }
-import ./schedule { Schedule, Stage, is_closed, is_cut, is_in_session }
+import ./schedule { Stage, is_closed, is_cut, is_in_session }
 import ./taxis { Timetable, has_taxi }
 
 part proofs/referral
@@ -13,9 +13,6 @@ pub const max_trips = 3
 // Five weeks is the longest gap between monthly visits, such as on each first Tuesday. They're
 // counted from the soonest arrival, so a caller who can't reach one visit is told of the next.
 const search_minutes = 35 * minutes_per_day
-
-// Each step of a search goes through its whole schedule, so it takes a few days of that at a time.
-const piece_minutes = 3 * minutes_per_day
 
 pub data Query {
   area: Text,
@@ -71,20 +68,20 @@ spec fn can_finish(
     }
 }
 
-// A taxi starts within six hours of the visit's end, and gets home within the hours of the day of
-// `departure`.
-spec fn can_get_home(
+// The same, and they could get home within the hours of the day of `departure`.
+spec fn can_finish_and_return(
   directory: Directory,
   query: Query,
+  clinic: Clinic,
+  site: Site,
   departure: Int,
-  travel: Int,
   arrival: Minute,
 ) -> Bool {
-  end = arrival + visit_length(directory, query)
-  any start in end..=end + 360 {
-    has_taxi(directory.taxi_hours.get(query.area), start)
-      and query.limits.allow_return(departure, start + travel)
-  }
+  taxis = directory.taxi_hours.get(query.area)
+  visit_end = arrival + visit_length(directory, query)
+  can_finish(directory, query, clinic, site, arrival)
+    and site.travel_minutes.get(query.area) is some(travel)
+    and can_get_home(taxis, query.limits, departure, visit_end, travel)
 }
 
 // The caller could leave, be at this site at `arrival`, have the whole visit and get home, all
@@ -101,8 +98,7 @@ spec fn keeps_rules(
     and (query.limits.ride is not some(longest) or travel <= longest)
     and query.limits.allow_leaving(arrival - travel)
     and has_taxi(directory.taxi_hours.get(query.area), arrival - travel)
-    and can_finish(directory, query, clinic, site, arrival)
-    and can_get_home(directory, query, arrival - travel, travel, arrival)
+    and can_finish_and_return(directory, query, clinic, site, arrival - travel, arrival)
 }
 
 // Such a trip also leaves within five weeks, and arrives while the schedules are known.
@@ -129,15 +125,12 @@ spec fn is_warned_in_time(
   trip: Trip,
 ) -> Bool {
   horizon = min(trip.arrival + 24 * 60, directory.valid_until.minute)
-  travel = trip.arrival - trip.departure
   (every at in trip.arrival..(trip.too_late else horizon) {
-    can_finish(directory, query, clinic, site, at)
-      and can_get_home(directory, query, trip.departure, travel, at)
+    can_finish_and_return(directory, query, clinic, site, trip.departure, at)
   })
     and (trip.too_late is not some(end)
       or trip.arrival < end < horizon
-        and not (can_finish(directory, query, clinic, site, end)
-          and can_get_home(directory, query, trip.departure, travel, end)))
+        and not can_finish_and_return(directory, query, clinic, site, trip.departure, end))
 }
 
 // The caller comes home by the first taxi after the visit, on a ride as long as the one out.
@@ -328,7 +321,7 @@ fn first_trip_to_site(
   travel = try place.travel_minutes.get(query.area)
   if query.limits.ride is some(longest) and travel > longest { return none }
 
-  visit = query.services.sum(service => directory.visit_minutes.get(service) else 0)
+  visit = visit_minutes(directory, query)
   known_until = directory.valid_until.minute
   soonest = query.earliest_departure + travel
 
@@ -337,54 +330,36 @@ fn first_trip_to_site(
   if soonest >= arrivals_end { return none }
 
   search_end = min(soonest + search_minutes, arrivals_end)
-  excerpt = directory.schedule_at(directory.clinics[clinic], place)
-    .excerpt(soonest, min(search_end + minutes_per_day + visit, known_until))
   journey = Journey { timetable, limits: query.limits, travel, visit }
-  var arrival = soonest
-  while arrival < search_end {
-    piece_end = min(arrival + piece_minutes, search_end)
-    piece =
-      excerpt.schedule().excerpt(arrival, min(piece_end + minutes_per_day + visit, known_until))
-    arrival = first_arrival(journey, piece.schedule(), query.services, arrival, piece_end)
-    if arrival >= piece_end { continue }
-
-    departure = arrival - travel
-    horizon = min(arrival + minutes_per_day, known_until)
-    turned_away =
-      piece.schedule().end_of_arrivals(query.services, visit, arrival, min(horizon, arrivals_end))
-    end = journey.first_stranded(departure, arrival, turned_away)
-    too_late: Minute? = if end < horizon { end } else { none }
-    home: LateMinute? = if visit > 0 { journey.home_time(arrival) } else { none }
-    return Trip { clinic, site, departure, arrival, too_late, home }
+  schedule = directory.schedule_at(directory.clinics[clinic], place)
+  prove every at: Minute {
+    can_finish(directory, query, directory.clinics[clinic], place, at)
+      == (schedule.fits_visit(query.services, visit, at) and (visit == 0 or at < arrivals_end))
+  } by {
+    schedule_says_who_can_finish(directory, query, directory.clinics[clinic], place, at)
   }
 
-  none
+  (arrival, end) =
+    try journey.first_window(schedule, query.services, soonest, search_end, arrivals_end)
+  too_late: Minute? = if end < min(arrival + minutes_per_day, known_until) { end } else { none }
+  home: LateMinute? = if visit > 0 { journey.home_time(arrival) } else { none }
+  trip = Trip { clinic, site, departure: arrival - travel, arrival, too_late, home }
+  prove is_possible(directory, query, directory.clinics[clinic], place, arrival)
+  prove is_warned_in_time(directory, query, directory.clinics[clinic], place, trip)
+  prove has_right_home_time(directory, query, trip)
+  trip
 }
 
-// The journey, the door and the visit each say how far ahead to skip, until all three agree. If
-// they don't before `until`, this returns the next time to try.
-fn first_arrival(
-  journey: Journey,
-  schedule: Schedule,
-  services: [Text],
-  from: Minute,
-  until: Minute,
-) -> Int {
-  var at: Int = from
-  while at < until {
-    var next = journey.next_to_try(at)
-    if next == at {
-      next = schedule.find_minute(services, at, until, wanted: true) else until
-    }
+fn visit_minutes(directory: Directory, query: Query) -> Int {
+  claim result == visit_length(directory, query) and result >= 0
+  claim never panics
 
-    if next == at {
-      stop = schedule.find_minute(services, at, at + journey.visit, wanted: false, stage: :visit)
-        else return at
-      next = stop + 1  // Any visit that began sooner would be cut short there too.
-    }
+  var total = 0
+  for done, service in query.services {
+    invariant 0 <= total <= 480 * done
 
-    at = next
+    total += directory.visit_minutes.get(service) else 0
   }
 
-  at
+  total
 }

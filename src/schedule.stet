@@ -1,7 +1,7 @@
 // Decides when one site can give the services that a caller needs.
 import time
 import ./local_time {
-  ClockTime, LocalTime, Minute, MinuteOfDay, Weekday, minutes_per_day, weekday_of,
+  ClockTime, LocalTime, Minute, MinuteOfDay, Weekday, last_minute, minutes_per_day, weekday_of,
 }
 
 // Hours for some services. Sessions add up, so a service may be in several.
@@ -30,7 +30,7 @@ pub data Schedule {
 // A queue cutoff turns away a new arrival, but doesn't end a visit that has begun.
 pub type Stage = arrival | visit
 
-// The claims are stated in the next four terms, which the code doesn't use.
+// The claims are stated in the next five terms, which the code doesn't use.
 pub spec fn is_in_session(sessions: [Session], service: Str, at: Minute, stage: Stage) -> Bool {
   day = at / minutes_per_day
   clock = at % minutes_per_day
@@ -59,6 +59,13 @@ pub spec fn Schedule.is_available(self, services: [Text], at: Minute, stage: Sta
     is_in_session(@sessions, service, at, stage)
       and not is_closed(@closures, service, at)
       and not (@needs_power.has(service) and is_cut(@power_cuts, at))
+  }
+}
+
+// Someone who arrived then would be let in, and the services would go on for `visit` minutes.
+pub spec fn Schedule.fits_visit(self, services: [Text], visit: Int, arrival: Minute) -> Bool {
+  @is_available(services, arrival, :arrival) and every at: Minute {
+    if arrival <= at < arrival + visit { @is_available(services, at, :visit) }
   }
 }
 
@@ -259,10 +266,16 @@ pub fn Schedule.find_minute(
 pub fn Schedule.end_of_arrivals(
   self,
   services: [Text],
-  visit: Size,
+  visit: Minute,
   arrival: Minute,
   until: Minute,
 ) -> Minute {
+  proved require arrival < until, until + visit - 1 <= last_minute
+  proved require @fits_visit(services, visit, arrival)
+  claim arrival < result <= until
+  claim every at in arrival..result { @fits_visit(services, visit, at) }
+  claim result == until or not @fits_visit(services, visit, result)
+
   end = @find_minute(services, arrival, until, wanted: false) else until
   if visit == 0 { return end }
   stop = @find_minute(services, arrival + visit, end + visit - 1, wanted: false, stage: :visit)

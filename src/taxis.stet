@@ -1,5 +1,5 @@
 // When taxis run in one area.
-import ./local_time { ClockTime, Weekday, minutes_per_day, weekday_of }
+import ./local_time { ClockTime, Weekday, last_minute, minutes_per_day, weekday_of }
 
 const minutes_per_week = 7 * minutes_per_day
 
@@ -25,8 +25,9 @@ pub type Timetable {
   next_taxis: List<u16>,                 // for each minute from the start of day 0
 }
   claim @hours is none
-    or @next_taxis.size == timetable_minutes
-      and every at, next in @next_taxis { is_next_taxi(@hours, at, next, timetable_minutes) }
+    or @next_taxis.size == timetable_minutes and every at, next in @next_taxis {
+      next <= timetable_minutes and is_next_taxi(@hours, at, next, timetable_minutes)
+    }
 
 // No taxi starts in from..next, and one does at `next` unless that's `limit` or later.
 pub spec fn is_next_taxi(hours: List<TaxiHours>?, from: Int, next: Int, limit: Int) -> Bool {
@@ -42,6 +43,13 @@ pub fn Timetable.of(take hours: List<TaxiHours>?) -> Timetable {
   is_running = running_minutes(entries)
   var next_taxis = List.filled(timetable_minutes, u16(0)), next = timetable_minutes
   for at in reverse 0..timetable_minutes {
+    invariant next_taxis.size == timetable_minutes
+    invariant next <= timetable_minutes and is_next_taxi(entries, at, next, timetable_minutes)
+    invariant every later in at..timetable_minutes {
+      next_taxis[later] <= timetable_minutes
+        and is_next_taxi(entries, later, next_taxis[later], timetable_minutes)
+    }
+
     if is_running[at] { next = at }
     next_taxis[at] = u16(next)
   }
@@ -70,11 +78,25 @@ fn running_minutes(entries: List<TaxiHours>) -> List<Bool> {
 // Returns the first minute from `from` on at which a ride can start. If that's over a day away, it
 // may return an earlier minute that's over a day away too.
 pub fn Timetable.next_taxi(self, from: Int) -> Int {
-  require from >= 0
+  proved require 0 <= from <= 2 * last_minute
   claim is_next_taxi(@hours, from, result, from + minutes_per_day + 1)
   claim result <= from + timetable_minutes
 
   if @hours is none { return from }
   in_week = from % minutes_per_week
+  prove every at in from..=from + timetable_minutes {
+    has_taxi(@hours, at) == has_taxi(@hours, at - (from - in_week))
+  } by {
+    weeks_are_alike(@hours, at, from / minutes_per_week)
+  }
+
   from - in_week + Int(@next_taxis[in_week])
+}
+
+proof fn weeks_are_alike(hours: List<TaxiHours>?, at: Int, weeks: Int) {
+  claim has_taxi(hours, at) == has_taxi(hours, at - weeks * minutes_per_week)
+
+  spec earlier = at - weeks * minutes_per_week
+  prove earlier.floor_mod(24 * 60) == at.floor_mod(24 * 60)
+  prove earlier.floor_div(24 * 60).floor_mod(7) == at.floor_div(24 * 60).floor_mod(7)
 }

@@ -14,3 +14,26 @@ pub proof fn no_trips_means_no_help(directory: Directory, query: Query, trips: [
   require are_best(directory, query, trips), trips.size == 0
   claim is_hopeless_before(directory, query, search_horizon(directory, query).minute)
 }
+
+proof fn schedule_says_who_can_finish(
+  directory: Directory,
+  query: Query,
+  clinic: Clinic,
+  site: Site,
+  arrival: Minute,
+) {
+  require has_known_block(site, directory.power_cuts)
+
+  spec visit = visit_length(directory, query)
+  spec schedule = directory.schedule_at(clinic, site)
+  claim can_finish(directory, query, clinic, site, arrival)
+    == (schedule.fits_visit(query.services, visit, arrival)
+      and (visit <= 0 or arrival + visit <= directory.valid_until.minute))
+
+  prove every at: Minute {
+    every stage: Stage {
+      can_help(directory, clinic, site, query.services, at, stage)
+        == schedule.is_available(query.services, at, stage)
+    }
+  }
+}

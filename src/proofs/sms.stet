@@ -37,8 +37,12 @@ proof fn size_follows_from_room(text: [u8]) {
   if text.size > 0 { size_follows_from_room(text[utf8_width(text[0])..]) }
 }
 
-pub proof fn one_text_is_small(message: Str) {
-  claim if is_one_text(message) { message.size <= 320 }
+// Plain characters take a byte each, where the others may take two for the same room.
+pub proof fn one_text_is_small(start: [u8], plain: [u8], rest: [u8]) {
+  require is_utf8(start), is_plain(plain), is_utf8(rest), is_one_text(start + plain + rest)
+  claim (start + plain + rest).size <= 320 - plain.size
 
-  size_follows_from_room(message)
+  size_follows_from_room(start)
+  plain_text_is_counted_by_size(plain)
+  size_follows_from_room(rest)
 }

@@ -3,7 +3,7 @@ part of wording
 
 proof fn arrival_is_short_and_plain(at: Minute) {
   claim sms.is_plain(arrival_spelling(at))
-  claim arrival_spelling(at).size <= 31
+  claim 30 <= arrival_spelling(at).size <= 31
 }
 
 proof fn longest_arrival_settles_it(name: Str, stop: Label?) {
@@ -19,6 +19,16 @@ proof fn longest_arrival_settles_it(name: Str, stop: Label?) {
     arrival_is_short_and_plain(at)
     sms.shorter_ending_fits(place, longest, arrival_spelling(at))
   }
+}
+
+pub proof fn message_is_small(name: Str, stop: Label?, arrival: Minute, text: Str) {
+  require sms.is_one_text(text), text.bytes.starts_with(opening(name, stop, arrival))
+  claim text.size <= 290
+
+  spec rest = text.bytes[opening(name, stop, arrival).size..]
+  arrival_is_short_and_plain(arrival)
+  prove text.bytes == place_spelling(name, stop) + arrival_spelling(arrival) + rest
+  sms.one_text_is_small(place_spelling(name, stop), arrival_spelling(arrival), rest)
 }
 
 proof fn label_is_one_line(label: Label) { claim not label.has('\n') }
