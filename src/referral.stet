@@ -212,6 +212,40 @@ pub proof fn one_name_is_one_entry(
       != compared_name(other, other.sites[other_trip.site])
 }
 
+// Nobody is turned out by a closure partway through, left waiting over six hours for a taxi, or
+// told that they'll be home later than they have to be.
+pub proof fn nobody_is_let_down(directory: Directory, query: Query, trip: Trip, home: LateMinute) {
+  require is_sound(directory, query, trip), trip.home == home
+
+  spec ride = trip.arrival - trip.departure
+  spec visit_end = trip.arrival + visit_length(directory, query)
+  spec midnight = trip.departure / (24 * 60) * (24 * 60)
+  claim every closure in directory.clinics[trip.clinic].closures {
+    if closure.services is none and closure.from.minute < closure.until.minute {
+      visit_end <= closure.from.minute or closure.until.minute <= trip.arrival
+    }
+  }
+
+  claim visit_end + ride <= home <= visit_end + 6 * 60 + ride
+  claim if query.limits.days is not none { home <= midnight + 24 * 60 }
+  claim if query.limits.hours is some(hours) {
+    midnight + hours.from <= trip.departure and home <= midnight + hours.until
+  }
+
+  spec clinic = directory.clinics[trip.clinic]
+  prove query.services.size > 0
+  prove every at in trip.arrival..visit_end {
+    not is_closed(clinic.closures, query.services[0], at)
+  }
+
+  prove every closure in clinic.closures {
+    first = max(trip.arrival, closure.from.minute)
+    if closure.services is none and first < min(visit_end, closure.until.minute) {
+      is_closed(clinic.closures, query.services[0], first)
+    }
+  }
+}
+
 // The sooner arrival is better, and then the shorter ride.
 fn Trip.rank(self) -> (Int, Int) { (@arrival, @arrival - @departure) }
 
