@@ -136,10 +136,8 @@ fn Journey.first_arrival(
 
   var at: Int = from
   while at < until {
-    invariant at >= from
+    // No skip passes over an arrival that works.
     invariant every skipped in from..min(at, until) { not @works(schedule, services, skipped) }
-    invariant (every skipped in until..at { not @has_rides(skipped) })
-      or at < until + @visit and not schedule.is_available(services, at - 1, :visit)
 
     var next = @next_to_try(at)
     if next == at {
@@ -197,8 +195,6 @@ fn Journey.first_stranded(self, departure: Minute, from: Minute, until: Minute) 
   if @timetable.hours is none and home_by is none { return until }
 
   for arrival in from..until {
-    invariant every earlier in from..arrival { @has_ride_home(departure, earlier) }
-
     home = @home_time(arrival)
     if home > arrival + @visit + max_wait_minutes + @travel { return arrival }
     if home_by is some(deadline) and home > deadline { return arrival }

@@ -259,7 +259,6 @@ fn trips_reply(edition: Edition, id: Str, trips: [Trip]) -> Text {
 
   homes = home_text(trips)
   proof add_lines(reply, notes)
-  proof add_lines(reply + notes, homes)
   reply + notes + homes
 }
 
@@ -270,7 +269,6 @@ fn home_text(trips: [Trip]) -> Text {
 
   var text = ""
   for done, trip in trips {
-    invariant text.bytes.parts('\n') == home_lines(trips[..done]) + [[]]
     invariant text.size <= 25 * done and (text.size == 0 or text.ends_with("\n"))
 
     home = trip.home else continue

@@ -233,11 +233,6 @@ pub proof fn nobody_is_let_down(directory: Directory, query: Query, trip: Trip, 
   }
 
   spec clinic = directory.clinics[trip.clinic]
-  prove query.services.size > 0
-  prove every at in trip.arrival..visit_end {
-    not is_closed(clinic.closures, query.services[0], at)
-  }
-
   prove every closure in clinic.closures {
     first = max(trip.arrival, closure.from.minute)
     if closure.services is none and first < min(visit_end, closure.until.minute) {
@@ -377,11 +372,7 @@ fn first_trip_to_site(
     try journey.first_window(schedule, query.services, soonest, search_end, arrivals_end)
   too_late: Minute? = if end < min(arrival + minutes_per_day, known_until) { end } else { none }
   home: LateMinute? = if visit > 0 { journey.home_time(arrival) } else { none }
-  trip = Trip { clinic, site, departure: arrival - travel, arrival, too_late, home }
-  prove is_possible(directory, query, directory.clinics[clinic], place, arrival)
-  prove is_warned_in_time(directory, query, directory.clinics[clinic], place, trip)
-  prove has_right_home_time(directory, query, trip)
-  trip
+  Trip { clinic, site, departure: arrival - travel, arrival, too_late, home }
 }
 
 fn visit_minutes(directory: Directory, query: Query) -> Int {

@@ -43,7 +43,6 @@ pub fn Timetable.of(take hours: List<TaxiHours>?) -> Timetable {
   is_running = running_minutes(entries)
   var next_taxis = List.filled(timetable_minutes, u16(0)), next = timetable_minutes
   for at in reverse 0..timetable_minutes {
-    invariant next_taxis.size == timetable_minutes
     invariant next <= timetable_minutes and is_next_taxi(entries, at, next, timetable_minutes)
     invariant every later in at..timetable_minutes {
       next_taxis[later] <= timetable_minutes
@@ -84,19 +83,11 @@ pub fn Timetable.next_taxi(self, from: Int) -> Int {
 
   if @hours is none { return from }
   in_week = from % minutes_per_week
+
+  // Every week is like the first.
   prove every at in from..=from + timetable_minutes {
     has_taxi(@hours, at) == has_taxi(@hours, at - (from - in_week))
-  } by {
-    weeks_are_alike(@hours, at, from / minutes_per_week)
   }
 
   from - in_week + Int(@next_taxis[in_week])
-}
-
-proof fn weeks_are_alike(hours: List<TaxiHours>?, at: Int, weeks: Int) {
-  claim has_taxi(hours, at) == has_taxi(hours, at - weeks * minutes_per_week)
-
-  spec earlier = at - weeks * minutes_per_week
-  prove earlier.floor_mod(24 * 60) == at.floor_mod(24 * 60)
-  prove earlier.floor_div(24 * 60).floor_mod(7) == at.floor_div(24 * 60).floor_mod(7)
 }

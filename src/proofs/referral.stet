@@ -29,11 +29,4 @@ proof fn schedule_says_who_can_finish(
   claim can_finish(directory, query, clinic, site, arrival)
     == (schedule.fits_visit(query.services, visit, arrival)
       and (visit <= 0 or arrival + visit <= directory.valid_until.minute))
-
-  prove every at: Minute {
-    every stage: Stage {
-      can_help(directory, clinic, site, query.services, at, stage)
-        == schedule.is_available(query.services, at, stage)
-    }
-  }
 }

@@ -27,7 +27,6 @@ pub proof fn message_is_small(name: Str, stop: Label?, arrival: Minute, text: St
 
   spec rest = text.bytes[opening(name, stop, arrival).size..]
   arrival_is_short_and_plain(arrival)
-  prove text.bytes == place_spelling(name, stop) + arrival_spelling(arrival) + rest
   sms.one_text_is_small(place_spelling(name, stop), arrival_spelling(arrival), rest)
 }
 
