@@ -2,7 +2,8 @@
 
 A UDP directory for health hotline counselors. A console sends an area, the services needed and an
 earliest departure. The server answers with up to three clinics that will be offering all of them
-when the caller could get there, each worded as one text message.
+when the caller could get there, each worded as one text message. It offers only trips that the
+caller can finish and get home from.
 
 ## Try it
 Build it with `stet build`, and start it on the made-up clinics in demo/:
@@ -25,20 +26,30 @@ The reply is:
 
 Ask for `hiv-test,xray`, and the one option is Riverside at 10:30, after its power cut.
 
-Taxis are taken to run at every hour, so an option may mean leaving at 04:00. An arrival needs no
-time to spare: one that's a minute before the door shuts is offered, and "Be there before" is the
-counselor's warning.
+The demo has no taxi hours or visit lengths. So an option may mean leaving at 04:00, or arriving a
+minute before the door shuts. [Which trips are offered](#which-trips-are-offered) adds them.
 
 There's no sign-in or encryption, so run it on the hotline's private network.
 
 ## The protocol
 A request is one datagram, **padded with spaces to between 400 and 1,200 bytes**:
 
-    FIND <id> <area> <service>[,<service>…] <departure>
+    FIND <id> <area> <service>[,<service>…] <departure> [<limit>…]
 
 The id is 1 to 9 digits, and comes back in the reply. The departure is `now`, or a time such as
 `2030-01-09T08:00`. All times are South African (UTC+2). A request changes nothing, so if no reply
 comes, send it again.
+
+A request may end with the caller's limits, in any order:
+
+| Limit | Meaning |
+|-|-|
+| `ride=30` | The longest ride each way, in one to four digits, and at most 1440 minutes. |
+| `days=fri,sat` | The weekdays on which the caller can leave. One may repeat. Without `hours`, it implies `00:00-24:00`. |
+| `hours=08:00-14:00` | The caller leaves no earlier than the first time, and is home no later than the second, on the day of leaving. The first is before the second, which may be `24:00`. |
+
+With neither `days` nor `hours`, a trip may cross midnight. Any other extra word, or a limit that's
+given twice, is a `bad-request`.
 
 A reply is one datagram of UTF-8 lines:
 
@@ -46,7 +57,7 @@ A reply is one datagram of UTF-8 lines:
 |-|-|
 | `OK <id> <count>` | That many messages follow, one on each line, soonest first. The search covers a caller who leaves within five weeks of the departure and arrives before the directory's `valid_until`. |
 | `STALE <id> <count>` | The same, but the latest edit to the directory couldn't be loaded, so a closure may be missing. Warn the counselor. |
-| `ERROR <id> <code>` | The code is `too-short`, `bad-request`, `unknown-area`, `unknown-service`, `bad-time`, or `no-schedule` if the departure isn't before `valid_until`. |
+| `ERROR <id> <code>` | The code is `too-short`, `bad-request`, `unknown-area`, `unknown-service`, `bad-time`, `no-schedule` if the departure isn't before `valid_until`, or `bad-limit` if a limit's value is bad. It's the first of those that applies. |
 
 If a message had no room for its "Leave at" or its "Be there before", a line after the last message
 has what was left out of those two, for the counselor to read aloud:
@@ -56,15 +67,59 @@ has what was left out of those two, for the counselor to read aloud:
 `n` is the message's place, from 1, and the notes come in that order. They aren't in the count, and
 never have an address or a phone number.
 
+If the visit is longer than 0 minutes, each option has a line that says when the caller is home.
+These follow any notes, in order, and aren't in the count either:
+
+    HOME <n> 2030-01-10T08:30
+
 A count of 0 is followed by one line, such as:
 
     SEARCHED 2030-02-13T08:00
 
-No clinic could see this caller before that time, though one may after it. It's the earlier of
-`valid_until` and 35 days after the departure, where a past departure counts as now. Midnight is
-written as `00:00`. Both kinds of line come with `STALE` as with `OK`.
+No trip that keeps the rules below arrives before that time, though one may after it. It's the
+earlier of `valid_until` and 35 days after the departure, where a past departure counts as now.
+Midnight is written as `00:00`. All three kinds of line come with `STALE` as with `OK`.
 
 A datagram that's too long, or doesn't begin with `FIND` and an id, gets no reply.
+
+## Which trips are offered
+A visit starts on arrival, and lasts the sum of `visit_minutes` for the requested services, each
+counted once. Each clinic is offered at its soonest trip that keeps the caller's limits and these
+rules:
+1. The ride out starts within the taxi hours of the caller's area, though it may end outside them.
+   Nobody is told to arrive early and wait.
+2. On arrival, and in every minute of the visit up to but not including its end, every requested
+   service is in session, not closed and not stopped by a power cut, and `valid_until` hasn't come.
+   Sessions that touch count as unbroken. A queue cutoff limits only the arrival.
+3. The ride home takes as long as the ride out. It starts at the first minute, from the visit's end
+   on, that's within that area's taxi hours, and that has to be at most 360 minutes after the visit's
+   end. It may be after `valid_until`.
+
+"Be there before" is the first minute after the arrival at which someone arriving then would be
+turned away, couldn't have the whole visit, or couldn't get home by rule 3 and that day's `hours`.
+The ride out plays no part. It's given only within a day of the arrival, and before `valid_until`.
+
+For example, add these to the demo's file:
+
+    "taxi_hours": {
+      "ward-15": [
+        { "days": ["mon", "tue", "wed", "thu", "fri"], "from": "06:00", "until": "09:00" },
+        { "days": ["mon", "tue", "wed", "thu", "fri"], "from": "14:00", "until": "17:00" }
+      ]
+    },
+    "visit_minutes": { "hiv-test": 30, "xray": 45 },
+
+The caller in `FIND 4 ward-15 hiv-test 2030-01-09T08:00` comes home by the 14:00 taxi:
+
+    OK 4 1
+    Riverside Health Centre: arrive Wed 9 Jan 2030 09:10. Leave at 08:00. Be there before 14:00. 12 Main Road. Tel 047 555 0100
+    HOME 1 2030-01-09T15:10
+
+With `hours=06:00-15:00` added, that's too late, so they need a morning taxi home:
+
+    OK 4 1
+    Riverside Health Centre: arrive Thu 10 Jan 2030 07:10. Leave at 06:00. Be there before 08:30. 12 Main Road. Tel 047 555 0100
+    HOME 1 2030-01-10T08:50
 
 ## The directory
 It's one JSON file, like [demo/clinics.json](demo/clinics.json). To add a closure or a power cut,
@@ -76,7 +131,10 @@ refuses a file with an unknown name or another mistake, and logs what's wrong.
 | the file | `valid_until` | Nothing is offered from this time on, since the schedules aren't known. |
 | | `areas`, `services` | The codes that consoles may send, in lower-case letters, digits and hyphens. |
 | | `power_cuts`* | For each load-shedding block, a list of `from` and `until`. |
+| | `taxi_hours`* | For an area, a list of at least one taxi entry. They add up. An area that isn't listed has taxis at every hour. |
+| | `visit_minutes`* | For a service, how long it takes: 0 to 480 whole minutes. One that isn't listed takes 0. |
 | | `clinics` | A list of clinics. |
+| a taxi entry | `days`, `from`, `until` | At least one weekday, and the times between which a ride can start. `from` is before `until`, so split a night at `24:00`. |
 | a clinic | `name`, `phone`* | What the caller is told. |
 | | `closures`* | Each has `from` and `until`, and `services`* if it closes only those. It covers all the clinic's sites. |
 | | `sites` | One site, or one for each stop of a mobile clinic. |
@@ -103,22 +161,27 @@ apostrophes, or "É" and "é". Sites that share no area may share a name.
 ## What's proved, and what isn't
 **Proved,** for any loaded directory, any datagram and any time on the clock:
 - A datagram that isn't a request gets no reply, and a bad request gets the error for its first
-  fault. Any other gets its trips: for the area and all the services that it names, leaving no
-  earlier than it asked and no earlier than now. Working out a reply never panics or hangs.
+  fault. Any other gets its trips: for the area, the limits and all the services that it names,
+  leaving no earlier than it asked and no earlier than now. Working out a reply never panics or
+  hangs.
 - At each trip's arrival time, every requested service is in session, before its queue cutoff, not
   closed and not stopped by a power cut. The arrival is the departure plus the travel time.
+- Each trip has a taxi out, time for the whole visit and a taxi home, by the three rules above, and
+  is within the caller's limits.
 - There are at most three trips, soonest first, each to a different entry in `clinics`. A clinic
-  that could help a caller who leaves within the five weeks and arrives before `valid_until` is
-  offered at its soonest, unless all three trips are at least as soon.
+  with a trip that keeps those rules and limits, and leaves within the five weeks, is offered at its
+  soonest, unless all three trips are at least as soon.
+- A trip has a `HOME` line just when its visit is longer than 0 minutes. It gives the end of the
+  first ride home after the visit.
 - A reply has a `SEARCHED` line just when it has no trips. It gives the time described above, and no
-  site in the loaded directory could have helped the caller before then.
+  trip that keeps the rules and limits, to any site in the loaded directory, arrives before then.
 - After the first line comes a message for each of those trips. It fits one text message, and
   begins with the clinic's whole name, the stop, the date and the arrival time. A directory can't be
   loaded unless those fit with any date, and every power block that it needs is known.
 - No area's callers are sent to two entries by the same name, as names are compared above. That
   check refuses no other directory.
 - A detail is left out only if it doesn't fit whole. "Leave at" is the trip's departure. "Be there
-  before" is the first minute after the arrival at which a requested service stops.
+  before" is the minute that's described above.
 - Each trip's "Leave at", and its "Be there before" if it has one, is in its message or its note,
   however long the name. A note has just those of the two that were left out.
 - A message has only fixed words, the trip's date and times, and the clinic's name, stop, address
@@ -138,15 +201,21 @@ with the code, which are only tested: the GSM alphabet, and the spelling of the 
 **Checked on every request:** the clock is between 1970 and 9999. If it isn't, there's no reply.
 
 **Only tested:** decoding the file, accepting a good one, refusing its other mistakes (such as a
-misspelled name, or a mobile clinic at two stops at once), what the log says of a refusal, breaking
-ties, dropping a datagram that's too long, handing each one to a worker, reloading, when answers
-become stale, starting and stopping.
+misspelled name, an empty list of taxis, or a mobile clinic at two stops at once), what the log says
+of a refusal, breaking ties, dropping a datagram that's too long, handing each one to a worker,
+reloading, when answers become stale, starting and stopping, and how long a search takes.
 Random directories are compared, from their JSON to the reply, with a model that tries every minute.
-They have mobile rounds, two areas, names up to the limit in several alphabets, and more than five
-weeks of schedule.
+They have mobile rounds, two areas, names up to the limit in several alphabets, more than five
+weeks of schedule, taxi hours, visit lengths and limits.
 
 With 5,000 clinics, the server used about 70 MB and answered about 4,000 requests a second. A search
-that found nothing took 10 ms for an area with 100 clinics, and 0.5 s for one with all 5,000.
+that found nothing took 2 ms for an area with 100 clinics, and 0.1 s for one with all 5,000.
 Keeping a year of old power cuts hardly changed those searches, but brought it down to 1,500
 requests a second and took 120 MB. Those clinics load in about 50 ms. Comparing their names adds
 up to a tenth, or a third if they all share names.
+
+With taxi hours, visits and limits, finding nothing among 100 clinics also took about 2 ms, even
+with 720 taxi entries. It took 55 ms with 48 sessions a day at each, and 75 ms with a power cut
+every hour. A visit of weeks at clinics that never close is slower: 70 ms for 40 services of 480
+minutes each, and 0.5 s for 100. A request for hundreds of services that the clinics all offer takes
+seconds, with or without visits, and a search that takes 10 s is stopped with no reply.
