@@ -1,7 +1,12 @@
 # Notes
 
 ## Open questions
-None.
+- **What should happen when the addresses and phone numbers don't all fit in one reply?** The ticket
+  puts every one that a message left out in a note, and the directory doesn't limit their length.
+  But a reply has at most 1,200 bytes: that's three times a padded request (rule 8), and all that a
+  console has to read, so a longer one could arrive with an address cut short (rule 14). For now the
+  limit wins. One that doesn't fit is left out whole, and the reply doesn't say so. Giving them all
+  would take a limit on their length, or larger requests and replies.
 
 ## Rules that must always hold
 1. Nobody is sent to a clinic unless every service that they need is available when they arrive.
@@ -20,6 +25,7 @@ None.
 11. No trip that keeps these rules arrives before a SEARCHED time.
 12. Nobody is offered a trip without a taxi out, time for the whole visit and a taxi home.
 13. Nobody is offered a trip outside their limits.
+14. An address or a phone number is never cut short, and is never given for the wrong option.
 
 ## Other rules
 - A caller who would arrive before the services start, or during a closure or a power cut, is told
@@ -34,6 +40,10 @@ None.
   Names are never respelled.
 - Details are added in this order, each only if it fits whole: when to leave, "Be there before",
   the address and the phone number.
+- A note has the details that its message left out, in that order and in the same words.
+- If a reply can't hold them all, the messages, the notes' times and the HOME lines keep their room.
+  Then each option in turn gets its address and then its phone number, each only if it still fits
+  whole. One that doesn't fit doesn't keep out a later one that does.
 - "Be there before" is given only if it's within a day of the arrival, and before `valid_until`. It
   holds the caller to the `hours` of the day on which the offered trip leaves, even if a later
   arrival would fall on another day that they're free.
