@@ -266,7 +266,7 @@ fn World.details(self, visit: Visit) -> List<Text> {
   optional.filter_map(detail => detail)
 }
 
-// Returns the message, and the sentences of its note.
+// Returns the message, and the details that it left out.
 fn World.wording(self, visit: Visit) -> (Text, List<Text>) {
   provider = @providers[visit.provider]
   date = visit.arrival / day
@@ -274,29 +274,49 @@ fn World.wording(self, visit: Visit) -> (Text, List<Text>) {
   var text = title(provider.name, provider.places[visit.place])
   text.add(": arrive {day_names[date % 7]} {number} {month.name} {month.year}")
   text.add(" {clock(visit.arrival % day)}.")
-  var note = List<Text>()
+  var left_out = List<Text>()
   for detail in @details(visit) {
-    if fits("{text} {detail}") {
-      text.add(" {detail}")
-    } else if detail.starts_with("Leave at") or detail.starts_with("Be there before") {
-      note.push(detail)
-    }
+    if fits("{text} {detail}") { text.add(" {detail}") } else { left_out.push(detail) }
   }
 
-  (text, note)
+  (text, left_out)
 }
 
 fn World.message(self, visit: Visit) -> Text { @wording(visit).0 }
 
-fn World.note(self, visit: Visit) -> List<Text> { @wording(visit).1 }
+fn World.left_out(self, visit: Visit) -> List<Text> { @wording(visit).1 }
+
+// No label that's drawn begins like this.
+fn is_time(detail: Str) -> Bool {
+  detail.starts_with("Leave at") or detail.starts_with("Be there before")
+}
+
+fn World.times_left_out(self, visit: Visit) -> List<Text> { @left_out(visit).filter(is_time) }
+
+// Tries each address and phone number in the whole reply, and takes it back if that's too large.
+fn World.notes(self, visits: [Visit]) -> List<List<Text>> {
+  var notes = visits.map(visit => @times_left_out(visit))
+  for i, visit in visits {
+    for detail in @left_out(visit).filter(detail => not is_time(detail)) {
+      notes[i].push(detail)
+      if @reply_with(visits, notes).size > 1200 { _ = notes[i].pop() }
+    }
+  }
+
+  notes
+}
 
 fn World.expected_reply(self) -> Text {
   if @request.departure() >= @end { return "ERROR 123456789 no-schedule\n" }
   visits = @best_visits()
+  @reply_with(visits, @notes(visits))
+}
+
+fn World.reply_with(self, visits: [Visit], notes: [List<Text>]) -> Text {
   var reply = "{if @is_stale { "STALE" } else { "OK" }} 123456789 {visits.size}\n"
   for visit in visits { reply.add("{@message(visit)}\n") }
-  for i, visit in visits {
-    if @note(visit).size > 0 { reply.add("NOTE {i + 1} {@note(visit).join(" ")}\n") }
+  for i, note in notes {
+    if note.size > 0 { reply.add("NOTE {i + 1} {note.join(" ")}\n") }
   }
 
   for i, visit in visits {
@@ -805,13 +825,16 @@ fn World.hard_cases(self) -> List<(Text, Bool)> {
     ("every detail", kept.has([true, true, true, true])),
     ("no detail", kept.has([false, false, false, false])),
     ("a detail after one that's dropped", kept.any(each => not each[0] and each.has(true))),
-    ("a note with both sentences", visits.any(visit => @note(visit).size == 2)),
+    ("a note with both sentences", visits.any(visit => @times_left_out(visit).size == 2)),
     (
       "a note with just a warning",
-      visits.any(visit => visit.stops_at is not none and @note(visit).size == 1),
+      visits.any(visit => visit.stops_at is not none and @times_left_out(visit).size == 1),
     ),
-    ("a note with no warning", visits.any(visit => visit.stops_at is none and @note(visit) != [])),
-    ("several notes", visits.count(visit => @note(visit) != []) > 1),
+    (
+      "a note with no warning",
+      visits.any(visit => visit.stops_at is none and @times_left_out(visit) != []),
+    ),
+    ("several notes", visits.count(visit => @times_left_out(visit) != []) > 1),
     ("a message of 280 bytes", visits.any(visit => @message(visit).size >= 280)),
   ]
 }

@@ -3,6 +3,7 @@ import ./directory { Code, Directory }
 import ./limits { Limits }
 import ./live { Edition }
 import ./local_time { LocalTime, Minute, late_time_spelling, late_time_text, spells, time_spelling }
+import ./notes
 import ./referral { Query, Trip, are_best, is_hopeless_before }
 import ./sms
 import ./wording
@@ -14,6 +15,9 @@ pub const max_request_size = 1200
 // A sender's address can be forged, so a large reply to a small request could be used to flood
 // someone else. Consoles pad requests to this size, which is over a third of the largest reply.
 pub const min_request_size = 400
+
+// It's all that a console has to read, and three times the smallest request that gets options.
+const max_reply_size = 1200
 
 table Refusal     | code: Str {
   too_short       | "too-short"
@@ -96,7 +100,7 @@ spec fn note_of(directory: Directory, trip: Trip) -> [u8] {
   opaque
   clinic = directory.clinics.get(trip.clinic) else return []
   site = clinic.sites.get(trip.site) else return []
-  wording.note_spelling(clinic.name, site.stop, trip)
+  wording.times_spelling(clinic.name, site.stop, trip)
 }
 
 spec fn note_lines(directory: Directory, trips: [Trip]) -> [List<u8>] {
@@ -237,11 +241,10 @@ fn trips_reply(edition: Edition, id: Str, trips: [Trip]) -> Text {
 
   directory = edition.directory.value
   var reply = "{status(edition)} {id} {trips.size}\n"
-  var notes = ""
+  var messages = List<wording.Message>()
   for done, trip in trips {
     invariant reply.ends_with("\n") and lists(reply, first_line, directory, trips[..done], [])
-    invariant notes.bytes.parts('\n') == note_lines(directory, trips[..done]) + [[]]
-    invariant reply.size <= first_line.size + 1 + 291 * done and notes.size <= 60 * done
+    invariant reply.size <= first_line.size + 1 + 291 * done
 
     clinic = directory.clinics[trip.clinic]
     message = wording.message(clinic, trip)
@@ -249,17 +252,13 @@ fn trips_reply(edition: Edition, id: Str, trips: [Trip]) -> Text {
     proof wording.message_is_one_line(clinic.name, site.stop, site.address, clinic.phone, trip)
     proof wording.message_is_small(clinic.name, site.stop, trip.arrival, message.text)
     reply.add("{message.text}\n")
-    if not message.note.is_empty() {
-      line = "NOTE {done + 1} {message.note}"
-      proof wording.note_is_one_short_line(clinic.name, site.stop, trip)
-      proof add_line(notes, line)
-      notes.add("{line}\n")
-    }
+    messages.push(message)
   }
 
   homes = home_text(trips)
-  proof add_lines(reply, notes)
-  reply + notes + homes
+  note_text = notes.text(notes.compose(messages, max_reply_size - reply.size - homes.size))
+  proof add_lines(reply, note_text)
+  reply + note_text + homes
 }
 
 fn home_text(trips: [Trip]) -> Text {

@@ -11,7 +11,9 @@ part proofs/wording
 
 pub data Message {
   text: Text,  // for the caller's phone
-  note: Text,  // the times that it had no room for, if any, for the counselor to read aloud
+  // What it had no room for, for the counselor to read aloud.
+  times_left_out: Text,
+  contacts_left_out: List<Text>,  // the address, and then the phone number
 }
 
 // Sat 10 Jan 1970. No date takes more room than one with two digits in its day.
@@ -66,7 +68,7 @@ pub spec fn full_spelling(
 }
 
 // Those of the two sentences that the message had no room for. It's empty if there are none.
-pub spec fn note_spelling(name: Str, stop: Label?, trip: Trip) -> [u8] {
+pub spec fn times_spelling(name: Str, stop: Label?, trip: Trip) -> [u8] {
   start = opening(name, stop, trip.arrival)
   leave = leave_spelling(trip)
   is_leave_sent = sms.is_one_text(start + " " + leave)
@@ -137,13 +139,13 @@ pub fn message(clinic: Clinic, trip: Trip) -> Message {
   claim sms.is_one_text(result.text)
   claim result.text.bytes.starts_with(opening(clinic.name, place.stop, trip.arrival))
   claim result.text == full_spelling(clinic.name, place.stop, place.address, clinic.phone, trip)
-  claim result.note == note_spelling(clinic.name, place.stop, trip)
+  claim result.times_left_out == times_spelling(clinic.name, place.stop, trip)
 
   site = clinic.sites[trip.site]
   start = essentials(clinic, site, LocalTime { minute: trip.arrival })
   (with_times, times_left_out) = sms.compose(start, time_details(trip))
-  (text, _) = sms.compose(with_times, contact_details(clinic, site))
-  Message { text, note: times_left_out.join(" ") }
+  (text, contacts_left_out) = sms.compose(with_times, contact_details(clinic, site))
+  Message { text, times_left_out: times_left_out.join(" "), contacts_left_out }
 }
 
 // A message says nothing of a clinic's sessions, closures or equipment, and so names none of their

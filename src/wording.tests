@@ -39,22 +39,31 @@ test "a time on another day says which" {
     == "Hill: arrive Wed 6 Jan 2027 00:15. Leave at 23:30 on Tue. Be there before 00:00 on Thu."
 }
 
-test "a note has just the times that were left out, and never an address or a phone number" {
-  expect morning_message("N".repeat(each(1, 91))).note == ""
-  expect morning_message("N".repeat(each(92, 114))).note == "Be there before 14:00."
-  expect morning_message("N".repeat(each(115, 129))).note
+test "just the times that were left out are kept for the note" {
+  expect morning_message("N".repeat(each(1, 91))).times_left_out == ""
+  expect morning_message("N".repeat(each(92, 114))).times_left_out == "Be there before 14:00."
+  expect morning_message("N".repeat(each(115, 129))).times_left_out
     == "Leave at 08:00. Be there before 14:00."
+}
+
+test "so are the address and the phone number, each only if it was left out" {
+  expect morning_message("N".repeat(each(1, 60))).contacts_left_out == []
+  expect morning_message("N".repeat(each(61, 77))).contacts_left_out == ["Tel 047 555 0100"]
+  expect morning_message("N".repeat(each(78, 129))).contacts_left_out
+    == ["12 Main Road.", "Tel 047 555 0100"]
 }
 
 test "a note gives the weekday as a message would, and no warning that a message wouldn't" {
   overnight = trip("2027-01-05T23:30", "2027-01-06T00:15", "2027-01-07T00:00")
   longest = clinic("š".repeat(39), [site(45, [])])
-  expect message(longest, overnight).note == "Leave at 23:30 on Tue. Be there before 00:00 on Thu."
-  expect message(longest, Trip { ..overnight, too_late: none }).note == "Leave at 23:30 on Tue."
+  expect message(longest, overnight).times_left_out
+    == "Leave at 23:30 on Tue. Be there before 00:00 on Thu."
+  expect message(longest, Trip { ..overnight, too_late: none }).times_left_out
+    == "Leave at 23:30 on Tue."
 }
 
 test "a name that has a sentence in it doesn't keep that out of the note" {
-  expect morning_message("Leave at 08:00. ".repeat(8)).note
+  expect morning_message("Leave at 08:00. ".repeat(8)).times_left_out
     == "Leave at 08:00. Be there before 14:00."
 }
 

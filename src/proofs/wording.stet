@@ -53,15 +53,15 @@ pub proof fn message_is_one_line(
 }
 
 pub proof fn note_is_one_short_line(name: Str, stop: Label?, trip: Trip) {
-  claim not note_spelling(name, stop, trip).has('\n')
-  claim note_spelling(name, stop, trip).size <= 52
+  claim not times_spelling(name, stop, trip).has('\n')
+  claim times_spelling(name, stop, trip).size <= 52
 
   nearby_is_one_line(trip.arrival, trip.departure)
 }
 
 pub proof fn no_time_is_lost(name: Str, stop: Label?, address: Label?, phone: Label?, trip: Trip) {
   spec text = full_spelling(name, stop, address, phone, trip)
-  spec note = note_spelling(name, stop, trip)
+  spec note = times_spelling(name, stop, trip)
   spec leave = leave_spelling(trip)
   claim text.contains(leave) or note.starts_with(leave)
   claim if trip.too_late is some(end) {
