@@ -194,3 +194,38 @@ test "a message is the same whichever services were asked for, and a name is sen
     == "OK 1 1\n{name}: arrive Wed 6 Jan 2027 08:45. Leave at 08:00. Be there before 16:00. "
       + "1 Main Road.\n"
 }
+
+// Three clinics whose names leave no room for any detail. Returns the reply to a request of `size`.
+fn reply_with_addresses(addresses: [Label], size: Int = min_request_size) -> Text {
+  place = site(45, [session(["nurse"], [:wed], "07:00", "16:00")])
+  var draft = draft_of(List.filled_by(3, i => Clinic {
+    ..clinic("{i + 1}".repeat(129), [Site { ..place, address: addresses[i] }]),
+    phone: "047 555 010{i + 1}",
+  }))
+
+  draft.visit_minutes["nurse"] = 30
+  reply_by(draft, "FIND 1 river nurse now".pad_end(size))
+}
+
+const both_times = "Leave at 08:00. Be there before 15:31."
+
+test "a reply may be filled to its last byte, and one more leaves out just the last phone number" {
+  spare = 1200 - reply_with_addresses(["A", "B", "C"]).size
+  address = "A".repeat(1 + spare)
+  full = reply_with_addresses([address, "B", "C"])
+  expect full.size == 1200
+  expect full.contains("""
+
+    NOTE 1 {both_times} {address}. Tel 047 555 0101
+    NOTE 2 {both_times} B. Tel 047 555 0102
+    NOTE 3 {both_times} C. Tel 047 555 0103
+    HOME 1
+    """)
+  expect reply_with_addresses([address, "B", "CC"]) == full.replace("C. Tel 047 555 0103", "CC.")
+}
+
+test "an address that no reply could hold is left out whole, however large the request" {
+  size = each(min_request_size, max_request_size)
+  expect reply_with_addresses(["A".repeat(each(1000, 100_000)), "B", "C"], size)
+    == reply_with_addresses(["A", "B", "C"]).replace(" A. Tel", " Tel")
+}

@@ -115,6 +115,13 @@ fn save_directory_with(history: History) {
   )
 }
 
+fn wait_for_area(socket: net.Socket, area: Str) {
+  deadline = Clock.monotonic() + 30s
+  while ask(socket, 7, area, "xray").starts_with("ERROR") and Clock.monotonic() < deadline {
+    _ = tasks.sleep(100ms)
+  }
+}
+
 // Waits until the directory with this area is loaded. Returns the best of many tries, which a busy
 // machine hardly changes.
 fn fruitless_search_time(
@@ -123,11 +130,7 @@ fn fruitless_search_time(
   services: Str,
   limits: Str = "",
 ) -> Duration {
-  deadline = Clock.monotonic() + 30s
-  while ask(socket, 7, area, "xray").starts_with("ERROR") and Clock.monotonic() < deadline {
-    _ = tasks.sleep(100ms)
-  }
-
+  wait_for_area(socket, area)
   var best = 30s
   for _ in 0..30 {
     start = Clock.monotonic()
@@ -186,6 +189,27 @@ fn check_strict_searches_are_quick(socket: net.Socket) {
   ]
   Console.print("fruitless searches with taxis, visits and limits: {times}")
   if times.any(taken => taken >= 100ms) { panic("a search of 100 clinics is too slow") }
+}
+
+// The directory doesn't limit an address. This one has a megabyte, and the phone number still fits.
+fn check_huge_address_is_left_out(socket: net.Socket) {
+  io.save(
+    "clinics.json",
+    """
+      \{"valid_until":"2091-01-01T00:00","services":["xray"],"areas":["wordy"],
+      "clinics":[\{"name":"Tshiṱavha Clinic","phone":"015 555 0142","sites":[\{
+        "address":"{"Turn left. ".repeat(100_000)}","travel_minutes":\{"wordy":15},"needs_power":[],
+        "sessions":[\{"services":["xray"],{every_day},"opens":"08:00","closes":"16:00"}]}]}]}
+      """,
+  )
+  wait_for_area(socket, "wordy")
+  timed("a reply for a huge address", () => {
+    check_reply(
+      ask(socket, 9, "wordy", "xray"),
+      "OK 9 1\nTshiṱavha Clinic: arrive Mon 2 Jan 2090 08:15. Leave at 08:00.\n"
+        + "NOTE 1 Be there before 16:00. Tel 015 555 0142\n",
+    )
+  })
 }
 
 // Returns once the server has loaded clinics.json.
@@ -294,6 +318,7 @@ fn main() {
 
   check_history_is_cheap(socket)
   check_strict_searches_are_quick(socket)
+  check_huge_address_is_left_out(socket)
   stop_server(server)
 
   check_shared_names_are_cheap(program, port)
