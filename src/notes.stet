@@ -2,40 +2,146 @@
 // addresses and phone numbers may be of any length, so a reply can't always hold them all.
 import ./wording { Message }
 
+part proofs/notes
+
 // What a line takes besides its note. A reply has at most three options.
 const line_overhead = "NOTE 1 \n".size
+
+// The claims are stated in the next six terms, which the code doesn't use.
+spec fn joined(note: [u8], detail: [u8]) -> [u8] {
+  if note.size == 0 or detail.size == 0 { note + detail } else { note + " " + detail }
+}
+
+pub spec fn line_size(note: [u8]) -> Int {
+  if note.size == 0 { 0 } else { "NOTE n ".size + note.size + "\n".size }
+}
+
+spec fn has_no_room(note: [u8], detail: [u8], spare: Int) -> Bool {
+  line_size(joined(note, detail)) - line_size(note) > spare
+}
+
+// The note is the times and then up to two contact details, each of them whole. One is missing only
+// if adding it would take more than the `spare` bytes that the reply didn't use.
+pub spec fn is_note(note: [u8], times: [u8], contacts: [List<u8>], spare: Int) -> Bool {
+  first: [u8] = contacts.get(0) else []
+  second: [u8] = contacts.get(1) else []
+  note == joined(joined(times, first), second)
+    or note == joined(times, first) and has_no_room(note, second, spare)
+    or note == joined(times, second) and has_no_room(note, first, spare)
+    or note == times and has_no_room(note, first, spare) and has_no_room(note, second, spare)
+}
+
+pub spec fn can_be_noted(message: Message) -> Bool {
+  message.times_left_out.size <= 52
+    and not message.times_left_out.has('\n')
+    and message.contacts_left_out.size <= 2
+    and every detail in message.contacts_left_out { detail.size > 0 and not detail.has('\n') }
+}
+
+pub spec fn lines(notes: [Text]) -> [List<u8>] {
+  last = notes.last() else return []
+  earlier = lines(notes[..notes.size - 1])
+  if last.size == 0 {
+    earlier
+  } else {
+    earlier + ["NOTE " + signed_decimal(notes.size) + " " + last]
+  }
+}
 
 // Returns a note for each message, which is empty if it has nothing to say. `room` is for all their
 // lines, in bytes. Every note has its times, and the contact details share what's left, in order.
 pub fn compose(messages: [Message], room: Int) -> List<Text> {
+  proved require messages.size <= 3, 60 * messages.size <= room
+  proved require every message in messages { can_be_noted(message) }
+  claim every note in result { not note.has('\n') }
+  claim result.size == messages.size
+  claim result.sum(note => line_size(note)) <= room
+  claim every i, message in messages {
+    is_note(
+      result[i],
+      message.times_left_out,
+      message.contacts_left_out.map(detail => detail.bytes),
+      room - result.sum(note => line_size(note)),
+    )
+  }
+
+  claim never panics
+
   var spare = room
-  for message in messages {
+  for done, message in messages {
+    invariant spare == room - messages[..done].sum(each => line_size(each.times_left_out))
+    invariant room - 60 * done <= spare <= room
+
     if not message.times_left_out.is_empty() {
       spare -= line_overhead + message.times_left_out.size
     }
   }
 
   var notes = List<Text>()
-  for message in messages {
-    var note = message.times_left_out
-    for detail in message.contacts_left_out {
-      needed = detail.size + if note.is_empty() { line_overhead } else { " ".size }
-      if needed > spare { continue }
-      note = if note.is_empty() { detail } else { "{note} {detail}" }
-      spare -= needed
+  for done, message in messages {
+    invariant notes.size == done and spare >= 0
+    invariant room
+      == spare
+        + notes.sum(note => line_size(note))
+        + messages[done..].sum(each => line_size(each.times_left_out))
+    invariant every i, earlier in messages[..done] {
+      is_note(
+        notes[i],
+        earlier.times_left_out,
+        earlier.contacts_left_out.map(detail => detail.bytes),
+        spare,
+      )
     }
 
-    notes.push(note)
+    notes.push(note_for(message, edit spare))
   }
 
   notes
 }
 
-pub fn text(notes: [Text]) -> Text {
-  var lines = ""
-  for done, note in notes {
-    if not note.is_empty() { lines.add("NOTE {done + 1} {note}\n") }
+// Each contact detail that's added takes its bytes from `spare`.
+fn note_for(message: Message, edit spare: Int) -> Text {
+  spec contacts = message.contacts_left_out.map(detail => detail.bytes)
+  proved require spare >= 0, can_be_noted(message)
+  claim not result.has('\n')
+  claim is_note(result, message.times_left_out, contacts, spare)
+  claim 0 <= spare <= old spare
+  claim old spare - spare == line_size(result) - line_size(message.times_left_out)
+  claim never panics
+
+  var note = message.times_left_out
+  for done, detail in message.contacts_left_out {
+    invariant is_note(note, message.times_left_out, contacts[..done], spare)
+    invariant 0 <= spare <= old spare
+    invariant old spare - spare == line_size(note) - line_size(message.times_left_out)
+
+    needed = detail.size + if note.is_empty() { line_overhead } else { " ".size }
+    if needed > spare { continue }
+    note = if note.is_empty() { detail } else { "{note} {detail}" }
+    spare -= needed
   }
 
-  lines
+  note
+}
+
+pub fn text(notes: [Text]) -> Text {
+  proved require notes.size <= 3
+  proved require every note in notes { not note.has('\n') }
+  claim result.bytes.parts('\n') == lines(notes) + [[]]
+  claim result.size == notes.sum(note => line_size(note))
+  claim result.size == 0 or result.ends_with("\n")
+
+  var written = ""
+  for done, note in notes {
+    invariant written.bytes.parts('\n') == lines(notes[..done]) + [[]]
+    invariant written.size == notes[..done].sum(each => line_size(each))
+    invariant written.size == 0 or written.ends_with("\n")
+
+    if note.is_empty() { continue }
+    line = "NOTE {done + 1} {note}"
+    proof add_line(written, line)
+    written.add("{line}\n")
+  }
+
+  written
 }

@@ -29,7 +29,7 @@ table Refusal     | code: Str {
   bad_limit       | "bad-limit"
 }
 
-// The claims are stated in the next seventeen terms, which the code doesn't use. `fields` are the
+// The claims are stated in the next eighteen terms, which the code doesn't use. `fields` are the
 // words that follow a request's id.
 spec fn is_departure(word: [u8], now: LocalTime, departure: Minute) -> Bool {
   if word == "now" { return departure == now.minute }
@@ -96,22 +96,16 @@ spec fn is_message_of(line: [u8], directory: Directory, trip: Trip) -> Bool {
     and sms.is_one_text(line)
 }
 
-spec fn note_of(directory: Directory, trip: Trip) -> [u8] {
+spec fn is_note_of(note: [u8], directory: Directory, trip: Trip, spare: Int) -> Bool {
   opaque
-  clinic = directory.clinics.get(trip.clinic) else return []
-  site = clinic.sites.get(trip.site) else return []
-  wording.times_spelling(clinic.name, site.stop, trip)
-}
-
-spec fn note_lines(directory: Directory, trips: [Trip]) -> [List<u8>] {
-  last = trips.last() else return []
-  earlier = note_lines(directory, trips[..trips.size - 1])
-  note = note_of(directory, last)
-  if note.size == 0 {
-    earlier
-  } else {
-    earlier + ["NOTE " + signed_decimal(trips.size) + " " + note]
-  }
+  clinic = directory.clinics.get(trip.clinic) else return false
+  site = clinic.sites.get(trip.site) else return false
+  notes.is_note(
+    note,
+    wording.times_spelling(clinic.name, site.stop, trip),
+    wording.contacts_spelling(clinic.name, site.stop, site.address, clinic.phone, trip),
+    spare,
+  )
 }
 
 spec fn home_lines(trips: [Trip]) -> [List<u8>] {
@@ -123,11 +117,6 @@ spec fn home_lines(trips: [Trip]) -> [List<u8>] {
 
 spec fn searched_until(directory: Directory, query: Query) -> Int {
   min(directory.valid_until.minute, query.earliest_departure + 35 * 24 * 60)
-}
-
-spec fn closing_lines(directory: Directory, query: Query, trips: [Trip]) -> [List<u8>] {
-  if trips.size > 0 { return note_lines(directory, trips) + home_lines(trips) }
-  ["SEARCHED " + time_spelling(searched_until(directory, query))]
 }
 
 // A console that splits the reply at line breaks finds the first line, then a message for each
@@ -144,6 +133,15 @@ spec fn lists(
     and lines[0] == first_line
     and (every i, trip in trips { is_message_of(lines[i + 1], directory, trip) })
     and lines[trips.size + 1..] == last_lines + [[]]
+}
+
+// The messages are followed by each trip's own note, under its number, and then by the HOME lines.
+spec fn offers(reply: [u8], first_line: [u8], directory: Directory, trips: [Trip]) -> Bool {
+  any texts: List<Text> {
+    texts.size == trips.size
+      and (every i, trip in trips { is_note_of(texts[i], directory, trip, 1200 - reply.size) })
+      and lists(reply, first_line, directory, trips, notes.lines(texts) + home_lines(trips))
+  }
 }
 
 // The counselor can read the sentence in the nth message, or in a note with that number.
@@ -163,6 +161,20 @@ spec fn tells_every_time(reply: [u8], trips: [Trip]) -> Bool {
   }
 }
 
+// Even a line of its own would have fitted, if the reply has this much room.
+spec fn tells_if_room(reply: [u8], n: Int, sentence: [u8]) -> Bool {
+  tells(reply.parts('\n'), n, sentence) or reply.size + "NOTE n \n".size + sentence.size > 1200
+}
+
+// The counselor needn't look up an option's address or phone number, unless the reply is too full.
+spec fn tells_contacts(reply: [u8], n: Int, directory: Directory, trip: Trip) -> Bool {
+  opaque
+  clinic = directory.clinics.get(trip.clinic) else return false
+  site = clinic.sites.get(trip.site) else return false
+  (site.address is not some(street) or tells_if_room(reply, n, street.bytes + "."))
+    and (clinic.phone is not some(number) or tells_if_room(reply, n, "Tel " + number.bytes))
+}
+
 spec fn status_line(edition: Edition, id: [u8], count: Int) -> [u8] {
   (if edition.is_stale { "STALE " } else { "OK " }).bytes + id + " " + signed_decimal(count)
 }
@@ -179,17 +191,17 @@ pub spec fn is_right_reply(edition: Edition, now: LocalTime, datagram: [u8], rep
 
   any query: Query {
     asks_for(fields, now, query) and any trips: List<Trip> {
+      first_line = status_line(edition, id, trips.size)
+      end = searched_until(directory, query)
       are_best(directory, query, trips)
-        and lists(
-          reply,
-          status_line(edition, id, trips.size),
-          directory,
-          trips,
-          closing_lines(directory, query, trips),
-        )
-        and tells_every_time(reply, trips)
-        and (trips.size > 0
-          or is_hopeless_before(directory, query, searched_until(directory, query)))
+        and if trips.size > 0 {
+          offers(reply, first_line, directory, trips)
+            and tells_every_time(reply, trips)
+            and every i, trip in trips { tells_contacts(reply, i + 1, directory, trip) }
+        } else {
+          lists(reply, first_line, directory, trips, ["SEARCHED " + time_spelling(end)])
+            and is_hopeless_before(directory, query, end)
+        }
     }
   }
 }
@@ -222,9 +234,7 @@ pub fn answer(edition: Edition, now: LocalTime, datagram: [u8]) -> Text? {
     return none_found_reply(edition, id, referral.search_horizon(directory, query))
   }
 
-  reply = trips_reply(edition, id, trips)
-  proof notes_tell_the_rest(reply, status_line(edition, id, trips.size), directory, trips)
-  reply
+  trips_reply(edition, id, trips)
 }
 
 fn trips_reply(edition: Edition, id: Str, trips: [Trip]) -> Text {
@@ -233,18 +243,20 @@ fn trips_reply(edition: Edition, id: Str, trips: [Trip]) -> Text {
     trip.clinic < clinics.size and trip.site < clinics[trip.clinic].sites.size
   }
 
-  proved require trips.size <= 3, not id.has('\n')
+  proved require trips.size <= 3, id.size <= 9, not id.has('\n')
   spec first_line = status_line(edition, id, trips.size)
-  spec last_lines = note_lines(edition.directory.value, trips) + home_lines(trips)
-  claim lists(result, first_line, edition.directory.value, trips, last_lines)
-  claim result.size <= first_line.size + 1 + (291 + 60 + 25) * trips.size
+  claim offers(result, first_line, edition.directory.value, trips)
+  claim tells_every_time(result, trips)
+  claim every i, trip in trips { tells_contacts(result, i + 1, edition.directory.value, trip) }
+  claim result.size <= 1200
 
   directory = edition.directory.value
   var reply = "{status(edition)} {id} {trips.size}\n"
   var messages = List<wording.Message>()
   for done, trip in trips {
     invariant reply.ends_with("\n") and lists(reply, first_line, directory, trips[..done], [])
-    invariant reply.size <= first_line.size + 1 + 291 * done
+    invariant reply.size <= first_line.size + 1 + 291 * done and messages.size == done
+    invariant every i, message in messages { is_left_out_of(message, directory, trips[i]) }
 
     clinic = directory.clinics[trip.clinic]
     message = wording.message(clinic, trip)
@@ -256,8 +268,18 @@ fn trips_reply(edition: Edition, id: Str, trips: [Trip]) -> Text {
   }
 
   homes = home_text(trips)
-  note_text = notes.text(notes.compose(messages, max_reply_size - reply.size - homes.size))
+  prove every i, message in messages { notes.can_be_noted(message) } by {
+    left_out_can_be_noted(message, directory, trips[i])
+  }
+
+  texts = notes.compose(messages, max_reply_size - reply.size - homes.size)
+  note_text = notes.text(texts)
+  spec whole = reply.bytes + note_text + homes
+  prove every i, trip in trips { is_note_of(texts[i], directory, trip, 1200 - whole.size) }
   proof add_lines(reply, note_text)
+  proof add_lines(reply.bytes + note_text, homes)
+  prove lists(whole, first_line, directory, trips, notes.lines(texts) + home_lines(trips))
+  proof notes_tell_the_rest(whole, first_line, directory, trips, texts)
   reply + note_text + homes
 }
 
@@ -272,7 +294,7 @@ fn home_text(trips: [Trip]) -> Text {
 
     home = trip.home else continue
     line = "HOME {done + 1} {late_time_text(home)}"
-    proof add_line(text, line)
+    proof notes.add_line(text, line)
     text.add("{line}\n")
   }
 

@@ -19,7 +19,7 @@ pub data Message {
 // Sat 10 Jan 1970. No date takes more room than one with two digits in its day.
 const longest_arrival = LocalTime { minute: 9 * minutes_per_day }
 
-// The claims are stated in the next nine terms, which the code doesn't use.
+// The claims are stated in the next ten terms, which the code doesn't use.
 pub spec fn place_spelling(name: Str, stop: Label?) -> [u8] {
   if stop is some(place) { name.bytes + " at " + place } else { name.bytes }
 }
@@ -82,6 +82,28 @@ pub spec fn times_spelling(name: Str, stop: Label?, trip: Trip) -> [u8] {
   if is_leave_sent { [] } else { leave }
 }
 
+// Those of the address and the phone number that the message had no room for.
+pub spec fn contacts_spelling(
+  name: Str,
+  stop: Label?,
+  address: Label?,
+  phone: Label?,
+  trip: Trip,
+) -> [List<u8>] {
+  with_times = full_spelling(name, stop, none, none, trip)
+  with_address = full_spelling(name, stop, address, none, trip)
+  var left_out: [List<u8>] = []
+  if address is some(street) and not sms.is_one_text(with_times + " " + street + ".") {
+    left_out = left_out + [street.bytes + "."]
+  }
+
+  if phone is some(number) and not sms.is_one_text(with_address + " Tel " + number) {
+    left_out = left_out + ["Tel " + number.bytes]
+  }
+
+  left_out
+}
+
 // What a message calls the site. A mobile clinic can't be found without its stop.
 pub fn place_name(clinic: Clinic, site: Site) -> Text {
   claim result == place_spelling(clinic.name, site.stop)
@@ -140,6 +162,8 @@ pub fn message(clinic: Clinic, trip: Trip) -> Message {
   claim result.text.bytes.starts_with(opening(clinic.name, place.stop, trip.arrival))
   claim result.text == full_spelling(clinic.name, place.stop, place.address, clinic.phone, trip)
   claim result.times_left_out == times_spelling(clinic.name, place.stop, trip)
+  claim result.contacts_left_out.map(detail => detail.bytes)
+    == contacts_spelling(clinic.name, place.stop, place.address, clinic.phone, trip)
 
   site = clinic.sites[trip.site]
   start = essentials(clinic, site, LocalTime { minute: trip.arrival })

@@ -1,13 +1,6 @@
 // Lemmas about requests and replies.
 part of protocol
 
-proof fn add_line(text: [u8], line: [u8]) {
-  require text.size == 0 or text[text.size - 1] == '\n', not line.has('\n')
-
-  spec lines = text.parts('\n')
-  claim (text + line + "\n").parts('\n') == lines[..lines.size - 1] + [line, []]
-}
-
 proof fn add_lines(text: [u8], more: [u8]) {
   require text.size > 0, text[text.size - 1] == '\n'
 
@@ -17,49 +10,71 @@ proof fn add_lines(text: [u8], more: [u8]) {
   parts_join(text[..text.size - 1], '\n', [])
 }
 
-proof fn every_note_is_listed(directory: Directory, trips: [Trip]) {
-  decreases trips.size
-  claim every i, trip in trips {
-    note_of(directory, trip).size == 0
-      or note_lines(directory, trips)
-        .has("NOTE " + signed_decimal(i + 1) + " " + note_of(directory, trip))
-  }
-
-  if trips.size > 0 { every_note_is_listed(directory, trips[..trips.size - 1]) }
+// The message has just what this trip's text left out.
+spec fn is_left_out_of(message: wording.Message, directory: Directory, trip: Trip) -> Bool {
+  opaque
+  clinic = directory.clinics.get(trip.clinic) else return false
+  site = clinic.sites.get(trip.site) else return false
+  message.times_left_out == wording.times_spelling(clinic.name, site.stop, trip)
+    and message.contacts_left_out.map(detail => detail.bytes)
+      == wording.contacts_spelling(clinic.name, site.stop, site.address, clinic.phone, trip)
 }
 
-proof fn trip_is_told(lines: [List<u8>], n: Int, directory: Directory, trip: Trip) {
-  spec note = note_of(directory, trip)
+proof fn left_out_can_be_noted(message: wording.Message, directory: Directory, trip: Trip) {
+  require is_left_out_of(message, directory, trip)
+  claim notes.can_be_noted(message)
+
+  spec clinic = directory.clinics[trip.clinic]
+  spec site = clinic.sites[trip.site]
+  wording.times_are_one_short_line(clinic.name, site.stop, trip)
+  wording.contacts_are_one_line(clinic.name, site.stop, site.address, clinic.phone, trip)
+}
+
+proof fn trip_is_told(reply: [u8], n: Int, note: [u8], directory: Directory, trip: Trip) {
+  spec lines = reply.parts('\n')
 
   require 0 <= n < lines.size, is_message_of(lines[n], directory, trip)
+  require is_note_of(note, directory, trip, 1200 - reply.size)
   require note.size == 0 or lines.has("NOTE " + signed_decimal(n) + " " + note)
 
   claim tells(lines, n, wording.leave_spelling(trip))
   claim if trip.too_late is some(end) { tells(lines, n, wording.warning_spelling(trip, end)) }
+  claim tells_contacts(reply, n, directory, trip)
 
   spec clinic = directory.clinics[trip.clinic]
   spec site = clinic.sites[trip.site]
   wording.no_time_is_lost(clinic.name, site.stop, site.address, clinic.phone, trip)
+  wording.no_contact_is_lost(clinic.name, site.stop, site.address, clinic.phone, trip)
+  notes.note_has_what_fits(
+    note,
+    wording.times_spelling(clinic.name, site.stop, trip),
+    wording.contacts_spelling(clinic.name, site.stop, site.address, clinic.phone, trip),
+    1200 - reply.size,
+  )
 }
 
-proof fn notes_tell_the_rest(reply: [u8], first_line: [u8], directory: Directory, trips: [Trip]) {
-  require lists(
-    reply,
-    first_line,
-    directory,
-    trips,
-    note_lines(directory, trips) + home_lines(trips),
-  )
+proof fn notes_tell_the_rest(
+  reply: [u8],
+  first_line: [u8],
+  directory: Directory,
+  trips: [Trip],
+  texts: [Text],
+) {
+  require texts.size == trips.size
+  require every i, trip in trips { is_note_of(texts[i], directory, trip, 1200 - reply.size) }
+  require lists(reply, first_line, directory, trips, notes.lines(texts) + home_lines(trips))
   claim tells_every_time(reply, trips)
+  claim every i, trip in trips { tells_contacts(reply, i + 1, directory, trip) }
 
   spec lines = reply.parts('\n')
-  every_note_is_listed(directory, trips)
+  notes.every_note_is_listed(texts)
   prove every i, trip in trips {
     tells(lines, i + 1, wording.leave_spelling(trip))
       and (trip.too_late is not some(end)
         or tells(lines, i + 1, wording.warning_spelling(trip, end)))
+      and tells_contacts(reply, i + 1, directory, trip)
   } by {
-    trip_is_told(lines, i + 1, directory, trip)
+    trip_is_told(reply, i + 1, texts[i], directory, trip)
   }
 }
 

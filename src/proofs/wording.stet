@@ -52,11 +52,44 @@ pub proof fn message_is_one_line(
   nearby_is_one_line(trip.arrival, trip.departure)
 }
 
-pub proof fn note_is_one_short_line(name: Str, stop: Label?, trip: Trip) {
+pub proof fn times_are_one_short_line(name: Str, stop: Label?, trip: Trip) {
   claim not times_spelling(name, stop, trip).has('\n')
   claim times_spelling(name, stop, trip).size <= 52
 
   nearby_is_one_line(trip.arrival, trip.departure)
+}
+
+pub proof fn contacts_are_one_line(
+  name: Str,
+  stop: Label?,
+  address: Label?,
+  phone: Label?,
+  trip: Trip,
+) {
+  spec contacts = contacts_spelling(name, stop, address, phone, trip)
+  claim contacts.size <= 2
+  claim every detail in contacts { detail.size > 0 and not detail.has('\n') }
+
+  if address is some(label) { label_is_one_line(label) }
+  if phone is some(label) { label_is_one_line(label) }
+}
+
+pub proof fn no_contact_is_lost(
+  name: Str,
+  stop: Label?,
+  address: Label?,
+  phone: Label?,
+  trip: Trip,
+) {
+  spec text = full_spelling(name, stop, address, phone, trip)
+  spec contacts = contacts_spelling(name, stop, address, phone, trip)
+  claim if address is some(street) {
+    text.contains(street.bytes + ".") or contacts.has(street.bytes + ".")
+  }
+
+  claim if phone is some(number) {
+    text.contains("Tel " + number.bytes) or contacts.has("Tel " + number.bytes)
+  }
 }
 
 pub proof fn no_time_is_lost(name: Str, stop: Label?, address: Label?, phone: Label?, trip: Trip) {
