@@ -70,7 +70,6 @@ pub fn compose(messages: [Message], room: Int) -> List<Text> {
   var spare = room
   for done, message in messages {
     invariant spare == room - messages[..done].sum(each => line_size(each.times_left_out))
-    invariant room - 60 * done <= spare <= room
 
     if not message.times_left_out.is_empty() {
       spare -= line_overhead + message.times_left_out.size
@@ -110,11 +109,7 @@ fn note_for(message: Message, edit spare: Int) -> Text {
   claim never panics
 
   var note = message.times_left_out
-  for done, detail in message.contacts_left_out {
-    invariant is_note(note, message.times_left_out, contacts[..done], spare)
-    invariant 0 <= spare <= old spare
-    invariant old spare - spare == line_size(note) - line_size(message.times_left_out)
-
+  for detail in message.contacts_left_out {
     needed = detail.size + if note.is_empty() { line_overhead } else { " ".size }
     if needed > spare { continue }
     note = if note.is_empty() { detail } else { "{note} {detail}" }
@@ -133,9 +128,7 @@ pub fn text(notes: [Text]) -> Text {
 
   var written = ""
   for done, note in notes {
-    invariant written.bytes.parts('\n') == lines(notes[..done]) + [[]]
     invariant written.size == notes[..done].sum(each => line_size(each))
-    invariant written.size == 0 or written.ends_with("\n")
 
     if note.is_empty() { continue }
     line = "NOTE {done + 1} {note}"

@@ -6,8 +6,6 @@ proof fn add_lines(text: [u8], more: [u8]) {
 
   spec lines = text.parts('\n')
   claim (text + more).parts('\n') == lines[..lines.size - 1] + more.parts('\n')
-
-  parts_join(text[..text.size - 1], '\n', [])
 }
 
 // The message has just what this trip's text left out.

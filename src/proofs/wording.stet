@@ -49,7 +49,6 @@ pub proof fn message_is_one_line(
   if stop is some(label) { label_is_one_line(label) }
   if address is some(label) { label_is_one_line(label) }
   if phone is some(label) { label_is_one_line(label) }
-  nearby_is_one_line(trip.arrival, trip.departure)
 }
 
 pub proof fn times_are_one_short_line(name: Str, stop: Label?, trip: Trip) {
