@@ -59,13 +59,24 @@ A reply is one datagram of UTF-8 lines:
 | `STALE <id> <count>` | The same, but the latest edit to the directory couldn't be loaded, so a closure may be missing. Warn the counselor. |
 | `ERROR <id> <code>` | The code is `too-short`, `bad-request`, `unknown-area`, `unknown-service`, `bad-time`, `no-schedule` if the departure isn't before `valid_until`, or `bad-limit` if a limit's value is bad. It's the first of those that applies. |
 
-If a message had no room for its "Leave at" or its "Be there before", a line after the last message
-has what was left out of those two, for the counselor to read aloud:
+If a message had no room for its "Leave at", its "Be there before", the site's address or the
+clinic's phone number, a line after the last message has what was left out, for the counselor to
+read aloud. The details are in that order, and worded as they would be in a message:
 
     NOTE <n> <sentences>
 
-`n` is the message's place, from 1, and the notes come in that order. They aren't in the count, and
-never have an address or a phone number.
+`n` is the message's place, from 1, and the notes come in that order. They aren't in the count. An
+option that lost nothing has no note. If the demo's Tshiṱavha Clinic is given an address and a phone
+number, the reply in [Try it](#try-it) ends with:
+
+    Tshiṱavha Clinic: arrive Thu 10 Jan 2030 08:00. Leave at 07:45.
+    NOTE 3 Be there before 16:00. Stand 418, next to the tribal office. Tel 015 555 0142
+
+**A reply never has more than 1,200 bytes,** so it may have no room for a very long address. The
+messages, the notes' times and the `HOME` lines are always sent. Then each option in turn gets its
+address and then its phone number, each only if it still fits whole. The reply doesn't say if one was
+left out. With three options in plain ASCII, there's room for at least 140 bytes of address and
+phone number for each.
 
 If the visit is longer than 0 minutes, each option has a line that says when the caller is home.
 These follow any notes, in order, and aren't in the count either:
@@ -183,7 +194,10 @@ apostrophes, or "É" and "é". Sites that share no area may share a name.
 - A detail is left out only if it doesn't fit whole. "Leave at" is the trip's departure. "Be there
   before" is the minute that's described above.
 - Each trip's "Leave at", and its "Be there before" if it has one, is in its message or its note,
-  however long the name. A note has just those of the two that were left out.
+  however long the name.
+- So are its site's address and its clinic's phone number, unless adding one to the note would take
+  the reply over 1,200 bytes. A note has only details that its own option's message left out, each
+  whole and in order. An option that lost nothing has no note.
 - A message has only fixed words, the trip's date and times, and the clinic's name, stop, address
   and phone number. So it names a service only if one of those four does.
 - A datagram is read just as it arrived. The server tries to send one reply to each request that it
@@ -202,11 +216,12 @@ with the code, which are only tested: the GSM alphabet, and the spelling of the 
 
 **Only tested:** decoding the file, accepting a good one, refusing its other mistakes (such as a
 misspelled name, an empty list of taxis, or a mobile clinic at two stops at once), what the log says
-of a refusal, breaking ties, dropping a datagram that's too long, handing each one to a worker,
-reloading, when answers become stale, starting and stopping, and how long a search takes.
+of a refusal, breaking ties, which addresses and phone numbers get the room in a full reply,
+dropping a datagram that's too long, handing each one to a worker, reloading, when answers become
+stale, starting and stopping, and how long a search takes.
 Random directories are compared, from their JSON to the reply, with a model that tries every minute.
 They have mobile rounds, two areas, names up to the limit in several alphabets, more than five
-weeks of schedule, taxi hours, visit lengths and limits.
+weeks of schedule, taxi hours, visit lengths, limits, and addresses that overfill a reply.
 
 With 5,000 clinics, the server used about 70 MB and answered about 4,000 requests a second. A search
 that found nothing took 2 ms for an area with 100 clinics, and 0.1 s for one with all 5,000.
