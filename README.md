@@ -170,36 +170,36 @@ cleverer**. So "St Mary's" and "St. Mary's" count as different, as do straight a
 apostrophes, or "É" and "é". Sites that share no area may share a name.
 
 ## What's proved, and what isn't
-**Proved,** for any loaded directory, any datagram and any time on the clock:
+**Proved,** for any datagram, any time on the clock and whichever directory is loaded:
 - A datagram that isn't a request gets no reply, and a bad request gets the error for its first
-  fault. Any other gets its trips: for the area, the limits and all the services that it names,
-  leaving no earlier than it asked and no earlier than now. Working out a reply never panics or
-  hangs.
+  fault. Working out a reply never panics or hangs.
+- A good request's trips are for the area and all the services that it names. They leave no earlier
+  than it asked, and no earlier than now.
 - At each trip's arrival time, every requested service is in session, before its queue cutoff, not
   closed and not stopped by a power cut. The arrival is the departure plus the travel time.
 - Each trip has a taxi out, time for the whole visit and a taxi home, by the three rules above, and
   is within the caller's limits.
-- There are at most three trips, soonest first, each to a different entry in `clinics`. A clinic
-  with a trip that keeps those rules and limits, and leaves within the five weeks, is offered at its
-  soonest, unless all three trips are at least as soon.
+- There are at most three trips, soonest first, each to a different entry in `clinics`.
+- Each clinic is offered at its soonest trip that keeps those rules and limits, and leaves within
+  the five weeks. One that has such a trip is left out only if three others are at least as soon.
 - A trip has a `HOME` line just when its visit is longer than 0 minutes. It gives the end of the
   first ride home after the visit.
-- A reply has a `SEARCHED` line just when it has no trips. It gives the time described above, and no
-  trip that keeps the rules and limits, to any site in the loaded directory, arrives before then.
-- After the first line comes a message for each of those trips. It fits one text message, and
-  begins with the clinic's whole name, the stop, the date and the arrival time. A directory can't be
-  loaded unless those fit with any date, and every power block that it needs is known.
-- No area's callers are sent to two entries by the same name, as names are compared above. That
-  check refuses no other directory.
-- A detail is left out only if it doesn't fit whole. "Leave at" is the trip's departure. "Be there
-  before" is the minute that's described above.
-- Each trip's "Leave at", and its "Be there before" if it has one, is in its message or its note,
-  however long the name.
-- So are its site's address and its clinic's phone number, unless adding one to the note would take
-  the reply over 1,200 bytes. A note has only details that its own option's message left out, each
-  whole and in order. An option that lost nothing has no note.
+- An `OK` or `STALE` reply has a `SEARCHED` line just when it has no trips. It gives the time
+  described above, and no trip that keeps the rules and limits arrives before then.
+- Each trip has a message, which fits one text message. It begins with the clinic's whole name, the
+  stop, the date and the arrival time. A detail is left out of it only if it doesn't fit whole.
 - A message has only fixed words, the trip's date and times, and the clinic's name, stop, address
   and phone number. So it names a service only if one of those four does.
+- "Leave at" is the trip's departure, and "Be there before" is the minute that's described above.
+  The first, and the second if the trip has one, are always in its message or its note.
+- The site's address and the clinic's phone number are in the message or the note too, unless adding
+  one to the note would take the reply over 1,200 bytes.
+- A note has only details that its own option's message left out, each whole and in order. An option
+  that lost nothing has no note.
+- A directory is refused if a name and stop leave no room for the date and time, or if a site needs
+  power and has no known block.
+- No area's callers are sent to two entries by the same name, and no directory is wrongly refused
+  for that. Names are compared as described above, so two that only look alike count as different.
 - A datagram is read just as it arrived. The server tries to send one reply to each request that it
   handles, and only to its sender. No reply is over three times the size of its request, or over
   1,200 bytes.
@@ -208,20 +208,26 @@ apostrophes, or "É" and "é". Sites that share no area may share a name.
 program writes no files, and sends no datagrams but those replies.
 
 **Where the proofs stop:** they begin with the decoded JSON, the bytes from the socket and the
-clock's reading, and they end when a reply is handed to the socket. They rely on Stet's own library,
-including its calendar, and on a request not running out of memory or time. They share two tables
-with the code, which are only tested: the GSM alphabet, and the spelling of the error codes.
+clock's reading, and they end when a reply is handed to the socket. So they say nothing of a closure
+in an edit that hasn't been loaded, or of how soon a reply comes. They rely on Stet's own library,
+including its calendar, and on a request not running out of memory or time. They also trust three of
+the program's tables, which are only tested: the GSM alphabet, the spelling of the error codes, and
+which day each of `mon` to `sun` means.
 
 **Checked on every request:** the clock is between 1970 and 9999. If it isn't, there's no reply.
 
-**Only tested:** decoding the file, accepting a good one, refusing its other mistakes (such as a
-misspelled name, an empty list of taxis, or a mobile clinic at two stops at once), what the log says
-of a refusal, breaking ties, which addresses and phone numbers get the room in a full reply,
-dropping a datagram that's too long, handing each one to a worker, reloading, when answers become
-stale, starting and stopping, and how long a search takes.
-Random directories are compared, from their JSON to the reply, with a model that tries every minute.
-They have mobile rounds, two areas, names up to the limit in several alphabets, more than five
-weeks of schedule, taxi hours, visit lengths, limits, and addresses that overfill a reply.
+**Only tested:**
+- Reading the file: decoding it, accepting a good one, refusing its other mistakes (such as a
+  misspelled name, an empty list of taxis, or a mobile clinic at two stops at once), and what the
+  log says of a refusal.
+- Making a reply: breaking ties, which addresses and phone numbers get the room in a full reply, and
+  how long a search takes.
+- Running the server: starting and stopping, reloading, when answers become stale, dropping a
+  datagram that's too long, and handing each one to a worker.
+
+Tests also compare the replies from random directories with a model that tries every minute. Those
+have mobile rounds, two areas, names up to the limit in several alphabets, more than five weeks of
+schedule, taxi hours, visit lengths, limits, and addresses that overfill a reply.
 
 With 5,000 clinics, the server used about 70 MB and answered about 4,000 requests a second. A search
 that found nothing took 2 ms for an area with 100 clinics, and 0.1 s for one with all 5,000.
