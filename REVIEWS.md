@@ -67,3 +67,62 @@ README.md or NOTES.md names each of these gaps, so they aren't counted as bugs. 
 5. **A public holiday is an ordinary day unless it's entered as a closure.** The demo sends callers
    to two clinics on 25 December 2030.
 6. **A name can give away a service.** "Riverside HIV Clinic" goes to the caller's phone as it is.
+
+## 2027-01-07, at a01f937
+A second look at the same code, where the review above didn't look. One small bug: a mended file can
+wait nearly a minute to be loaded. No wrong `OK` reply was found. Bug 1 above is still open.
+
+### What was tried
+All of it was on the built server.
+- Runs of edits: a file that's mended after a minute of being broken or empty, one that's removed
+  just after startup, times in the past and future, a loop of links, 200 SIGHUPs and a paused
+  process. Seven ways of swapping a file, link or folder all loaded, in a release build too.
+- Edits while 40 consoles kept the server busy with slow searches. Memory stayed level over 120
+  reloads, half of them bad.
+- 64,433 characters, each in messages of 69 to 71 and 159 to 161 characters, against a separately
+  written GSM table. All matched, as did the ticket's five cases.
+- 4,000 random mobile rounds, against a model of being at two stops at once. Just the right ones
+  were refused.
+- `now` on the real clock in three time zones, leap days, keys that repeat only once their escapes
+  are read, other spellings of numbers, days and times, and a second server on the same port.
+- A search that's stopped at 10 s. The server went on, and its log had nothing of the request.
+- A travel time from each of 4,500 areas to each of 3,500 clinics (285 MB). A load took 3 s, with no
+  replies meanwhile, and a request took 10 ms. Memory peaked at 3.7 GB.
+
+### Bug 2 (small): a mended file that keeps its size and time waits nearly a minute to be loaded
+**Input:** a closure with a misspelling, and then its correction, both from a build with fixed file
+times. Start the server on `c.json`, a copy of the demo's file, and run:
+
+    closure='"closures": [{"from": "2030-01-09T00:00", "until": "2030-01-10T00:00"}],'
+    sed "s/\"phone\": \"047 555 0100\",/& $closure/" demo/clinics.json > good.json
+    sed '/047 555 0100/s/until/untli/' good.json > bad.json
+    touch -d 2030-01-01 good.json bad.json
+    cp -p bad.json c.json; sleep 70; cp -p good.json c.json
+
+Then keep sending `FIND 1 ward-12 xray 2030-01-09T08:00`.
+
+**The right answer:** within about six seconds, `OK 1 1` and Riverside on Mon 14 Jan. NOTES.md says
+that an edit that keeps the file's size and time is loaded just after five seconds, and README.md
+says "within a few seconds".
+
+**What it did:** for 50 s after the file was right, it answered `STALE 1 1` and offered Riverside on
+Wed 9 Jan, when it's closed. The harm is small, since the replies were marked. A correction that was
+renamed over the file loaded in under a second.
+
+### For the owner to decide
+These follow from what README.md or NOTES.md says, so they aren't counted as bugs. Each was seen.
+They're numbered on from the six above.
+
+7. **A mobile clinic that's entered once for each stop loses two protections.** Split the demo's
+   Mobile Clinic 2 into two entries by that name, with one stop each. Close the first on 9 January,
+   and callers are still sent to "Mobile Clinic 2 at Valley Store" that day. Give both the hours
+   09:00 to 11:00 instead, and one reply offers the clinic at both stops at 09:00. So splitting
+   entries isn't a safe way round bug 1.
+8. **An error doesn't say that the directory is stale.** After a broken edit that adds `ward-20` and
+   extends `valid_until`, counselors get a plain `unknown-area` or `no-schedule`, with no hint that
+   an edit is waiting.
+9. **A date long past can get a file refused.** Give Hilltop School only the date 2025-01-08, and
+   Valley Store every Wednesday at the same hours. The log says that the clinic can't be at both at
+   once, and doesn't give the date.
+10. **A name can be invisible.** A name that's just a soft hyphen (U+00AD) isn't taken as blank, so
+    the message seems to begin ": arrive Wed 9 Jan 2030 10:30."
