@@ -1,7 +1,7 @@
 // The operator's file: the clinics, their schedules, and how long it takes to reach them.
 import json { Json }
 import ./local_time { ClockTime, LocalTime }
-import ./schedule { Closure, PowerCut, Schedule, Session }
+import ./schedule { Closure, PowerCut, Schedule, Session, are_last_days, last_days_of }
 import ./sms
 import ./taxis { TaxiHours }
 import ./wording
@@ -54,10 +54,15 @@ pub type Directory {
   pub readonly taxi_hours: Map<Text, List<TaxiHours>>,
   pub readonly visit_minutes: Map<Text, Int>,
   pub readonly clinics: List<Clinic>,
+  last_days: List<List<List<Int>>>,  // for each clinic, site and session
 }
   claim every clinic in @clinics { is_usable(clinic, @power_cuts) }
   claim has_no_namesakes(@clinics)
   claim every _, minutes in @visit_minutes { 0 <= minutes <= 480 }
+  claim @last_days.size == @clinics.size and every i, clinic in @clinics {
+    @last_days[i].size == clinic.sites.size
+      and every j, site in clinic.sites { are_last_days(@last_days[i][j], site.sessions) }
+  }
 
 // No name will have to be cut, and no power cut can be missed for want of a block.
 pub spec fn is_usable(clinic: Clinic, power_cuts: Map<Text, List<PowerCut>>) -> Bool {
@@ -202,7 +207,17 @@ pub fn Directory.of(take draft: Draft) -> Directory {
 
   Draft { valid_until, areas, services, power_cuts, taxi_hours, visit_minutes, clinics } =
     take draft
-  Directory { valid_until, areas, services, power_cuts, taxi_hours, visit_minutes, clinics }
+  last_days = clinics.map(clinic => clinic.sites.map(site => last_days_of(site.sessions)))
+  Directory {
+    valid_until,
+    areas,
+    services,
+    power_cuts,
+    taxi_hours,
+    visit_minutes,
+    clinics,
+    last_days,
+  }
 }
 
 fn Draft.check_clinic(self, clinic: Clinic) {
@@ -383,14 +398,17 @@ fn check_period(from: LocalTime, until: LocalTime) {
   if until.minute <= from.minute { fail Problem.ends_before_start(from) }
 }
 
-pub fn Directory.schedule_at(self, clinic: Clinic, site: Site) -> Schedule {
-  proved require has_known_block(site, @power_cuts)
+pub fn Directory.schedule_at(self, clinic: Size, site: Size) -> Schedule {
+  require clinic < @clinics.size and site < @clinics[clinic].sites.size
+  claim are_last_days(result.last_days, result.sessions)
 
+  place = @clinics[clinic].sites[site]
   Schedule {
-    sessions: site.sessions,
-    closures: clinic.closures,
-    power_cuts: @power_cuts_at(site),
-    needs_power: site.needs_power,
+    sessions: place.sessions,
+    closures: @clinics[clinic].closures,
+    power_cuts: @power_cuts_at(place),
+    needs_power: place.needs_power,
+    last_days: @last_days[clinic][site],
   }
 }
 

@@ -1,5 +1,5 @@
 // Chooses the few trips that get a caller seen soonest.
-import ./directory { Clinic, Directory, Site, compared_name, has_known_block }
+import ./directory { Clinic, Directory, Site, compared_name }
 import ./journey { Journey, can_get_home }
 import ./limits { Limits }
 import ./local_time { LateMinute, LocalTime, Minute, minutes_per_day }
@@ -360,12 +360,12 @@ fn first_trip_to_site(
 
   search_end = min(soonest + search_minutes, arrivals_end)
   journey = Journey { timetable, limits: query.limits, travel, visit }
-  schedule = directory.schedule_at(directory.clinics[clinic], place)
+  schedule = directory.schedule_at(clinic, site)
   prove every at: Minute {
     can_finish(directory, query, directory.clinics[clinic], place, at)
       == (schedule.fits_visit(query.services, visit, at) and (visit == 0 or at < arrivals_end))
   } by {
-    schedule_says_who_can_finish(directory, query, directory.clinics[clinic], place, at)
+    schedule_says_who_can_finish(directory, query, clinic, site, at)
   }
 
   (arrival, end) =

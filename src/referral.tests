@@ -70,6 +70,21 @@ test "the search covers five weeks of departures" {
   }
 }
 
+test "old sessions hide none that's still to come, whatever the order of their dates" {
+  past = visit("2026-12-30", "07:00", "16:00")
+  today = visit("2027-01-06", "07:00", "16:00")
+  current = each(
+    Session { ..today, dates: past.dates + today.dates },
+    Session { ..today, dates: today.dates + past.dates },
+    Session { ..past, days: [:wed] },
+  )
+  directory = directory_of([
+    clinic("Gone", [site(5, [past, past, past])]),
+    clinic("Hill", [site(10, [past, current, past])]),
+  ])
+  expect offers(directory, "2027-01-06T15:49") == ["Hill 2027-01-06T15:59"]
+}
+
 test "a power cut delays only the clinics in its block" {
   var draft = draft_of([daily("Dark", 10), daily("Lit", 20)])
   for i, block in ["block-1", "block-2"] {

@@ -25,6 +25,7 @@ pub data Schedule {
   closures: [Closure] = [],
   power_cuts: [PowerCut] = [],
   needs_power: [Text] = [],  // the services that a power cut stops
+  last_days: [Int] = [],     // If these are given, a search skips the sessions that are over.
 }
 
 // A queue cutoff turns away a new arrival, but doesn't end a visit that has begun.
@@ -159,9 +160,41 @@ fn next_edge(at: Int, from: Int, until: Int, limit: Int) -> Int {
   next
 }
 
+spec fn Session.is_over_after(self, day: Int) -> Bool {
+  day >= last_minute / minutes_per_day
+    or @days.size == 0 and every date in @dates { date.day_number() <= day }
+}
+
+pub spec fn are_last_days(last_days: [Int], sessions: [Session]) -> Bool {
+  last_days.size <= sessions.size and every i, day in last_days { sessions[i].is_over_after(day) }
+}
+
+// Reading a session's dates is a trip to memory, which adds up over years of old sessions. This
+// list is much quicker to go through.
+pub fn last_days_of(sessions: [Session]) -> List<Int> {
+  claim are_last_days(result, sessions)
+
+  sessions.map(session => session.last_day())
+}
+
+fn Session.last_day(self) -> Int {
+  claim @is_over_after(result)
+
+  if @days.size > 0 { return last_minute / minutes_per_day }
+  var last = 0
+  for date in @dates { last = max(last, date.day_number()) }
+  last
+}
+
 // Leaves out the dates that aren't in from..until, and any session that then has no days.
-fn sessions_within(sessions: [Session], from: Int, until: Minute) -> List<Session> {
+fn sessions_within(
+  sessions: [Session],
+  last_days: [Int],
+  from: Int,
+  until: Minute,
+) -> List<Session> {
   require from >= 0
+  proved require are_last_days(last_days, sessions)
   claim every at in from..until {
     every service: Text {
       every stage: Stage {
@@ -182,6 +215,7 @@ fn sessions_within(sessions: [Session], from: Int, until: Minute) -> List<Sessio
       }
     }
 
+    if last_days.get(done) is some(day) and day < first_day { continue }
     dates = session.dates.filter(date => first_day <= date.day_number() <= last_day)
     if session.days.size > 0 or dates.size > 0 { kept.push(Session { ..session, dates }) }
   }
@@ -209,6 +243,7 @@ pub fn Excerpt.schedule(self) -> Schedule {
 
 pub fn Schedule.excerpt(self, from: Int, until: Minute) -> Excerpt {
   require from >= 0
+  proved require are_last_days(@last_days, @sessions)
 
   // Leaving the rest out changes no answer.
   claim every at in from..until {
@@ -220,7 +255,7 @@ pub fn Schedule.excerpt(self, from: Int, until: Minute) -> Excerpt {
   }
 
   Excerpt {
-    sessions: sessions_within(@sessions, from, until),
+    sessions: sessions_within(@sessions, @last_days, from, until),
     closures: @closures.filter(
       closure => closure.from.minute < until and from < closure.until.minute
     ),

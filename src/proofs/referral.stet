@@ -18,15 +18,16 @@ pub proof fn no_trips_means_no_help(directory: Directory, query: Query, trips: [
 proof fn schedule_says_who_can_finish(
   directory: Directory,
   query: Query,
-  clinic: Clinic,
-  site: Site,
+  clinic: Size,
+  site: Size,
   arrival: Minute,
 ) {
-  require has_known_block(site, directory.power_cuts)
+  require clinic < directory.clinics.size and site < directory.clinics[clinic].sites.size
 
   spec visit = visit_length(directory, query)
   spec schedule = directory.schedule_at(clinic, site)
-  claim can_finish(directory, query, clinic, site, arrival)
+  spec entry = directory.clinics[clinic]
+  claim can_finish(directory, query, entry, entry.sites[site], arrival)
     == (schedule.fits_visit(query.services, visit, arrival)
       and (visit <= 0 or arrival + visit <= directory.valid_until.minute))
 }
