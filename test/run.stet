@@ -51,8 +51,11 @@ fn save_directory(closures: Str) {
 
 // Asks for a departure at 08:00 on Monday 2 January 2090.
 fn ask(socket: net.Socket, id: Int, area: Str, services: Str, limits: Str = "") -> Text {
-  request = "FIND {id} {area} {services} 2090-01-02T08:00 {limits}".pad_end(400)
-  if Udp.write(socket, request) is not :sent { panic("the request wasn't sent") }
+  reply_to(socket, "FIND {id} {area} {services} 2090-01-02T08:00 {limits}")
+}
+
+fn reply_to(socket: net.Socket, request: Str) -> Text {
+  if Udp.write(socket, request.pad_end(400)) is not :sent { panic("the request wasn't sent") }
   var reply = List<u8>()
   received = tasks.limit_waits(30s, () => Udp.receive(socket, edit reply, 65_536))
   if received is not :ok(_, _) { panic("there was no reply") }
@@ -261,6 +264,75 @@ fn check_shared_names_are_cheap(program: Str, port: net.Port) {
   if same > different * 5 { panic("shared names slow a load down") }
 }
 
+// Each of 500 mobile clinics goes round 20 stops on the weekdays of 2085 and 2086, whose calendars
+// are those of 2029 and 2030. A stop has a session for each of 8 services.
+fn rounds_json() -> Text {
+  first = time.Date.of(2085, 1, 1) else panic("that's a date")
+  days = List
+    .filled_by(730, i => time.Date.from_day_number(first.day_number() + i))
+    .filter(date => date.weekday() <= 5)
+  services = List.filled_by(8, i => "\"s{i}\"")
+  sessions = List.filled_by(20, stop => {
+    dates = days.chunks(20).filter_map(turn => turn.get(stop).map(date => "\"{date}\"")).join(", ")
+    hours = `"opens":"09:00","closes":"14:00"`
+    services.map(service => "\{\"services\":[{service}],\"dates\":[{dates}],{hours}}").join(",")
+  })
+
+  clinics = List.filled_by(500, i => {
+    sites = List.filled_by(20, stop => """
+      \{"stop":"Stop {stop}","travel_minutes":\{"w{i}":30},"needs_power":[],
+        "sessions":[{sessions[stop]}]}
+      """)
+    "\{\"name\":\"Mobile {i}\",\"sites\":[{sites.join(",")}]}"
+  })
+
+  """
+    \{"valid_until":"2087-01-01T00:00","services":[{services.join(",")}],
+    "areas":[{List.filled_by(500, i => "\"w{i}\"").join(",")}],"clinics":[{clinics.join(",")}]}
+    """
+}
+
+fn with_closure(file: Str, clinic: Str, until: Str) -> Text {
+  closure = "\{\"from\":\"2086-01-09T00:00\",\"until\":\"{until}\"}"
+  file.replace("\"{clinic}\",", "\"{clinic}\",\"closures\":[{closure}],")
+}
+
+// Asks about Mobile 1 for at least `least`, and until the reply is the one that's wanted.
+fn keep_asking(socket: net.Socket, wanted: Str, least: Duration = 0s) {
+  start = Clock.monotonic()
+  loop {
+    asked = Clock.monotonic()
+    reply = reply_to(socket, "FIND 1 w1 s1 2086-01-09T08:00")
+    if Clock.monotonic() - asked >= 3s { panic("a counselor waited for a load") }
+    if asked - start >= 10s { panic("expected {wanted}, but got {reply}") }
+    if reply == wanted and asked - start >= least { return }
+    _ = tasks.sleep(50ms)
+  }
+}
+
+fn check_rounds_silence_nobody(program: Str, port: net.Port) {
+  file = rounds_json()
+  io.save("clinics.json", file)
+  start = Clock.monotonic()
+  server = start_server(program, port)
+  socket = connect(port)
+  times = "2086 09:00. Leave at 08:30. Be there before 14:00.\n"
+  keep_asking(socket, "OK 1 1\nMobile 1 at Stop 7: arrive Wed 9 Jan {times}")
+  taken = Clock.monotonic() - start
+  Console.print("a first reply from 500 mobile clinics: {taken}")
+  if taken >= 3s { panic("mobile rounds slow the start down") }
+
+  closed = with_closure(file, "Mobile 1", until: "2086-01-10T00:00")
+  next_stop = "Mobile 1 at Stop 8: arrive Thu 10 Jan {times}"
+  io.save("clinics.json", closed)
+  keep_asking(socket, "OK 1 1\n{next_stop}")
+
+  // A broken file is tried again and again.
+  io.save("clinics.json", with_closure(closed, "Mobile 499", until: "2086-01-09T00:00"))
+  keep_asking(socket, "STALE 1 1\n{next_stop}", least: 7s)
+  stop_server(server)
+}
+
 fn main() {
   program = Env.get("PROGRAM") else panic("PROGRAM isn't set")
   port = settings.port("PORT") else panic("PORT isn't set")
@@ -322,4 +394,5 @@ fn main() {
   stop_server(server)
 
   check_shared_names_are_cheap(program, port)
+  check_rounds_silence_nobody(program, port)
 }
