@@ -157,9 +157,10 @@ fn check_history_is_cheap(socket: net.Socket) {
 
 const every_day = `"days":["mon","tue","wed","thu","fri","sat","sun"]`
 
+fn clock(minute: Int) -> Text { "{(minute / 60).zero_pad(2)}:{(minute % 60).zero_pad(2)}" }
+
 fn taxi_json(from: Int, until: Int) -> Text {
-  times = [from, until].map(minute => "{(minute / 60).zero_pad(2)}:{(minute % 60).zero_pad(2)}")
-  "\{{every_day},\"from\":\"{times[0]}\",\"until\":\"{times[1]}\"}"
+  "\{{every_day},\"from\":\"{clock(from)}\",\"until\":\"{clock(until)}\"}"
 }
 
 // The 100 clinics never close, but their power is never on for long enough for an X-ray. One area
@@ -215,12 +216,17 @@ fn check_huge_address_is_left_out(socket: net.Socket) {
   })
 }
 
-// Returns once the server has loaded clinics.json.
-fn start_server(program: Str, port: net.Port) -> exec.Child {
+fn launch(program: Str, port: net.Port) -> exec.Child {
   command =
     exec.any_program(program, ["--listen", "127.0.0.1:{port}", "--directory", "clinics.json"])
   :started(server) = exec.start(command, exec.Start { output: :pipe, error: :inherit })
     else panic("the server didn't start")
+  server
+}
+
+// Returns once the server has loaded clinics.json.
+fn start_server(program: Str, port: net.Port) -> exec.Child {
+  server = launch(program, port)
   if Exec.stream(server, :output)?.next() is none { panic("the server didn't start") }
   server
 }
@@ -333,6 +339,93 @@ fn check_rounds_silence_nobody(program: Str, port: net.Port) {
   stop_server(server)
 }
 
+// Which of a round's stops are held every week. The others have dates.
+type Weekly = no_stop | first_stop | every_stop
+
+// One mobile clinic, with this many stops, sessions at each stop, and days in each session.
+data Round { stops: Int, sessions: Int, days: Int, weekly: Weekly }
+
+// A weekly stop has a minute of the week to itself, and the first is on Sunday. Any other has whole
+// days to itself, from Monday to Saturday.
+fn Round.session_json(self, stop: Int, session: Int) -> Text {
+  if @weekly == :every_stop or @weekly == :first_stop and stop == 0 {
+    day = ["sun", "mon", "tue", "wed", "thu", "fri", "sat"][stop % 7]
+    return """
+      \{"services":["xray"],"days":[{List.filled(@days, "\"{day}\"").join(",")}],
+        "opens":"{clock(stop / 7)}","closes":"{clock(stop / 7 + 1)}"}
+      """
+  }
+
+  dates = List.filled_by(@days, i => {
+    count = (stop * @sessions + session) * @days + i
+    "\"{time.Date.from_day_number(4 + count / 6 * 7 + count % 6)}\""
+  })
+
+  "\{\"services\":[\"xray\"],\"dates\":[{dates.join(",")}],\"opens\":\"00:00\",\"closes\":\"24:00\"}"
+}
+
+// The clash is as hard to find as it can be: one more stop has the very last session too.
+fn Round.save(self, has_clash: Bool) {
+  var stops = List.filled_by(
+    @stops,
+    stop => List.filled_by(@sessions, session => @session_json(stop, session)).join(","),
+  )
+  if has_clash { stops.push(@session_json(@stops - 1, @sessions - 1)) }
+  sites = List.filled_by(stops.size, i => """
+    \{"stop":"Stop {i}","travel_minutes":\{},"needs_power":[],"sessions":[{stops[i]}]}
+    """)
+  io.save(
+    "clinics.json",
+    """
+      \{"valid_until":"2091-01-01T00:00","services":["xray"],"areas":[],
+      "clinics":[\{"name":"Van","sites":[{sites.join(",")}]}]}
+      """,
+  )
+}
+
+// Returns whether clinics.json was loaded, or none if the server hadn't decided in three seconds.
+fn is_loaded_in_time(program: Str, port: net.Port) -> Bool? {
+  server = launch(program, port)
+  is_listening = tasks.limit_waits(
+    3s,
+    () => Exec.stream(server, :output)?.next() is not none,
+  ) catch _ {
+    return none
+  }
+
+  if is_listening {
+    stop_server(server)
+  } else if Exec.wait(server) is not :exited(2) {
+    panic("the server didn't refuse the file cleanly")
+  }
+
+  is_listening
+}
+
+// No file here is half the size of the 500 mobile clinics', but any check that goes through the
+// pairs of its stops, sessions or days takes far too long.
+fn check_any_round_is_cheap(program: Str, port: net.Port) {
+  var wrong = List<(Round, Bool)>()
+  for (stops, sessions, days) in [
+    (2, 1, 100_000),
+    (2, 50_000, 1),
+    (10_000, 10, 1),
+    (100, 30, 100),
+  ] {
+    for weekly in Weekly.all {
+      round = Round { stops, sessions, days, weekly }
+      for has_clash in [false, true] {
+        round.save(has_clash)
+        if is_loaded_in_time(program, port) != (not has_clash) { wrong.push((round, has_clash)) }
+      }
+    }
+  }
+
+  if wrong != [] {
+    panic("{wrong.size} rounds weren't rightly loaded or refused in time: {wrong}")
+  }
+}
+
 fn main() {
   program = Env.get("PROGRAM") else panic("PROGRAM isn't set")
   port = settings.port("PORT") else panic("PORT isn't set")
@@ -394,5 +487,6 @@ fn main() {
   stop_server(server)
 
   check_shared_names_are_cheap(program, port)
+  check_any_round_is_cheap(program, port)
   check_rounds_silence_nobody(program, port)
 }
