@@ -1,5 +1,6 @@
 // The operator's file: the clinics, their schedules, and how long it takes to reach them.
 import json { Json }
+import ./calendar { Calendar }
 import ./local_time { ClockTime, LocalTime }
 import ./schedule { Closure, PowerCut, Schedule, Session, are_last_days, last_days_of }
 import ./sms
@@ -338,12 +339,19 @@ fn check_round(sites: [Site]) {
   var stops = List<Text>()
   for site in sites { stops.push(site.stop else fail Problem.unnamed_stop) }
 
+  // A round may have years of dates, so stops are compared in pairs only to name a clash.
+  var so_far = Calendar.of([])
   for i, site in sites {
-    for j, earlier in sites[..i] {
-      if site.sessions.any(session => earlier.sessions.any(other => session.overlaps(other))) {
-        fail Problem.two_places_at_once(stops[j], stops[i])
+    if so_far.clashes_with(site.sessions) {
+      here = Calendar.of(site.sessions)
+      for j, earlier in sites[..i] {
+        if here.clashes_with(earlier.sessions) {
+          fail Problem.two_places_at_once(stops[j], stops[i])
+        }
       }
     }
+
+    so_far.add(site.sessions)
   }
 }
 

@@ -80,13 +80,6 @@ fn Session.is_held_on(self, day_number: time.DayNumber) -> Bool {
   @days.has(weekday_of(day_number)) or @dates.any(date => date.day_number() == day_number)
 }
 
-pub fn Session.overlaps(self, other: Session) -> Bool {
-  if @closes.minute <= other.opens.minute or other.closes.minute <= @opens.minute { return false }
-  @days.any(day => other.days.has(day))
-    or @dates.any(date => other.is_held_on(date.day_number()))
-    or other.dates.any(date => @is_held_on(date.day_number()))
-}
-
 fn Session.serves(self, service: Str, at: Minute, stage: Stage) -> Bool {
   @opens.minute <= at % minutes_per_day < @serves_until(stage)
     and @is_held_on(at / minutes_per_day)
