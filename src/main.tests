@@ -548,3 +548,13 @@ test "a mobile clinic's note has the address of the stop that's offered" {
       """
   })
 }
+
+test "a request may list 20 services, and no more" {
+  with_server_on(demo, () => {
+    twenty = List.filled(20, "xray").join(",")
+    option = riverside_option("Wed 9 Jan 2030 10:30", leave: "09:45", before: "13:00")
+    expect ask("FIND 3 ward-12 {twenty} 2030-01-09T08:00") == "OK 3 1\n{option}\n"
+    expect ask("FIND 3 {each("ward-12", "ward-99")} {twenty},xray 2030-01-09T08:00")
+      == "ERROR 3 bad-request\n"
+  })
+}
