@@ -63,6 +63,7 @@ spec fn is_listed(word: [u8], codes: Set<Code>) -> Bool {
 // The first thing that's wrong with the fields, or none if they're valid.
 spec fn refusal_for(directory: Directory, now: LocalTime, fields: [List<u8>]) -> Refusal? {
   if fields.size < 3 or not limits.name_limits(fields[3..]) { return :bad_request }
+  if fields[1].parts(',').size > 20 { return :bad_request }
   if not is_listed(fields[0], directory.areas) { return :unknown_area }
   if any asked in fields[1].parts(',') { not is_listed(asked, directory.services) } {
     return :unknown_service

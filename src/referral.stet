@@ -246,6 +246,8 @@ fn Trip.rank(self) -> (Int, Int) { (@arrival, @arrival - @departure) }
 
 // Returns the best trip to each of the best clinics, in order.
 pub fn best_trips(directory: Directory, query: Query) -> List<Trip> {
+  // Each step of a search looks for every service, and all the other counselors wait meanwhile.
+  proved require query.services.size <= 20
   claim are_best(directory, query, result)
 
   // Nobody finds the gate locked, whatever the sessions say.
