@@ -32,6 +32,7 @@
   to leave later. Nobody is told to wait at the clinic.
 - A departure in the past counts as now, which is rounded up to a whole minute.
 - All the services have to be available in one visit. A request is never split between clinics.
+- An unknown or empty item in a request's list counts toward its 20 services.
 - A clinic is offered once, at its best stop. Sooner ranks before nearer. If both the arrival and the
   travel time tie, the one that's first in the file wins.
 - A name, stop or address that gives away a service is loaded, and isn't cut or changed.

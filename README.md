@@ -40,6 +40,9 @@ The id is 1 to 9 digits, and comes back in the reply. The departure is `now`, or
 `2030-01-09T08:00`. All times are South African (UTC+2). A request changes nothing, so if no reply
 comes, send it again.
 
+A request may list **at most 20 services**, counting repeats. More is a `bad-request`. The directory
+may have any number.
+
 A request may end with the caller's limits, in any order:
 
 | Limit | Meaning |
@@ -237,6 +240,6 @@ up to a tenth, or a third if they all share names.
 
 With taxi hours, visits and limits, finding nothing among 100 clinics also took about 2 ms, even
 with 720 taxi entries. It took 55 ms with 48 sessions a day at each, and 75 ms with a power cut
-every hour. A visit of weeks at clinics that never close is slower: 70 ms for 40 services of 480
-minutes each, and 0.5 s for 100. A request for hundreds of services that the clinics all offer takes
-seconds, with or without visits, and a search that takes 10 s is stopped with no reply.
+every hour. A search is slower if the clinics have long lists of services. Finding nothing for 20
+services took about 2 s in an area with 1,500 clinics that each offer 380. Other consoles wait
+meanwhile, and a search that takes 10 s is stopped with no reply.

@@ -19,6 +19,9 @@ pub const min_request_size = 400
 // It's all that a console has to read, and three times the smallest request that gets options.
 const max_reply_size = 1200
 
+// No caller needs more, and a search for hundreds would hold up every counselor. Repeats count.
+const max_services = 20
+
 table Refusal     | code: Str {
   too_short       | "too-short"
   bad_request     | "bad-request"
@@ -327,7 +330,7 @@ fn read_query(directory: Directory, now: LocalTime, words: [Str]) -> Query fails
   spec fields = words.map(word => word.bytes)
   claim if succeeds { asks_for(fields, now, result) }
   claim if succeeds {
-    result.earliest_departure >= now.minute and result.services.size > 0
+    result.earliest_departure >= now.minute and 0 < result.services.size <= 20
   }
 
   claim succeeds == (refusal_for(directory, now, fields) is none)
@@ -335,6 +338,7 @@ fn read_query(directory: Directory, now: LocalTime, words: [Str]) -> Query fails
 
   [area, service_list, departure_text, ..] = words else fail :bad_request
   if not limits.are_named_once(words[3..]) { fail :bad_request }
+  if service_list.split(',').count() > max_services { fail :bad_request }
   if not directory.areas.has(area) { fail :unknown_area }
   services = read_services(directory, service_list) else fail :unknown_service
   earliest_departure = read_departure(now, departure_text) else fail :bad_time
@@ -346,7 +350,9 @@ fn read_query(directory: Directory, now: LocalTime, words: [Str]) -> Query fails
 fn read_services(directory: Directory, word: Str) -> List<Text>? {
   claim (result is none)
     == any asked in word.parts(',') { not is_listed(asked, directory.services) }
-  claim if result is some(services) { services.size > 0 and are_services(word, services) }
+  claim if result is some(services) {
+    0 < services.size <= word.parts(',').size and are_services(word, services)
+  }
 
   var services = List<Text>()
   for service in word.split(',') {

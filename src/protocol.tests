@@ -117,6 +117,13 @@ test "a stray or repeated word is the first fault to be reported, and a bad valu
   expect reply_to("FIND 1 river nurse 2027-03-01T00:00 ride=x") == "ERROR 1 no-schedule\n"
 }
 
+test "a 21st service, even an unknown or empty one, outranks every fault but a lack of padding" {
+  services = "nurse,".repeat(20) + each("nurse", "xrya", "")
+  request = "FIND 1 river {services} {each("now", "soon", "2027-03-01T00:00", "now ride=x")}"
+  expect reply_to(request) == "ERROR 1 bad-request\n"
+  expect reply_to_unpadded(request) == "ERROR 1 too-short\n"
+}
+
 test "a trip may cross midnight only if the caller gave neither days nor hours" {
   draft =
     draft_of([clinic("Hill", [site(30, [session(["nurse"], [:wed, :thu], "00:00", "24:00")])])])

@@ -216,6 +216,28 @@ fn check_huge_address_is_left_out(socket: net.Socket) {
   })
 }
 
+// The 1,500 clinics offer the same 380 services, and none offers the 381st.
+fn check_long_lists_are_answered(socket: net.Socket) {
+  services = List.filled_by(381, i => i.to_radix(36, 2))
+  quoted = services.map(service => "\"{service}\"")
+  clinics = List.filled_by(1_500, i => """
+    \{"name":"Clinic {i}","sites":[\{"travel_minutes":\{"stocked":30},"needs_power":[],"sessions":[
+      \{"services":[{quoted[..380].join(",")}],{every_day},"opens":"08:00","closes":"16:00"}]}]}
+    """)
+  io.save(
+    "clinics.json",
+    """
+      \{"valid_until":"2091-01-01T00:00","services":["xray",{quoted.join(",")}],
+      "areas":["stocked"],"clinics":[{clinics.join(",")}]}
+      """,
+  )
+  wait_for_area(socket, "stocked")
+  check_reply(ask(socket, 10, "stocked", services.join(",")), "ERROR 10 bad-request\n")
+  timed("a fruitless search for 20 of 380 services", () => {
+    check_reply(ask(socket, 11, "stocked", services.last_items(20).join(",")), "OK 11 0\n")
+  })
+}
+
 fn launch(program: Str, port: net.Port) -> exec.Child {
   command =
     exec.any_program(program, ["--listen", "127.0.0.1:{port}", "--directory", "clinics.json"])
@@ -452,7 +474,7 @@ fn main() {
   )
   timed("a fruitless search of every clinic", () => {
     check_reply(
-      ask(socket, 2, "everywhere", "{"nurse,".repeat(190)}xray,dentist"),
+      ask(socket, 2, "everywhere", "{"nurse,".repeat(18)}xray,dentist"),
       "OK 2 0\nSEARCHED 2090-02-06T08:00\n",
     )
   })
@@ -484,6 +506,7 @@ fn main() {
   check_history_is_cheap(socket)
   check_strict_searches_are_quick(socket)
   check_huge_address_is_left_out(socket)
+  check_long_lists_are_answered(socket)
   stop_server(server)
 
   check_shared_names_are_cheap(program, port)
