@@ -80,7 +80,8 @@ type Tenths = Int where 0 <= it <= 100
 type Contents = good(Day) | misspelled | empty | missing
 type Way = in_place | keeping_time | by_rename
 
-data Edit { contents: Contents, way: Way, pause: Tenths }
+// A long pause is 15 times the length, so that a broken file's retries get up to a minute apart.
+data Edit { contents: Contents, way: Way, pause: Tenths = 0, is_pause_long: Bool = false }
 
 fn Edit.make(self) {
   text: Text = match @contents {
@@ -104,7 +105,12 @@ fn is_loaded(edition: Edition, contents: Contents) -> Bool {
   contents is :good(day) and closed_day(edition) == day
 }
 
-test "however the file is edited, answers soon come from it or are marked as stale" (
+fn expect_settled_on(contents: Contents) {
+  expect Live.current().is_stale == (contents is not :good(_))
+  expect Live.current().is_stale or is_loaded(Live.current(), contents)
+}
+
+test "however the file is edited, answers soon come from it, or are stale if it's broken" (
   edits: List<Edit>,
 ) {
   write_keeping_time(version(1))
@@ -113,17 +119,41 @@ test "however the file is edited, answers soon come from it or are marked as sta
       () => {
         for change in edits.first_items(8) {
           change.make()
-          _ = tasks.sleep(100ms * change.pause)
-          if change.pause >= 60 {
+          pause = 100ms * change.pause * (if change.is_pause_long { 15 } else { 1 })
+          _ = tasks.sleep(pause)
+          if pause >= 6s {
             expect Live.current().is_stale or is_loaded(Live.current(), change.contents)
           }
+
+          if pause >= 10s { expect_settled_on(change.contents) }
         }
 
-        // A load that failed is tried again within a minute.
-        _ = tasks.sleep(70s)
-        contents = edits.first_items(8).last()?.contents else :good(1)
-        expect Live.current().is_stale == (contents is not :good(_))
-        expect Live.current().is_stale or is_loaded(Live.current(), contents)
+        for pause in [10s, 60s] {
+          _ = tasks.sleep(pause)
+          expect_settled_on(edits.first_items(8).last()?.contents else :good(1))
+        }
+      },
+      () => follow(file),
+    )
+  }
+}
+
+test "whatever broke the file, and for however long, any correction is in use within ten seconds" {
+  contents: Contents = each(:misspelled, :empty, :missing)
+  fault = Edit { contents, way: each(Way.all) }
+  (broken_for, correction_way) = (each(500ms, 4500ms, 20s, 70s, 200s), each(Way.all))
+  write_keeping_time(version(1))
+  with Live = load(file) {
+    tasks.cancel_when(
+      () => {
+        _ = tasks.sleep(5s)
+        for day in 2..=3 {
+          fault.make()
+          _ = tasks.sleep(broken_for)
+          Edit { ..fault, contents: :good(day), way: correction_way }.make()
+          _ = tasks.sleep(10s)
+          expect_settled_on(:good(day))
+        }
       },
       () => follow(file),
     )
