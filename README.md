@@ -138,7 +138,8 @@ With `hours=06:00-15:00` added, that's too late, so they need a morning taxi hom
 ## The directory
 It's one JSON file, like [demo/clinics.json](demo/clinics.json). To add a closure or a power cut,
 edit it, ideally by renaming a new file over it. The server takes that up within a few seconds. It
-refuses a file with an unknown name or another mistake, and logs what's wrong.
+refuses a file with an unknown name or another mistake, and logs what's wrong. A corrected file is
+in use within ten seconds, however long the broken one was there.
 
 | In | Field | Meaning |
 |-|-|-|

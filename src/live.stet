@@ -12,9 +12,11 @@ const max_checks_behind = 5
 // A request takes the whole edition at once, so it never sees half of an edit.
 pub data Edition {
   directory: Frozen<Directory>,
-  is_stale: Bool = false,   // The file has changed since, and couldn't be loaded.
-  source: io.Stat? = none,  // the file, as it was just before it was read
-  checks_behind: Int = 0,   // how many checks in a row have found other contents in it
+  is_stale: Bool = false,      // The file has changed since, and couldn't be loaded.
+  last_stat: io.Stat? = none,  // the file, as the latest check found it
+  checks_behind: Int = 0,      // how many checks in a row have found other contents in it
+  // The last such contents to be overdue. They don't need trying again at each check.
+  tried: Frozen<List<u8>> = Frozen.of([]),
   contents: Frozen<List<u8>> = Frozen.of([]),
 }
 
@@ -29,34 +31,41 @@ pub fn Edition.mark_stale(edit self) { @is_stale = true }
 // `on_reload` doesn't call `load` for a file that's empty, as a failed export leaves it, for one
 // that's rewritten at every check, or for an edit that keeps the file's size and time. Any of those
 // may be hiding a closure, so this goes by the contents, which are none if they can't be read.
-// Returns true at the check that finds the last kind overdue.
-pub fn Edition.note_check(edit self, file: io.Stat?, contents: List<u8>?) -> Bool {
+// Returns true if they're overdue and should be loaded now. It does so once for each new version,
+// since `on_reload` may leave a minute between its tries at a file that was broken.
+pub fn Edition.note_check(edit self, file: io.Stat?, take contents: List<u8>?) -> Bool {
   // Only a load, or the return of the very bytes that were loaded, can make it fresh again.
-  claim if old @is_stale and not @is_stale { contents == @contents.value }
+  claim if old @is_stale and not @is_stale { old contents == @contents.value }
 
   // Whatever the file's size and time, other contents can't go unmarked for long.
-  claim if contents != @contents.value {
+  claim if old contents != @contents.value {
     @checks_behind == min(old @checks_behind + 1, 5) and (@is_stale or @checks_behind < 5)
   }
 
   claim never panics  // That would end the server.
 
+  is_being_written = file != @last_stat
+  @last_stat = file
   if contents == @contents.value {
-    (@is_stale, @checks_behind) = (false, 0)
+    (@is_stale, @checks_behind, @tried) = (false, 0, Frozen.of([]))
     return false
   }
 
-  is_newly_overdue = @checks_behind == max_checks_behind - 1
   @checks_behind = min(@checks_behind, max_checks_behind - 1) + 1
-  if file?.size == 0 or @checks_behind == max_checks_behind { @is_stale = true }
-  is_newly_overdue and file == @source
+  is_overdue = @checks_behind == max_checks_behind
+  if file?.size == 0 or is_overdue { @is_stale = true }
+  if not is_overdue or is_being_written { return false }
+
+  found = contents else []
+  if found == @tried.value { return false }
+  @tried = Frozen.of(found)
+  not @tried.value.is_empty()  // A file that's empty or can't be read has nothing to load.
 }
 
 pub fn load(file: Path) -> Edition {
-  source = io.stat(file)
   contents = io.read(file)
   loaded = directory.parse(contents) catch e { fail settings.invalid("--directory", "{e}") }
-  Edition { directory: Frozen.of(loaded), source, contents: Frozen.of(contents) }
+  Edition { directory: Frozen.of(loaded), contents: Frozen.of(contents) }
 }
 
 // Runs until it's canceled. `on_reload` always begins by reading the file, so starting it again

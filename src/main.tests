@@ -144,6 +144,17 @@ test "answers are marked as stale while the file is broken, empty or missing" {
   })
 }
 
+test "a file that stays broken is soon tried at most twice a minute" {
+  with_server(() => {
+    wait(5s)
+    write_file("clinics.json", with_closure().replace("until", "untill"))
+    wait(2m)
+    since = checkpoint()
+    wait(2m)
+    expect 1 <= since.log_lines().count(line => line.contains("untill")) <= 4
+  })
+}
+
 test "consoles that ask during a reload each get their own whole answer" {
   with_server(() => {
     replies = simulate(only: [], () => tasks.map_index(4, i => {
