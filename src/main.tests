@@ -569,3 +569,37 @@ test "a request may list 20 services, and no more" {
       == "ERROR 3 bad-request\n"
   })
 }
+
+fn demo_until(end: Str) -> Text { demo.replace("2031-01-01T00:00", end) }
+
+test "a caller is warned if the directory ends just at closing time" {
+  with_server_on(demo_until("2030-01-09T13:00"), () => {
+    option = riverside_option("Wed 9 Jan 2030 12:59", leave: "12:14", before: "13:00")
+    expect ask("FIND 5 ward-12 xray 2030-01-09T12:14") == "OK 5 1\n{option}\n"
+  })
+}
+
+test "or if it ends while the clinic is open, and sooner if the visit takes time" {
+  (visits, before, home) = each(
+    ("", "12:30", ""),
+    (`"visit_minutes": { "xray": 45 },`, "11:46", "HOME 1 2030-01-09T12:00\n"),
+  )
+  with_server_on(
+    demo_until("2030-01-09T12:30").replace(`"clinics"`, "{visits} \"clinics\""),
+    () => {
+      option = riverside_option("Wed 9 Jan 2030 10:30", leave: "09:45", before)
+      expect ask("FIND 6 ward-12 xray 2030-01-09T08:00") == "OK 6 1\n{option}\n{home}"
+    },
+  )
+}
+
+test "a warning of the directory's end goes in a note if the message has no room" {
+  with_server_on(demo_until("2030-01-10T16:00"), () => {
+    expect ask("FIND 7 ward-12 hiv-test 2030-01-10T08:00 ride=15") == """
+      OK 7 1
+      Tshiṱavha Clinic: arrive Thu 10 Jan 2030 08:15. Leave at 08:00.
+      NOTE 1 Be there before 16:00.
+
+      """
+  })
+}
