@@ -202,8 +202,9 @@ fn World.first_visit(self, provider_index: Int, place_index: Int, search: Int) -
       if not @can_finish(provider, place, arrival) { continue }
 
       var stop = arrival
-      horizon = min(arrival + day, @end)
+      horizon = arrival + day
       while stop < horizon
+          and stop < @end
           and @can_finish(provider, place, stop)
           and @home_time(leaving / day, travel, stop) is not none {
         stop += 1
@@ -883,6 +884,7 @@ fn World.hard_cases(self) -> List<(Text, Bool)> {
     ),
     ("a minute past five weeks", visits != @best_visits(search: 5 * week + 1)),
     ("no deadline", visits.any(visit => visit.stops_at is none)),
+    ("a warning of the directory's end", visits.any(visit => visit.stops_at == @end)),
     ("a night's ride", visits.any(visit => visit.travel > visit.arrival % day)),
     ("a tie", visits.size > 1 and visits[0].arrival == visits[1].arrival),
     ("no schedule", start >= @end),

@@ -116,7 +116,7 @@ spec fn is_possible(
 }
 
 // Any arrival from the trip's until `too_late` would do, and one just then wouldn't. It's none only
-// if that goes on for a day, or for as long as the schedules are known.
+// if that goes on for a day. No arrival will do once the schedules aren't known.
 spec fn is_warned_in_time(
   directory: Directory,
   query: Query,
@@ -124,13 +124,15 @@ spec fn is_warned_in_time(
   site: Site,
   trip: Trip,
 ) -> Bool {
-  horizon = min(trip.arrival + 24 * 60, directory.valid_until.minute)
-  (every at in trip.arrival..(trip.too_late else horizon) {
-    can_finish_and_return(directory, query, clinic, site, trip.departure, at)
+  a_day_later = trip.arrival + 24 * 60
+  (every at in trip.arrival..(trip.too_late else a_day_later) {
+    at < directory.valid_until.minute
+      and can_finish_and_return(directory, query, clinic, site, trip.departure, at)
   })
     and (trip.too_late is not some(end)
-      or trip.arrival < end < horizon
-        and not can_finish_and_return(directory, query, clinic, site, trip.departure, end))
+      or trip.arrival < end < a_day_later
+        and (end == directory.valid_until.minute
+          or not can_finish_and_return(directory, query, clinic, site, trip.departure, end)))
 }
 
 // The caller comes home by the first taxi after the visit, on a ride as long as the one out.
@@ -239,6 +241,23 @@ pub proof fn nobody_is_let_down(directory: Directory, query: Query, trip: Trip, 
       is_closed(clinic.closures, query.services[0], first)
     }
   }
+}
+
+// A caller who's under a day late never finds a service stopped, or the schedules unknown, without
+// having been told to come sooner.
+pub proof fn nobody_is_turned_away_unwarned(
+  directory: Directory,
+  query: Query,
+  trip: Trip,
+  late: Minute,
+) {
+  require is_sound(directory, query, trip), trip.arrival <= late < trip.arrival + 24 * 60
+
+  spec clinic = directory.clinics[trip.clinic]
+  spec is_let_in = late < directory.valid_until.minute
+    and can_help(directory, clinic, clinic.sites[trip.site], query.services, late, :arrival)
+  claim is_let_in or trip.too_late is some(end) and end <= late
+  claim if trip.too_late is some(end) { end <= directory.valid_until.minute }
 }
 
 // The sooner arrival is better, and then the shorter ride.

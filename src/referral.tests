@@ -182,6 +182,13 @@ test "a visit has to end by the time that the directory does" {
   expect arrivals(draft, "2027-02-28T22:51") == []
 }
 
+test "a clinic that never closes has a warning if the directory ends in less than a day" {
+  draft = draft_with_visit(each(0, 1), [session(["nurse"], Weekday.all, "00:00", "24:00")])
+  expect arrivals(draft, "2027-02-27T23:50") == ["2027-02-28T00:00"]
+  expect arrivals(draft, "2027-02-27T23:51") == ["2027-02-28T00:01", "2027-03-01T00:00"]
+  expect arrivals(draft, "2027-02-28T23:49") == ["2027-02-28T23:59", "2027-03-01T00:00"]
+}
+
 test "the ride out starts within the taxi hours, and nobody arrives early to wait" {
   var draft = draft_with_visit(0, [session(["nurse"], [:wed], "08:00", "12:00")])
   afternoon = taxi_hours([:wed], "12:00", "13:00")
