@@ -26,6 +26,8 @@
 12. Nobody is offered a trip without a taxi out, time for the whole visit and a taxi home.
 13. Nobody is offered a trip outside their limits.
 14. An address or a phone number is never cut short, and is never given for the wrong option.
+15. A caller who would be turned away by arriving less than a day later is always given a "Be there
+    before", in the message or its note. From `valid_until` on, everyone counts as turned away.
 
 ## Other rules
 - A caller who would arrive before the services start, or during a closure or a power cut, is told
@@ -45,9 +47,8 @@
 - If a reply can't hold them all, the messages, the notes' times and the HOME lines keep their room.
   Then each option in turn gets its address and then its phone number, each only if it still fits
   whole. One that doesn't fit doesn't keep out a later one that does.
-- "Be there before" is given only if it's within a day of the arrival, and before `valid_until`. It
-  holds the caller to the `hours` of the day on which the offered trip leaves, even if a later
-  arrival would fall on another day that they're free.
+- "Be there before" holds the caller to the `hours` of the day on which the offered trip leaves, even
+  if a later arrival would fall on another day that they're free.
 - A visit of 0 minutes still needs a taxi home, though it gets no HOME line.
 - A caller who would get home after the year 9999 is told so, with a year of five digits.
 - A directory that has a mobile clinic at two stops at once is refused.

@@ -111,7 +111,9 @@ rules:
 
 "Be there before" is the first minute after the arrival at which someone arriving then would be
 turned away, couldn't have the whole visit, or couldn't get home by rule 3 and that day's `hours`.
-The ride out plays no part. It's given only within a day of the arrival, and before `valid_until`.
+The ride out plays no part. Nothing is known from `valid_until` on, so a caller counts as turned away
+then, even at a clinic that never closes. The warning may thus be `valid_until` itself, and is never
+later. It's given just when it's less than a day after the arrival.
 
 For example, add these to the demo's file:
 
@@ -195,7 +197,8 @@ apostrophes, or "É" and "é". Sites that share no area may share a name.
 - A message has only fixed words, the trip's date and times, and the clinic's name, stop, address
   and phone number. So it names a service only if one of those four does.
 - "Leave at" is the trip's departure, and "Be there before" is the minute that's described above.
-  The first, and the second if the trip has one, are always in its message or its note.
+  The first, and the second if the trip has one, are always in its message or its note. So a caller
+  who would be turned away by arriving less than a day late is always warned.
 - The site's address and the clinic's phone number are in the message or the note too, unless adding
   one to the note would take the reply over 1,200 bytes.
 - A note has only details that its own option's message left out, each whole and in order. An option

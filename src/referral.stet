@@ -391,7 +391,7 @@ fn first_trip_to_site(
 
   (arrival, end) =
     try journey.first_window(schedule, query.services, soonest, search_end, arrivals_end)
-  too_late: Minute? = if end < min(arrival + minutes_per_day, known_until) { end } else { none }
+  too_late: Minute? = if end < arrival + minutes_per_day { end } else { none }
   home: LateMinute? = if visit > 0 { journey.home_time(arrival) } else { none }
   Trip { clinic, site, departure: arrival - travel, arrival, too_late, home }
 }
