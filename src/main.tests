@@ -603,3 +603,34 @@ test "a warning of the directory's end goes in a note if the message has no room
       """
   })
 }
+
+// The demo with both of Mobile Clinic 2's stops at the same hours, and Valley Store's on
+// Wednesdays.
+fn with_hilltop_on(days: Str) -> Text {
+  dates = `"dates": ["2030-01-09", "2030-02-06"]`
+  (start, rest) = demo.cut_text(dates)
+  end = rest else panic("the demo has a round")
+  "{start}{days}{end}"
+    .replace(dates, `"days": ["wed"]`)
+    .replace(`"opens": "12:00", "closes": "14:00"`, `"opens": "09:00", "closes": "11:00"`)
+}
+
+test "the log gives a day on which two stops clash, at startup and after an edit" {
+  (days, day) = each((`"dates": ["2025-01-08"]`, "2025-01-08"), (`"days": ["wed"]`, "wed"))
+  wanted = ["Mobile Clinic 2", "Hilltop School", "Valley Store", day]
+  log = refusal_of(with_hilltop_on(days))
+  expect wanted.all(words => log.contains(words))
+  with_server_on(demo, () => {
+    wait(5s)
+    since = checkpoint()
+    write_file("clinics.json", with_hilltop_on(days))
+    wait(3s)
+    expect wanted.all(words => since.was_logged(words))
+  })
+}
+
+test "a past date on another weekday is no clash" {
+  with_server_on(with_hilltop_on(`"dates": ["2025-01-09"]`), () => {
+    expect ask("FIND 8 ward-12 xray 2030-01-09T08:00").starts_with("OK 8 1\n")
+  })
+}
