@@ -849,25 +849,43 @@ fn Provider.first_clash(self) -> (Int, Int)? {
   none
 }
 
-test "a round is refused just when it's at two stops in one minute, and the log says which" {
+// Returns the ways to say when two stops clash. A date won't do if they clash every week, as they
+// do if it happens in the third, since taking that date out wouldn't mend the file.
+fn Place.clash_days(self, other: Place) -> List<Text> {
+  var weekdays = List<Text>(), dates = List<Text>()
+  for date in 0..21 {
+    if not @clashes_on(other, date) { continue }
+    if date < 14 {
+      dates.push("on {iso_date(date)}")
+    } else {
+      weekdays.push("every {day_names[date % 7].lower_ascii()}")
+    }
+  }
+
+  if weekdays.is_empty() { dates } else { weekdays }
+}
+
+test "a round is refused just when it's at two stops in one minute, and the log says where and when" {
   set_time_limit(120s)
-  var refused = 0
+  var refused = 0, weekly = 0
   for seed in 0..600 {
     world = draw_round_world(u32(seed))
-    clash = world.providers[0].first_clash()
+    van = world.providers[0]
+    clash = van.first_clash()
     _ = directory.parse(world.json()) catch mistake {
       (earlier, later) = clash else panic("a good round was refused")
-      expect "{mistake}".starts_with(
-        "\"Van\": it can't be at \"Stop {earlier}\" and \"Stop {later}\" at the same time"
-      )
+      start = "\"Van\": it can't be at \"Stop {earlier}\" and \"Stop {later}\" at the same time"
+      days = van.places[earlier].clash_days(van.places[later])
+      expect days.map(when => "{start}, as it is {when}").has("{mistake}")
       refused += 1
+      weekly += Int(days[0].starts_with("every"))
       continue
     }
 
     expect clash is none
   }
 
-  expect 150 <= refused <= 450
+  expect 150 <= refused <= 450 and 50 <= weekly <= refused - 50
 }
 
 // Returns each hard case, and whether it's in this world's reply.
