@@ -28,6 +28,7 @@
 14. An address or a phone number is never cut short, and is never given for the wrong option.
 15. A caller who would be turned away by arriving less than a day later is always given a "Be there
     before", in the message or its note. From `valid_until` on, everyone counts as turned away.
+16. A mobile clinic is never at two stops at once in a directory that's loaded.
 
 ## Other rules
 - A caller who would arrive before the services start, or during a closure or a power cut, is told
@@ -51,7 +52,7 @@
   if a later arrival would fall on another day that they're free.
 - A visit of 0 minutes still needs a taxi home, though it gets no HOME line.
 - A caller who would get home after the year 9999 is told so, with a year of five digits.
-- A directory that has a mobile clinic at two stops at once is refused.
+- A mobile clinic is at a stop from opening until closing, whatever the queue cutoff or its closures.
 - Answers are also marked as stale if the file's contents have changed and still aren't loaded about
   five seconds later, as when it's rewritten in place every second. An edit that keeps the file's
   size and time is loaded just after that, or at the next check if the answers have been stale for

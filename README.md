@@ -169,6 +169,10 @@ A name, with " at " and its stop, can have 129 characters, and a few such as €
 have only 39 if any is outside the GSM alphabet, as ê, ṱ and a curly apostrophe are. If one is too
 long, the log gives the first such character and its code point.
 
+A file is refused if a mobile clinic is at two stops at once, even on a date that's past. The log
+names the two stops, and one day on which they clash. That's a weekday such as `wed` if both are
+there every week on it, and otherwise a date such as `2025-01-08`.
+
 A closure covers only its own entry, so a file is refused if sites of two entries serve the same
 area and are called the same. A site is called by its clinic's name, followed by " at " and its stop
 if it has one. Those are compared with spaces removed and A to Z taken as a to z, **and nothing

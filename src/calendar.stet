@@ -5,6 +5,17 @@ import time
 import ./local_time { Weekday, weekday_of }
 import ./schedule { Session }
 
+pub type Day = weekly(Weekday) | once(time.Date)
+
+pub Day is Shown {
+  fn text(self) -> LogLine {
+    match self {
+      :weekly(weekday) => "every {weekday.name}"
+      :once(date) => "on {date}"
+    }
+  }
+}
+
 // Each set has the minutes of the day that are taken.
 pub type Calendar {
   weekly: Map<Weekday, BitSet> = Map(),
@@ -28,22 +39,39 @@ pub fn Calendar.add(edit self, sessions: [Session]) {
   }
 }
 
-// Whether any of the sessions needs a minute that's taken.
-pub fn Calendar.clashes_with(self, sessions: [Session]) -> Bool {
+// Returns a day on which one of the sessions needs a minute that's taken. A weekly clash comes
+// first, since no change of dates would mend it.
+pub fn Calendar.find_clash(self, sessions: [Session]) -> Day? {
   for session in sessions {
     for weekday in session.days {
-      if is_taken(@weekly, weekday, session) or is_taken(@dated_by_weekday, weekday, session) {
-        return true
-      }
-    }
-
-    for date in session.dates {
-      weekday = weekday_of(date.day_number())
-      if is_taken(@dated, date, session) or is_taken(@weekly, weekday, session) { return true }
+      if is_taken(@weekly, weekday, session) { return :weekly(weekday) }
     }
   }
 
-  false
+  for session in sessions {
+    if @find_dated_clash(session) is some(date) { return :once(date) }
+  }
+
+  none
+}
+
+fn Calendar.find_dated_clash(self, session: Session) -> time.Date? {
+  for date in session.dates {
+    weekday = weekday_of(date.day_number())
+    if is_taken(@dated, date, session) or is_taken(@weekly, weekday, session) { return date }
+  }
+
+  for weekday in session.days {
+    // The dates are gone through only if one of them is sure to clash.
+    if not is_taken(@dated_by_weekday, weekday, session) { continue }
+    for date, _ in @dated {
+      if weekday_of(date.day_number()) == weekday and is_taken(@dated, date, session) {
+        return date
+      }
+    }
+  }
+
+  none
 }
 
 fn take_hours<D: Key + Plain>(edit days: Map<D, BitSet>, day: D, session: Session) {

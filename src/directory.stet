@@ -1,6 +1,6 @@
 // The operator's file: the clinics, their schedules, and how long it takes to reach them.
 import json { Json }
-import ./calendar { Calendar }
+import ./calendar { Calendar, Day }
 import ./local_time { ClockTime, LocalTime }
 import ./schedule { Closure, PowerCut, Schedule, Session, are_last_days, last_days_of }
 import ./sms
@@ -112,7 +112,7 @@ pub type Problem =
   | no_days
   | name_too_long(first_outside_gsm: Char?)
   | unnamed_stop
-  | two_places_at_once(Text, Text)
+  | two_places_at_once(Text, Text, Day)
   | namesake(place: Text, area: Text, other_clinic: Text)
   | hours_out_of_order
   | ends_before_start(LocalTime)
@@ -136,7 +136,8 @@ pub Problem is Shown {
       :no_days => "a session has no days or dates"
       :name_too_long(first_outside_gsm) => too_long_text(first_outside_gsm)
       :unnamed_stop => "a clinic with several sites needs a stop name for each"
-      :two_places_at_once(first, second) => "it can't be at {first} and {second} at the same time"
+      :two_places_at_once(first, second, day) =>
+        "it can't be at {first} and {second} at the same time, as it is {day}"
       :namesake(place, area, other) =>
         "{area} has two entries that are called {place}: this one, and the earlier {other}"
       :hours_out_of_order => "a session needs opens < queue_cutoff <= closes"
@@ -342,11 +343,11 @@ fn check_round(sites: [Site]) {
   // A round may have years of dates, so stops are compared in pairs only to name a clash.
   var so_far = Calendar.of([])
   for i, site in sites {
-    if so_far.clashes_with(site.sessions) {
+    if so_far.find_clash(site.sessions) is not none {
       here = Calendar.of(site.sessions)
       for j, earlier in sites[..i] {
-        if here.clashes_with(earlier.sessions) {
-          fail Problem.two_places_at_once(stops[j], stops[i])
+        if here.find_clash(earlier.sessions) is some(day) {
+          fail Problem.two_places_at_once(stops[j], stops[i], day)
         }
       }
     }
