@@ -182,7 +182,7 @@ apostrophes, or "É" and "é". Sites that share no area may share a name.
 ## What's proved, and what isn't
 **Proved,** for any datagram, any time on the clock and whichever directory is loaded:
 - A datagram that isn't a request gets no reply, and a bad request gets the error for its first
-  fault. Working out a reply never panics or hangs.
+  fault. No search is for more than 20 services. Working out a reply never panics or hangs.
 - A good request's trips are for the area and all the services that it names. They leave no earlier
   than it asked, and no earlier than now.
 - At each trip's arrival time, every requested service is in session, before its queue cutoff, not
@@ -209,6 +209,8 @@ apostrophes, or "É" and "é". Sites that share no area may share a name.
   that lost nothing has no note.
 - A directory is refused if a name and stop leave no room for the date and time, or if a site needs
   power and has no known block.
+- A mobile clinic is never at two stops at once in a directory that's loaded. If a file is refused
+  for that, the two stops that were found do clash on the day that was found.
 - No area's callers are sent to two entries by the same name, and no directory is wrongly refused
   for that. Names are compared as described above, so two that only look alike count as different.
 - A datagram is read just as it arrived. The server tries to send one reply to each request that it
@@ -229,8 +231,8 @@ which day each of `mon` to `sun` means.
 
 **Only tested:**
 - Reading the file: decoding it, accepting a good one, refusing its other mistakes (such as a
-  misspelled name, an empty list of taxis, or a mobile clinic at two stops at once), and what the
-  log says of a refusal.
+  misspelled name or an empty list of taxis), what the log says of a refusal, and how long a load
+  takes.
 - Making a reply: breaking ties, which addresses and phone numbers get the room in a full reply, and
   how long a search takes.
 - Running the server: starting and stopping, reloading, when answers become stale, dropping a

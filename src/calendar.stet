@@ -22,49 +22,192 @@ pub type Calendar {
   dated: Map<time.Date, BitSet> = Map(),
   dated_by_weekday: Map<Weekday, BitSet> = Map(),  // all of `dated`, folded into one week
 }
+  claim every date: time.Date {
+    every minute: Int {
+      if has_minute(@dated.get(date), minute) {
+        has_minute(@dated_by_weekday.get(weekday_of(date.day_number())), minute)
+      }
+    }
+  }
+
+// The claims are stated in the next nine terms, which the code doesn't use.
+pub spec fn is_there(sessions: [Session], date: time.Date, minute: Int) -> Bool {
+  any session in sessions { is_held(session, date, minute) }
+}
+
+spec fn is_held(session: Session, date: time.Date, minute: Int) -> Bool {
+  (session.days.has(weekday_of(date.day_number())) or session.dates.has(date))
+    and is_open(session, minute)
+}
+
+spec fn is_open(session: Session, minute: Int) -> Bool {
+  session.opens.minute <= minute < session.closes.minute
+}
+
+spec fn has_minute(minutes: BitSet?, minute: Int) -> Bool {
+  minutes is some(set) and set.has(minute)
+}
+
+spec fn overlaps(minutes: BitSet?, session: Session) -> Bool {
+  any minute: Int { has_minute(minutes, minute) and is_open(session, minute) }
+}
+
+pub spec fn Calendar.has(self, date: time.Date, minute: Int) -> Bool {
+  has_minute(@dated.get(date), minute)
+    or has_minute(@weekly.get(weekday_of(date.day_number())), minute)
+}
+
+spec fn Calendar.is_free_of_weekly_clash(self, session: Session) -> Bool {
+  every weekday in session.days { not overlaps(@weekly.get(weekday), session) }
+}
+
+spec fn Calendar.is_free_of_dated_clash(self, session: Session) -> Bool {
+  (every date in session.dates {
+    not overlaps(@dated.get(date), session)
+      and not overlaps(@weekly.get(weekday_of(date.day_number())), session)
+  })
+    and every date: time.Date {
+      not (session.days.has(weekday_of(date.day_number())) and overlaps(@dated.get(date), session))
+    }
+}
+
+pub spec fn Day.covers(self, date: time.Date) -> Bool {
+  match self {
+    :weekly(weekday) => weekday_of(date.day_number()) == weekday
+    :once(only) => date == only
+  }
+}
 
 pub fn Calendar.of(sessions: [Session]) -> Calendar {
+  claim every date: time.Date {
+    every minute: Int { result.has(date, minute) == is_there(sessions, date, minute) }
+  }
+
   var calendar = Calendar {}
   calendar.add(sessions)
   calendar
 }
 
 pub fn Calendar.add(edit self, sessions: [Session]) {
-  for session in sessions {
-    for weekday in session.days { take_hours(edit @weekly, weekday, session) }
-    for date in session.dates {
-      take_hours(edit @dated, date, session)
-      take_hours(edit @dated_by_weekday, weekday_of(date.day_number()), session)
+  claim every date: time.Date {
+    every minute: Int {
+      @has(date, minute) == ((old self).has(date, minute) or is_there(sessions, date, minute))
     }
+  }
+
+  for done, session in sessions {
+    invariant every date: time.Date {
+      every minute: Int {
+        @has(date, minute)
+          == ((old self).has(date, minute) or is_there(sessions[..done], date, minute))
+      }
+    }
+
+    @add_session(session)
+  }
+}
+
+fn Calendar.add_session(edit self, session: Session) {
+  claim every date: time.Date {
+    every minute: Int {
+      @has(date, minute) == ((old self).has(date, minute) or is_held(session, date, minute))
+    }
+  }
+
+  for done, weekday in session.days {
+    invariant every day: Weekday {
+      every minute: Int {
+        has_minute(@weekly.get(day), minute)
+          == (has_minute((old self).weekly.get(day), minute)
+            or session.days[..done].has(day) and is_open(session, minute))
+      }
+    }
+
+    take_hours(edit @weekly, weekday, session)
+  }
+
+  for done, date in session.dates {
+    invariant every day: time.Date {
+      every minute: Int {
+        has_minute(@dated.get(day), minute)
+          == (has_minute((old self).dated.get(day), minute)
+            or session.dates[..done].has(day) and is_open(session, minute))
+      }
+    }
+
+    take_hours(edit @dated_by_weekday, weekday_of(date.day_number()), session)
+    take_hours(edit @dated, date, session)
   }
 }
 
 // Returns a day on which one of the sessions needs a minute that's taken. A weekly clash comes
 // first, since no change of dates would mend it.
 pub fn Calendar.find_clash(self, sessions: [Session]) -> Day? {
-  for session in sessions {
-    for weekday in session.days {
-      if is_taken(@weekly, weekday, session) { return :weekly(weekday) }
-    }
+  claim every date: time.Date {
+    clashes = any minute: Int { @has(date, minute) and is_there(sessions, date, minute) }
+    if result is some(day) { clashes or not day.covers(date) } else { not clashes }
   }
 
-  for session in sessions {
+  for done, session in sessions {
+    invariant every earlier in sessions[..done] { @is_free_of_weekly_clash(earlier) }
+
+    if @find_weekly_clash(session) is some(weekday) { return :weekly(weekday) }
+  }
+
+  for done, session in sessions {
+    invariant every earlier in sessions[..done] { @is_free_of_dated_clash(earlier) }
+
     if @find_dated_clash(session) is some(date) { return :once(date) }
   }
 
   none
 }
 
+fn Calendar.find_weekly_clash(self, session: Session) -> Weekday? {
+  claim if result is some(weekday) {
+    session.days.has(weekday) and overlaps(@weekly.get(weekday), session)
+  }
+
+  claim if result is none { @is_free_of_weekly_clash(session) }
+
+  for weekday in session.days {
+    if is_taken(@weekly, weekday, session) { return weekday }
+  }
+
+  none
+}
+
 fn Calendar.find_dated_clash(self, session: Session) -> time.Date? {
-  for date in session.dates {
+  claim if result is some(date) {
+    any minute: Int { @has(date, minute) and is_held(session, date, minute) }
+  }
+
+  claim if result is none { @is_free_of_dated_clash(session) }
+
+  for done, date in session.dates {
+    invariant every earlier in session.dates[..done] {
+      not overlaps(@dated.get(earlier), session)
+        and not overlaps(@weekly.get(weekday_of(earlier.day_number())), session)
+    }
+
     weekday = weekday_of(date.day_number())
     if is_taken(@dated, date, session) or is_taken(@weekly, weekday, session) { return date }
   }
 
-  for weekday in session.days {
+  for done, weekday in session.days {
+    invariant every date: time.Date {
+      not (session.days[..done].has(weekday_of(date.day_number()))
+        and overlaps(@dated.get(date), session))
+    }
+
     // The dates are gone through only if one of them is sure to clash.
     if not is_taken(@dated_by_weekday, weekday, session) { continue }
     for date, _ in @dated {
+      invariant every seen: time.Date {
+        _rest.has(seen)
+          or not (weekday_of(seen.day_number()) == weekday and overlaps(@dated.get(seen), session))
+      }
+
       if weekday_of(date.day_number()) == weekday and is_taken(@dated, date, session) {
         return date
       }
@@ -75,11 +218,28 @@ fn Calendar.find_dated_clash(self, session: Session) -> time.Date? {
 }
 
 fn take_hours<D: Key + Plain>(edit days: Map<D, BitSet>, day: D, session: Session) {
-  _ = days.get_or_insert(day, BitSet.new()).add_range(session.opens.minute, session.closes.minute)
+  claim every other: D {
+    every minute: Int {
+      has_minute(days.get(other), minute)
+        == (has_minute((old days).get(other), minute) or other == day and is_open(session, minute))
+    }
+  }
+
+  add_hours(edit days.get_or_insert(day, BitSet.new()), session)
+}
+
+fn add_hours(edit minutes: BitSet, session: Session) {
+  claim every minute: Int {
+    minutes.has(minute) == ((old minutes).has(minute) or is_open(session, minute))
+  }
+
+  _ = minutes.add_range(session.opens.minute, session.closes.minute)
 }
 
 // Whether any minute of the session's hours is taken on that day.
 fn is_taken<D: Key + Plain>(days: Map<D, BitSet>, day: D, session: Session) -> Bool {
+  claim result == overlaps(days.get(day), session)
+
   minutes = days.get(day) else return false
   minutes.first_from(session.opens.minute) is some(minute) and minute < session.closes.minute
 }

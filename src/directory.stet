@@ -1,6 +1,7 @@
 // The operator's file: the clinics, their schedules, and how long it takes to reach them.
 import json { Json }
-import ./calendar { Calendar, Day }
+import time
+import ./calendar { Calendar, Day, is_there }
 import ./local_time { ClockTime, LocalTime }
 import ./schedule { Closure, PowerCut, Schedule, Session, are_last_days, last_days_of }
 import ./sms
@@ -58,6 +59,7 @@ pub type Directory {
   last_days: List<List<List<Int>>>,  // for each clinic, site and session
 }
   claim every clinic in @clinics { is_usable(clinic, @power_cuts) }
+  claim every clinic in @clinics { is_at_one_stop_at_a_time(clinic.sites) }
   claim has_no_namesakes(@clinics)
   claim every _, minutes in @visit_minutes { 0 <= minutes <= 480 }
   claim @last_days.size == @clinics.size and every i, clinic in @clinics {
@@ -74,6 +76,20 @@ pub spec fn is_usable(clinic: Clinic, power_cuts: Map<Text, List<PowerCut>>) -> 
 
 pub spec fn has_known_block(site: Site, power_cuts: Map<Text, List<PowerCut>>) -> Bool {
   if site.power_block is some(block) { power_cuts.has(block) } else { site.needs_power.is_empty() }
+}
+
+pub spec fn clash_on(one: Site, other: Site, date: time.Date) -> Bool {
+  any minute: Int {
+    is_there(one.sessions, date, minute) and is_there(other.sessions, date, minute)
+  }
+}
+
+pub spec fn is_at_one_stop_at_a_time(sites: [Site]) -> Bool {
+  every i, site in sites {
+    every j in 0..i {
+      every date: time.Date { not clash_on(sites[j], site, date) }
+    }
+  }
 }
 
 // What a message calls the site, without its spaces, and with A to Z as a to z.
@@ -223,7 +239,9 @@ pub fn Directory.of(take draft: Draft) -> Directory {
 }
 
 fn Draft.check_clinic(self, clinic: Clinic) {
-  claim if succeeds { is_usable(clinic, @power_cuts) }
+  claim if succeeds {
+    is_usable(clinic, @power_cuts) and is_at_one_stop_at_a_time(clinic.sites)
+  }
 
   for site in clinic.sites {
     @check_site(site)
@@ -337,6 +355,19 @@ fn check_areas_are_apart(clinics: [Clinic], listings: [Listing]) {
 
 // If a mobile clinic is listed in two places at once, callers to one of them would find nobody.
 fn check_round(sites: [Site]) {
+  claim if succeeds { is_at_one_stop_at_a_time(sites) }
+
+  // The keeper is never sent looking for a clash that isn't there.
+  claim if fails :two_places_at_once(first, second, day) {
+    any i, site in sites {
+      any j in 0..i {
+        sites[j].stop == first
+          and site.stop == second
+          and every date: time.Date { clash_on(sites[j], site, date) or not day.covers(date) }
+      }
+    }
+  }
+
   var stops = List<Text>()
   for site in sites { stops.push(site.stop else fail Problem.unnamed_stop) }
 
