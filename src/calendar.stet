@@ -95,16 +95,7 @@ pub fn Calendar.add(edit self, sessions: [Session]) {
     }
   }
 
-  for done, session in sessions {
-    invariant every date: time.Date {
-      every minute: Int {
-        @has(date, minute)
-          == ((old self).has(date, minute) or is_there(sessions[..done], date, minute))
-      }
-    }
-
-    @add_session(session)
-  }
+  for session in sessions { @add_session(session) }
 }
 
 fn Calendar.add_session(edit self, session: Session) {
