@@ -1,12 +1,7 @@
 # Notes
 
 ## Open questions
-- **What should happen when the addresses and phone numbers don't all fit in one reply?** The ticket
-  puts every one that a message left out in a note, and the directory doesn't limit their length.
-  But a reply has at most 1,200 bytes: that's three times a padded request (rule 8), and all that a
-  console has to read, so a longer one could arrive with an address cut short (rule 14). For now the
-  limit wins. One that doesn't fit is left out whole, and the reply doesn't say so. Giving them all
-  would take a limit on their length, or larger requests and replies.
+None.
 
 ## Rules that must always hold
 1. Nobody is sent to a clinic unless every service that they need is available when they arrive.
@@ -53,6 +48,7 @@
 - A visit of 0 minutes still needs a taxi home, though it gets no HOME line.
 - A caller who would get home after the year 9999 is told so, with a year of five digits.
 - A mobile clinic is at a stop from opening until closing, whatever the queue cutoff or its closures.
+  It's one entry in `clinics`, so the stops of two entries never clash, even under one name.
 - Answers are also marked as stale if the file's contents have changed and still aren't loaded about
   five seconds later, as when it's rewritten in place every second. An edit that keeps the file's
   size and time is loaded just after that, or at the next check if the answers have been stale for

@@ -209,8 +209,9 @@ apostrophes, or "É" and "é". Sites that share no area may share a name.
   that lost nothing has no note.
 - A directory is refused if a name and stop leave no room for the date and time, or if a site needs
   power and has no known block.
-- A mobile clinic is never at two stops at once in a directory that's loaded. If a file is refused
-  for that, the two stops that were found do clash on the day that was found.
+- In a directory that's loaded, no entry in `clinics` is at two stops at once. If a file is refused
+  for that, the two stops that were found do clash on the day that was found. Stops of different
+  entries aren't compared, even if the entries share a name.
 - No area's callers are sent to two entries by the same name, and no directory is wrongly refused
   for that. Names are compared as described above, so two that only look alike count as different.
 - A datagram is read just as it arrived. The server tries to send one reply to each request that it
@@ -246,7 +247,8 @@ With 5,000 clinics, the server used about 70 MB and answered about 4,000 request
 that found nothing took 2 ms for an area with 100 clinics, and 0.1 s for one with all 5,000.
 Keeping a year of old power cuts hardly changed those searches, but brought it down to 1,500
 requests a second and took 120 MB. Those clinics load in about 50 ms. Comparing their names adds
-up to a tenth, or a third if they all share names.
+up to a tenth, or a third if they all share names. A 36 MB file of 500 mobile clinics, with two years
+of dates, loads in under half a second. Consoles wait for a load to end.
 
 With taxi hours, visits and limits, finding nothing among 100 clinics also took about 2 ms, even
 with 720 taxi entries. It took 55 ms with 48 sessions a day at each, and 75 ms with a power cut
