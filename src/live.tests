@@ -1,5 +1,6 @@
 // These tests follow a file on a fake disk, where an edit can keep the file's size and time.
 import system { FakeDisk }
+import ./demo { demo, riverside, with_closure }
 import ./helpers { at }
 import ./protocol
 
@@ -45,26 +46,23 @@ test "a closure is taken up even if the edit keeps the file's size and time" {
   }
 }
 
-const demo: [u8] = embed "../demo/clinics.json"
-
 fn reply_to(request: Str) -> Text {
   protocol.answer(Live.current(), at("2027-01-06T08:00"), request.pad_end(400)) else ""
 }
 
-test "so is a correction, after the file has been broken for over a minute" {
-  closure = `"closures": [{ "from": "2030-01-09T00:00", "until": "2030-01-10T00:00" }],`
+test "a correction that keeps the size and time is taken up, after over a minute of being broken" {
+  closed = with_closure(demo, riverside, "2030-01-09T00:00", "2030-01-10T00:00")
   request = "FIND 4 ward-12 xray 2030-01-09T08:00"
-  write_keeping_time(demo.utf8_lossy())
+  write_keeping_time(demo)
   with Live = load(file) {
     tasks.cancel_when(
       () => {
         _ = tasks.sleep(5s)
-        misspelled = closure.replace("until", "untli")
-        io.save(file, demo.utf8_lossy().replace(`"phone"`, "{misspelled} \"phone\""))
+        io.save(file, closed.replace(`"until": "2030-01-10`, `"untli": "2030-01-10`))
         _ = tasks.sleep(70s)
         expect reply_to(request).starts_with("STALE 4 1\nRiverside Health Centre: arrive Wed 9 Jan")
 
-        write_keeping_time(demo.utf8_lossy().replace(`"phone"`, "{closure} \"phone\""))
+        write_keeping_time(closed)
         _ = tasks.sleep(10s)
         expect reply_to(request)
           == "OK 4 1\nRiverside Health Centre: arrive Mon 14 Jan 2030 08:00. Leave at 07:15. "

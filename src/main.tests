@@ -4,6 +4,7 @@ import server/scenarios {
   checkpoint, count_writes_containing, move_clock, run_command, send_sigterm, udp_connect_to,
   reload_config, remove_file, wait, write_file, write_bytes,
 }
+import ./demo { copy_of_riverside, demo, riverside, with_closure, with_last_clinic }
 
 with scenarios
 
@@ -110,9 +111,8 @@ test "the server stops when it's told to" {
   })
 }
 
-fn with_closure() -> Text {
-  closures = `"closures": [{ "from": "2027-01-06T08:30", "until": "2027-01-06T11:00" }]`
-  sample.replace(`"sites"`, "{closures}, \"sites\"")
+fn closed_sample() -> Text {
+  with_closure(sample, "Hill Clinic", "2027-01-06T08:30", "2027-01-06T11:00")
 }
 
 const before_closure = "Hill Clinic: arrive Wed 6 Jan 2027 08:45."
@@ -121,7 +121,7 @@ const after_closure = "Hill Clinic: arrive Wed 6 Jan 2027 11:00."
 test "a closure that's added to the file takes effect within seconds" {
   with_server(() => {
     wait(5s)
-    write_file("clinics.json", with_closure())
+    write_file("clinics.json", closed_sample())
     wait(3s)
     expect ask("FIND 1 river nurse now").starts_with("OK 1 1\n{after_closure}")
   })
@@ -130,7 +130,7 @@ test "a closure that's added to the file takes effect within seconds" {
 test "answers are marked as stale while the file is broken, empty or missing" {
   with_server(() => {
     wait(5s)
-    match each(some(with_closure().replace("until", "untill")), some(""), none) {
+    match each(some(closed_sample().replace("until", "untill")), some(""), none) {
       some(contents) => write_file("clinics.json", contents)
       none => remove_file("clinics.json")
     }
@@ -138,7 +138,7 @@ test "answers are marked as stale while the file is broken, empty or missing" {
     wait(3s)
     expect ask("FIND 1 river nurse now").starts_with("STALE 1 1\n{before_closure}")
 
-    write_file("clinics.json", each(with_closure(), sample))
+    write_file("clinics.json", each(closed_sample(), sample))
     wait(3s)
     expect ask("FIND 1 river nurse now").starts_with("OK 1 1\n")
   })
@@ -147,7 +147,7 @@ test "answers are marked as stale while the file is broken, empty or missing" {
 test "a file that stays broken is soon tried at most twice a minute" {
   with_server(() => {
     wait(5s)
-    write_file("clinics.json", with_closure().replace("until", "untill"))
+    write_file("clinics.json", closed_sample().replace("until", "untill"))
     wait(2m)
     since = checkpoint()
     wait(2m)
@@ -158,7 +158,7 @@ test "a file that stays broken is soon tried at most twice a minute" {
 test "consoles that ask during a reload each get their own whole answer" {
   with_server(() => {
     replies = simulate(only: [], () => tasks.map_index(4, i => {
-      if i == 1 { reload_config([("clinics.json", with_closure())]) }
+      if i == 1 { reload_config([("clinics.json", closed_sample())]) }
       ask("FIND {i} river nurse now", console: "console-{i}")
     }))
 
@@ -174,7 +174,7 @@ test "answers are marked as stale while the file is rewritten too often to be lo
   with_server(() => {
     wait(5s)
     for turn in 0..each(12, 40) {
-      write_file("clinics.json", with_closure() + " ".repeat(turn))
+      write_file("clinics.json", closed_sample() + " ".repeat(turn))
       wait(500ms)
     }
 
@@ -188,7 +188,7 @@ test "answers are marked as stale while the file is rewritten too often to be lo
 test "a run of edits that all get loaded never makes an answer stale" {
   with_server(() => {
     for turn in 0..10 {
-      write_file("clinics.json", with_closure() + " ".repeat(turn))
+      write_file("clinics.json", closed_sample() + " ".repeat(turn))
       for _ in 0..6 {
         wait(500ms)
         expect ask("FIND 1 river nurse now").starts_with("OK 1 1\n")
@@ -199,10 +199,6 @@ test "a run of edits that all get loaded never makes an answer stale" {
     expect ask("FIND 1 river nurse now").starts_with("OK 1 1\n{after_closure}")
   })
 }
-
-const demo_bytes: [u8] = embed "../demo/clinics.json"
-const demo = demo_bytes.utf8_lossy()
-const riverside = "Riverside Health Centre"
 
 // Starts the server on a file that it has to refuse, and returns its log.
 fn refusal_of(file: Str) -> Text {
@@ -216,20 +212,13 @@ fn refusal_of(file: Str) -> Text {
   log
 }
 
-fn with_riverside_closed(from: Str, until: Str) -> Text {
-  closures = "\"closures\": [\{ \"from\": \"{from}\", \"until\": \"{until}\" }]"
-  demo.replace(`"phone"`, "{closures}, \"phone\"")
-}
-
 const both_wards = `"ward-12": 45, "ward-15": 70`
 
 // The demo with Riverside closed on 9 January, and then a copy of its entry that isn't.
 fn with_copy(name: Str, original_areas: Str = both_wards, copy_areas: Str = both_wards) -> Text {
-  entries = demo.cut_text(`"clinics": [`).1 else panic("the demo has clinics")
-  entry = entries.cut_text("\n    },").0.replace(riverside, name).replace(both_wards, copy_areas)
-  with_riverside_closed("2030-01-09T00:00", "2030-01-10T00:00")
-    .replace(both_wards, original_areas)
-    .replace("\n  ]\n}", ", {entry} }] }")
+  closed = with_closure(demo, riverside, "2030-01-09T00:00", "2030-01-10T00:00")
+  entry = copy_of_riverside(name).replace(both_wards, copy_areas)
+  with_last_clinic(closed.replace(both_wards, original_areas), entry)
 }
 
 test "the server doesn't start if an area has two entries with the same name" {
@@ -291,7 +280,7 @@ test "none found says so if the directory merely ends tonight" {
 }
 
 test "none found says how far the search went if a clinic reopens later, even when it's stale" {
-  with_server_on(with_riverside_closed("2030-01-01T00:00", "2030-03-01T00:00"), () => {
+  with_server_on(with_closure(demo, riverside, "2030-01-01T00:00", "2030-03-01T00:00"), () => {
     request = "FIND 6 ward-12 xray 2030-01-09T08:00"
     expect ask(request) == "OK 6 0\nSEARCHED 2030-02-13T08:00\n"
 
