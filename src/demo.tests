@@ -1,4 +1,4 @@
-// The demo directory, and the edits that tests make to its text.
+// The demo directory, the edits that tests make to its text, and what it offers.
 const bytes: [u8] = embed "../demo/clinics.json"
 
 pub const demo = bytes.utf8_lossy()
@@ -46,3 +46,11 @@ pub fn with_ward_15_taxis(entries: Str) -> Text {
   end = rest?.cut_text("\n  ]").1 else panic("ward-15 has taxis")
   "{start}\"ward-15\": [{entries}]{end}"
 }
+
+pub fn riverside_option(arrival: Str, leave: Str, before: Str) -> Text {
+  "{riverside}: arrive {arrival}. Leave at {leave}. Be there before {before}. "
+    + "12 Main Road. Tel 047 555 0100"
+}
+
+// What a caller from ward-12 is offered for an X-ray, if they can leave at 2030-01-09T08:00.
+pub const xray_option = riverside_option("Wed 9 Jan 2030 10:30", leave: "09:45", before: "13:00")

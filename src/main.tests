@@ -5,6 +5,7 @@ import server/scenarios {
   checkpoint, count_writes_containing, move_clock, run_command, send_sigterm, udp_connect_to,
   remove_file, wait, write_file, write_bytes,
 }
+import ./demo { demo, xray_option }
 
 with scenarios
 
@@ -84,6 +85,13 @@ test "the server doesn't start with a bad directory, and says what's wrong" {
   )
 }
 
+test "the server doesn't start without a good --listen, and names that option" {
+  scenarios.run(main, autostart: false, files: [("clinics.json", demo)], () => {
+    refused = run_command("{each("", "--listen nonsense ")}--directory clinics.json")
+    expect refused.exit_code == 2 and refused.stderr.contains("--listen")
+  })
+}
+
 test "the server stops when it's told to" {
   with_server(() => {
     since = checkpoint()
@@ -107,6 +115,14 @@ test "a datagram that isn't a request gets no reply, and the server carries on" 
     expect ask("ERROR 8 unknown-area\n") == ""
     expect ask("FIND 9 {"x".repeat(protocol.max_request_size)}") == ""
     expect ask("FIND 10 coast nurse now") == "ERROR 10 unknown-area\n"
+  })
+}
+
+test "a request's words may be separated by tabs, but FIND has to be in capitals" {
+  with_server_on(demo, () => {
+    request = "FIND\t5\tward-12\txray\t2030-01-09T08:00"
+    expect ask(request) == "OK 5 1\n{xray_option}\n"
+    expect ask(request.replace("FIND", "find")) == ""
   })
 }
 

@@ -2,6 +2,7 @@
 import server/scenarios { checkpoint }
 import ../demo {
   copy_of_riverside, demo, riverside, taxi_demo, with_closure, with_last_clinic, with_ward_15_taxis,
+  xray_option,
 }
 import ../main { ask, edit_directory, refusal_of, with_server_on }
 
@@ -28,6 +29,14 @@ fn with_hilltop_on(days: Str) -> Text {
     .replace(`"opens": "12:00", "closes": "14:00"`, `"opens": "09:00", "closes": "11:00"`)
 }
 
+// The demo with Mobile Clinic 2 closed on 9 January, which is Valley Store's only date.
+fn with_valley_store_opening(opens: Str) -> Text {
+  closed = with_closure(demo, "Mobile Clinic 2", "2030-01-09T00:00", "2030-01-10T00:00")
+  (start, rest) = closed.cut_text("Valley Store")
+  stop = rest else panic("the demo has a round")
+  "{start}Valley Store{stop.replace(`, "2030-02-06"`, "").replace("12:00", opens)}"
+}
+
 fn expect_start_is_refused(file: Str, logged: [Text]) {
   log = refusal_of(file)
   for words in logged { expect log.contains(words) }
@@ -39,6 +48,14 @@ fn expect_edit_is_refused(good: Str, bad: Str, logged: [Text]) {
     edit_directory(bad)
     expect ask("FIND 1 ward-12 xray 2030-01-09T08:00").starts_with("STALE 1 1\n")
     for words in logged { expect since.was_logged(words) }
+  })
+}
+
+// The file's text
+
+test "a file may begin with a byte-order mark" {
+  with_server_on("\u{feff}{demo}", () => {
+    expect ask("FIND 6 ward-12 xray 2030-01-09T08:00") == "OK 6 1\n{xray_option}\n"
   })
 }
 
@@ -89,6 +106,18 @@ test "the log gives a day on which two stops clash, at startup and after an edit
 test "a past date on another weekday is no clash" {
   with_server_on(with_hilltop_on(`"dates": ["2025-01-09"]`), () => {
     expect ask("FIND 8 ward-12 xray 2030-01-09T08:00").starts_with("OK 8 1\n")
+  })
+}
+
+test "a closure doesn't excuse a clash of one minute" {
+  expect_start_is_refused(with_valley_store_opening("10:59"), [
+    "Mobile Clinic 2", "Hilltop School", "Valley Store", "2030-01-09",
+  ])
+}
+
+test "a stop may open just as the one before it closes" {
+  with_server_on(with_valley_store_opening("11:00"), () => {
+    expect ask("FIND 3 ward-12 xray 2030-01-09T08:00") == "OK 3 1\n{xray_option}\n"
   })
 }
 

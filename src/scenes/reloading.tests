@@ -1,8 +1,8 @@
 // When the running server takes up an edit to its file, and when its answers are stale.
 import tasks
 import server/scenarios { checkpoint, reload_config, wait, write_file }
-import ../demo { with_closure }
-import ../main { ask, edit_directory, sample, with_server }
+import ../demo { demo, with_closure }
+import ../main { ask, edit_directory, sample, with_server, with_server_on }
 
 with scenarios
 
@@ -69,6 +69,19 @@ test "answers are marked as stale while the file is rewritten too often to be lo
 
     wait(3s)
     expect ask("FIND 1 river nurse now").starts_with("OK 1 1\n{after_closure}")
+  })
+}
+
+test "no part of a broken edit is used, and an error doesn't say that the directory is stale" {
+  with_server_on(demo, () => {
+    with_ward_20 = demo.replace(`"areas": [`, `"areas": ["ward-20", `)
+    edit_directory(with_ward_20.replace(`"phone"`, `"phon"`))
+    wait(7s)
+    expect ask("FIND 4 ward-12 xray 2030-01-09T08:00").starts_with("STALE 4 1\n")
+    expect ask("FIND 4 ward-20 xray 2030-01-09T08:00") == "ERROR 4 unknown-area\n"
+
+    edit_directory(with_ward_20, after: 0s)
+    expect ask("FIND 4 ward-20 xray 2030-01-09T08:00") == "OK 4 0\nSEARCHED 2030-02-13T08:00\n"
   })
 }
 

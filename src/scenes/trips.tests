@@ -1,13 +1,43 @@
 // Which trips the server offers from the demo directory, and how late a caller may be.
 import server/scenarios
-import ../demo { demo, demo_until, riverside, taxi_demo, with_closure, with_ward_15_taxis }
+import ../demo {
+  copy_of_riverside, demo, demo_until, riverside, riverside_option, taxi_demo, with_closure,
+  with_first_clinic, with_last_clinic, with_ward_15_taxis, xray_option,
+}
 import ../main { ask, edit_directory, with_server_on }
 
 with scenarios
 
-fn riverside_option(arrival: Str, leave: Str, before: Str) -> Text {
-  "{riverside}: arrive {arrival}. Leave at {leave}. Be there before {before}. "
-    + "12 Main Road. Tel 047 555 0100"
+// Ties and holidays
+
+test "clinics whose arrivals and rides tie are offered in the file's order" {
+  entry = copy_of_riverside("Albert Road Clinic")
+  albert_road = xray_option.replace(riverside, "Albert Road Clinic")
+  (file, options) = each(
+    (with_last_clinic(demo, entry), "{xray_option}\n{albert_road}"),
+    (with_first_clinic(demo, entry), "{albert_road}\n{xray_option}"),
+  )
+  with_server_on(file, () => {
+    expect ask("FIND 1 ward-12 xray 2030-01-09T08:00") == "OK 1 2\n{options}\n"
+  })
+}
+
+test "a public holiday is an ordinary day" {
+  with_server_on(demo, () => {
+    option = riverside_option("Wed 25 Dec 2030 08:45", leave: "08:00", before: "13:00")
+    expect ask("FIND 2 ward-12 xray 2030-12-25T08:00") == "OK 2 1\n{option}\n"
+  })
+}
+
+test "a holiday's closure stops every service, whether its list is left out or null" {
+  more = each("", `, "services": null`)
+  with_server_on(
+    with_closure(demo, riverside, "2030-12-25T00:00", "2030-12-25T24:00", more),
+    () => {
+      option = riverside_option("Mon 30 Dec 2030 08:00", leave: "07:15", before: "13:00")
+      expect ask("FIND 2 ward-12 xray 2030-12-25T08:00") == "OK 2 1\n{option}\n"
+    },
+  )
 }
 
 // Services and visits
@@ -15,8 +45,7 @@ fn riverside_option(arrival: Str, leave: Str, before: Str) -> Text {
 test "a request may list 20 services, and no more" {
   with_server_on(demo, () => {
     twenty = List.filled(20, "xray").join(",")
-    option = riverside_option("Wed 9 Jan 2030 10:30", leave: "09:45", before: "13:00")
-    expect ask("FIND 3 ward-12 {twenty} 2030-01-09T08:00") == "OK 3 1\n{option}\n"
+    expect ask("FIND 3 ward-12 {twenty} 2030-01-09T08:00") == "OK 3 1\n{xray_option}\n"
     expect ask("FIND 3 {each("ward-12", "ward-99")} {twenty},xray 2030-01-09T08:00")
       == "ERROR 3 bad-request\n"
   })
