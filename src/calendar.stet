@@ -3,7 +3,7 @@
 import bitset { BitSet }
 import time
 import ./local_time { Weekday, weekday_of }
-import ./schedule { Session }
+import ./sessions { Session }
 
 pub type Day = weekly(Weekday) | once(time.Date)
 

@@ -3,7 +3,8 @@ import json { Json }
 import time
 import ./calendar { Calendar, Day, is_there }
 import ./local_time { ClockTime, LocalTime }
-import ./schedule { Closure, PowerCut, Schedule, Session, are_last_days, last_days_of }
+import ./schedule { Closure, PowerCut, Schedule }
+import ./sessions { Session, SessionList }
 import ./sms
 import ./taxis { TaxiHours }
 import ./wording
@@ -23,7 +24,7 @@ pub data Site {
   stop: Label? = none,  // the name of a mobile clinic's stop
   address: Label? = none,
   travel_minutes: Map<Text, TravelMinutes>,
-  sessions: List<Session>,
+  sessions: SessionList,
   // The services that a power cut stops. It has no default, so that it can't be forgotten.
   needs_power: List<Text>,
   power_block: Text? = none,
@@ -56,16 +57,11 @@ pub type Directory {
   pub readonly taxi_hours: Map<Text, List<TaxiHours>>,
   pub readonly visit_minutes: Map<Text, Int>,
   pub readonly clinics: List<Clinic>,
-  last_days: List<List<List<Int>>>,  // for each clinic, site and session
 }
   claim every clinic in @clinics { is_usable(clinic, @power_cuts) }
   claim every clinic in @clinics { is_at_one_stop_at_a_time(clinic.sites) }
   claim has_no_namesakes(@clinics)
   claim every _, minutes in @visit_minutes { 0 <= minutes <= 480 }
-  claim @last_days.size == @clinics.size and every i, clinic in @clinics {
-    @last_days[i].size == clinic.sites.size
-      and every j, site in clinic.sites { are_last_days(@last_days[i][j], site.sessions) }
-  }
 
 // No name will have to be cut, and no power cut can be missed for want of a block.
 pub spec fn is_usable(clinic: Clinic, power_cuts: Map<Text, List<PowerCut>>) -> Bool {
@@ -80,7 +76,7 @@ pub spec fn has_known_block(site: Site, power_cuts: Map<Text, List<PowerCut>>) -
 
 pub spec fn clash_on(one: Site, other: Site, date: time.Date) -> Bool {
   any minute: Int {
-    is_there(one.sessions, date, minute) and is_there(other.sessions, date, minute)
+    is_there(one.sessions.items, date, minute) and is_there(other.sessions.items, date, minute)
   }
 }
 
@@ -225,17 +221,7 @@ pub fn Directory.of(take draft: Draft) -> Directory {
 
   Draft { valid_until, areas, services, power_cuts, taxi_hours, visit_minutes, clinics } =
     take draft
-  last_days = clinics.map(clinic => clinic.sites.map(site => last_days_of(site.sessions)))
-  Directory {
-    valid_until,
-    areas,
-    services,
-    power_cuts,
-    taxi_hours,
-    visit_minutes,
-    clinics,
-    last_days,
-  }
+  Directory { valid_until, areas, services, power_cuts, taxi_hours, visit_minutes, clinics }
 }
 
 fn Draft.check_clinic(self, clinic: Clinic) {
@@ -374,16 +360,16 @@ fn check_round(sites: [Site]) {
   // A round may have years of dates, so stops are compared in pairs only to name a clash.
   var so_far = Calendar.of([])
   for i, site in sites {
-    if so_far.find_clash(site.sessions) is not none {
-      here = Calendar.of(site.sessions)
+    if so_far.find_clash(site.sessions.items) is not none {
+      here = Calendar.of(site.sessions.items)
       for j, earlier in sites[..i] {
-        if here.find_clash(earlier.sessions) is some(day) {
+        if here.find_clash(earlier.sessions.items) is some(day) {
           fail Problem.two_places_at_once(stops[j], stops[i], day)
         }
       }
     }
 
-    so_far.add(site.sessions)
+    so_far.add(site.sessions.items)
   }
 }
 
@@ -392,7 +378,7 @@ fn Draft.check_site(self, site: Site) {
     if not @areas.has(area) { fail Problem.unknown_area(area) }
   }
 
-  for session in site.sessions { @check_session(session) }
+  for session in site.sessions.items { @check_session(session) }
 
   @check_services(site.needs_power)
   match site.power_block {
@@ -440,7 +426,6 @@ fn check_period(from: LocalTime, until: LocalTime) {
 
 pub fn Directory.schedule_at(self, clinic: Size, site: Size) -> Schedule {
   require clinic < @clinics.size and site < @clinics[clinic].sites.size
-  claim are_last_days(result.last_days, result.sessions)
 
   place = @clinics[clinic].sites[site]
   Schedule {
@@ -448,7 +433,6 @@ pub fn Directory.schedule_at(self, clinic: Size, site: Size) -> Schedule {
     closures: @clinics[clinic].closures,
     power_cuts: @power_cuts_at(place),
     needs_power: place.needs_power,
-    last_days: @last_days[clinic][site],
   }
 }
 

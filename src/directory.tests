@@ -94,7 +94,7 @@ test "a mobile clinic's stops have names, and it's only at one of them at a time
   expect check_round([school, site(10, [])]) fails :unnamed_stop
 
   later = each(visit("2027-01-06", "12:00", "14:00"), visit("2027-01-07", "08:00", "12:00"))
-  check_round([school, Site { ..store, sessions: [later] }])
+  check_round([school, Site { ..store, sessions: SessionList.of([later]) }])
 }
 
 test "a file's rounds are checked" {

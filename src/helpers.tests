@@ -2,7 +2,7 @@
 import time
 import ./directory { Clinic, Directory, Draft, Label, Site, TravelMinutes }
 import ./local_time { ClockTime, LocalTime, Weekday }
-import ./schedule { Session }
+import ./sessions { Session, SessionList }
 import ./taxis { TaxiHours }
 
 pub fn at(text: Str) -> LocalTime { LocalTime.read(text) else panic("that's a date and time") }
@@ -26,7 +26,11 @@ pub fn taxi_hours(days: [Weekday], from: Str, until: Str) -> TaxiHours {
 
 // A site that's this far from the area "river".
 pub fn site(travel: TravelMinutes, sessions: [Session]) -> Site {
-  Site { travel_minutes: Map.of_pairs([("river", travel)]), sessions, needs_power: [] }
+  Site {
+    travel_minutes: Map.of_pairs([("river", travel)]),
+    sessions: SessionList.of(sessions),
+    needs_power: [],
+  }
 }
 
 pub fn clinic(name: Label, sites: [Site]) -> Clinic { Clinic { name, sites } }

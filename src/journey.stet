@@ -2,7 +2,7 @@
 import ./directory { TravelMinutes }
 import ./limits { Limits }
 import ./local_time { Minute, last_minute, minutes_per_day }
-import ./schedule { Schedule, are_last_days }
+import ./schedule { Schedule }
 import ./taxis { TaxiHours, Timetable, has_taxi, is_next_taxi }
 
 const max_wait_minutes = 360  // for a taxi home
@@ -76,7 +76,6 @@ pub fn Journey.first_window(
 ) -> (Minute, Minute)? {
   proved require @travel <= from, until <= arrivals_end
   proved require arrivals_end + @visit - 1 <= last_minute
-  proved require are_last_days(schedule.last_days, schedule.sessions)
   claim every skipped in from..(result?.0 else until) { not @works(schedule, services, skipped) }
   claim if result is some((arrival, end)) {
     from <= arrival < until

@@ -3,7 +3,8 @@ import ./directory { Clinic, Directory, Site, compared_name }
 import ./journey { Journey, can_get_home }
 import ./limits { Limits }
 import ./local_time { LateMinute, LocalTime, Minute, minutes_per_day }
-import ./schedule { Stage, is_closed, is_cut, is_in_session }
+import ./schedule { is_closed, is_cut }
+import ./sessions { Stage, is_in_session }
 import ./taxis { Timetable, has_taxi }
 
 part proofs/referral
@@ -40,7 +41,7 @@ spec fn can_help(
   stage: Stage,
 ) -> Bool {
   every service in services {
-    is_in_session(site.sessions, service, at, stage)
+    is_in_session(site.sessions.items, service, at, stage)
       and not is_closed(clinic.closures, service, at)
       and (not site.needs_power.has(service)
         or site.power_block is some(block)

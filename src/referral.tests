@@ -2,7 +2,8 @@ import time
 import ./directory { Draft, Label, TravelMinutes }
 import ./helpers { at, clinic, clock, directory_of, draft_of, session, site, taxi_hours, visit }
 import ./local_time { LocalTime, MinuteOfDay, Weekday }
-import ./schedule { Closure, PowerCut, Session }
+import ./schedule { Closure, PowerCut }
+import ./sessions { Session }
 
 fn daily(name: Label, travel: TravelMinutes, opens: Str = "07:00") -> Clinic {
   clinic(name, [site(travel, [session(["nurse"], Weekday.all, opens, "16:00")])])

@@ -1,13 +1,14 @@
 import ./helpers { at, clock, session }
+import ./sessions { Session }
 
-fn weekly_sessions() -> List<Session> {
-  [
+fn weekly_sessions() -> SessionList {
+  SessionList.of([
     Session {
       ..session(["nurse", "xray"], [:mon, :tue, :wed, :thu, :fri], "07:00", "16:00"),
       queue_cutoff: clock("14:00"),
     },
     session(["dentist"], [:tue], "12:00", "18:00"),
-  ]
+  ])
 }
 
 // The first time in January, from `from` on, when all the services are available.
@@ -54,10 +55,10 @@ test "several services have to be available at the same time" {
 }
 
 test "sessions that meet at midnight leave no gap" {
-  sessions = [
+  sessions = SessionList.of([
     session(["nurse"], [:mon], "19:00", "24:00"),
     session(["nurse"], [:tue], "00:00", "07:00"),
-  ]
+  ])
   from = at("2027-01-04T19:00").minute
   end = Schedule { sessions }.find_minute(["nurse"], from, from + minutes_per_day, wanted: false)
   expect end == at("2027-01-05T07:00").minute
