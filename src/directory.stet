@@ -1,8 +1,7 @@
 // The operator's file: the clinics, their schedules, and how long it takes to reach them.
 import json { Json }
-import time
-import ./calendar { Calendar, Day, is_there }
 import ./local_time { ClockTime, LocalTime }
+import ./rounds { Day, check_round, is_at_one_stop_at_a_time }
 import ./schedule { Closure, PowerCut, Schedule }
 import ./sessions { Session, SessionList }
 import ./sms
@@ -72,20 +71,6 @@ pub spec fn is_usable(clinic: Clinic, power_cuts: Map<Text, List<PowerCut>>) -> 
 
 pub spec fn has_known_block(site: Site, power_cuts: Map<Text, List<PowerCut>>) -> Bool {
   if site.power_block is some(block) { power_cuts.has(block) } else { site.needs_power.is_empty() }
-}
-
-pub spec fn clash_on(one: Site, other: Site, date: time.Date) -> Bool {
-  any minute: Int {
-    is_there(one.sessions.items, date, minute) and is_there(other.sessions.items, date, minute)
-  }
-}
-
-pub spec fn is_at_one_stop_at_a_time(sites: [Site]) -> Bool {
-  every i, site in sites {
-    every j in 0..i {
-      every date: time.Date { not clash_on(sites[j], site, date) }
-    }
-  }
 }
 
 // What a message calls the site, without its spaces, and with A to Z as a to z.
@@ -336,40 +321,6 @@ fn check_areas_are_apart(clinics: [Clinic], listings: [Listing]) {
         }
       }
     }
-  }
-}
-
-// If a mobile clinic is listed in two places at once, callers to one of them would find nobody.
-fn check_round(sites: [Site]) {
-  claim if succeeds { is_at_one_stop_at_a_time(sites) }
-
-  // The keeper is never sent looking for a clash that isn't there.
-  claim if fails :two_places_at_once(first, second, day) {
-    any i, site in sites {
-      any j in 0..i {
-        sites[j].stop == first
-          and site.stop == second
-          and every date: time.Date { clash_on(sites[j], site, date) or not day.covers(date) }
-      }
-    }
-  }
-
-  var stops = List<Text>()
-  for site in sites { stops.push(site.stop else fail Problem.unnamed_stop) }
-
-  // A round may have years of dates, so stops are compared in pairs only to name a clash.
-  var so_far = Calendar.of([])
-  for i, site in sites {
-    if so_far.find_clash(site.sessions.items) is not none {
-      here = Calendar.of(site.sessions.items)
-      for j, earlier in sites[..i] {
-        if here.find_clash(earlier.sessions.items) is some(day) {
-          fail Problem.two_places_at_once(stops[j], stops[i], day)
-        }
-      }
-    }
-
-    so_far.add(site.sessions.items)
   }
 }
 

@@ -1,10 +1,11 @@
-// When a mobile clinic is at one of its stops. Adding or looking up a session takes one step for
-// each of its days, however many other sessions there are.
+// Checks that a mobile clinic's round never has it at two stops at once.
 import bitset { BitSet }
 import time
+import ./directory { Problem, Site }
 import ./local_time { Weekday, weekday_of }
 import ./sessions { Session }
 
+// When two stops clash.
 pub type Day = weekly(Weekday) | once(time.Date)
 
 pub Day is Shown {
@@ -16,8 +17,10 @@ pub Day is Shown {
   }
 }
 
-// Each set has the minutes of the day that are taken.
-pub type Calendar {
+// When the clinic is at one of its stops. Each set has the minutes of the day that are taken.
+// Adding or looking up a session takes one step for each of its days, however many others there
+// are.
+type Calendar {
   weekly: Map<Weekday, BitSet> = Map(),
   dated: Map<time.Date, BitSet> = Map(),
   dated_by_weekday: Map<Weekday, BitSet> = Map(),  // all of `dated`, folded into one week
@@ -30,8 +33,22 @@ pub type Calendar {
     }
   }
 
-// The claims are stated in the next nine terms, which the code doesn't use.
-pub spec fn is_there(sessions: [Session], date: time.Date, minute: Int) -> Bool {
+// The claims are stated in the next eleven terms, which the code doesn't use.
+pub spec fn is_at_one_stop_at_a_time(sites: [Site]) -> Bool {
+  every i, site in sites {
+    every j in 0..i {
+      every date: time.Date { not clash_on(sites[j], site, date) }
+    }
+  }
+}
+
+spec fn clash_on(one: Site, other: Site, date: time.Date) -> Bool {
+  any minute: Int {
+    is_there(one.sessions.items, date, minute) and is_there(other.sessions.items, date, minute)
+  }
+}
+
+spec fn is_there(sessions: [Session], date: time.Date, minute: Int) -> Bool {
   any session in sessions { is_held(session, date, minute) }
 }
 
@@ -52,7 +69,7 @@ spec fn overlaps(minutes: BitSet?, session: Session) -> Bool {
   any minute: Int { has_minute(minutes, minute) and is_open(session, minute) }
 }
 
-pub spec fn Calendar.has(self, date: time.Date, minute: Int) -> Bool {
+spec fn Calendar.has(self, date: time.Date, minute: Int) -> Bool {
   has_minute(@dated.get(date), minute)
     or has_minute(@weekly.get(weekday_of(date.day_number())), minute)
 }
@@ -71,14 +88,48 @@ spec fn Calendar.is_free_of_dated_clash(self, session: Session) -> Bool {
     }
 }
 
-pub spec fn Day.covers(self, date: time.Date) -> Bool {
+spec fn Day.covers(self, date: time.Date) -> Bool {
   match self {
     :weekly(weekday) => weekday_of(date.day_number()) == weekday
     :once(only) => date == only
   }
 }
 
-pub fn Calendar.of(sessions: [Session]) -> Calendar {
+// If a mobile clinic is listed in two places at once, callers to one of them would find nobody.
+pub fn check_round(sites: [Site]) {
+  claim if succeeds { is_at_one_stop_at_a_time(sites) }
+
+  // The keeper is never sent looking for a clash that isn't there.
+  claim if fails :two_places_at_once(first, second, day) {
+    any i, site in sites {
+      any j in 0..i {
+        sites[j].stop == first
+          and site.stop == second
+          and every date: time.Date { clash_on(sites[j], site, date) or not day.covers(date) }
+      }
+    }
+  }
+
+  var stops = List<Text>()
+  for site in sites { stops.push(site.stop else fail Problem.unnamed_stop) }
+
+  // A round may have years of dates, so stops are compared in pairs only to name a clash.
+  var so_far = Calendar.of([])
+  for i, site in sites {
+    if so_far.find_clash(site.sessions.items) is not none {
+      here = Calendar.of(site.sessions.items)
+      for j, earlier in sites[..i] {
+        if here.find_clash(earlier.sessions.items) is some(day) {
+          fail Problem.two_places_at_once(stops[j], stops[i], day)
+        }
+      }
+    }
+
+    so_far.add(site.sessions.items)
+  }
+}
+
+fn Calendar.of(sessions: [Session]) -> Calendar {
   claim every date: time.Date {
     every minute: Int { result.has(date, minute) == is_there(sessions, date, minute) }
   }
@@ -88,7 +139,7 @@ pub fn Calendar.of(sessions: [Session]) -> Calendar {
   calendar
 }
 
-pub fn Calendar.add(edit self, sessions: [Session]) {
+fn Calendar.add(edit self, sessions: [Session]) {
   claim every date: time.Date {
     every minute: Int {
       @has(date, minute) == ((old self).has(date, minute) or is_there(sessions, date, minute))
@@ -133,7 +184,7 @@ fn Calendar.add_session(edit self, session: Session) {
 
 // Returns a day on which one of the sessions needs a minute that's taken. A weekly clash comes
 // first, since no change of dates would mend it.
-pub fn Calendar.find_clash(self, sessions: [Session]) -> Day? {
+fn Calendar.find_clash(self, sessions: [Session]) -> Day? {
   claim every date: time.Date {
     clashes = any minute: Int { @has(date, minute) and is_there(sessions, date, minute) }
     if result is some(day) { clashes or not day.covers(date) } else { not clashes }
