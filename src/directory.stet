@@ -1,7 +1,9 @@
 // The operator's file: the clinics, their schedules, and how long it takes to reach them.
 import json { Json }
-import ./local_time { ClockTime, LocalTime }
-import ./rounds { Day, check_round, is_at_one_stop_at_a_time }
+import ./local_time { LocalTime }
+import ./mistakes { Mistake, Problem }
+import ./namesakes { check_names, has_no_namesakes }
+import ./rounds { check_round, is_at_one_stop_at_a_time }
 import ./schedule { Closure, PowerCut, Schedule }
 import ./sessions { Session, SessionList }
 import ./sms
@@ -16,7 +18,7 @@ pub type Label = Text where is_label(it), "must be one line that isn't blank"
 
 pub type TravelMinutes = Int where 0 <= it <= 24 * 60
 
-const max_visit_minutes = 480
+pub const max_visit_minutes = 480
 
 // A place where a clinic sees people. It's offered only to the areas in `travel_minutes`.
 pub data Site {
@@ -71,90 +73,6 @@ pub spec fn is_usable(clinic: Clinic, power_cuts: Map<Text, List<PowerCut>>) -> 
 
 pub spec fn has_known_block(site: Site, power_cuts: Map<Text, List<PowerCut>>) -> Bool {
   if site.power_block is some(block) { power_cuts.has(block) } else { site.needs_power.is_empty() }
-}
-
-// What a message calls the site, without its spaces, and with A to Z as a to z.
-pub spec fn compared_name(clinic: Clinic, site: Site) -> [u8] {
-  wording.place_spelling(clinic.name, site.stop).replace(" ", "").lower_ascii()
-}
-
-spec fn goes_by(clinic: Clinic, name: [u8], area: Str) -> Bool {
-  any site in clinic.sites {
-    compared_name(clinic, site) == name and site.travel_minutes.has(area)
-  }
-}
-
-// A closure covers only its own entry, so in each area, a name has to mean just one.
-pub spec fn has_no_namesakes(clinics: [Clinic]) -> Bool {
-  every i, clinic in clinics {
-    every site in clinic.sites {
-      every area, _ in site.travel_minutes {
-        every j, other in clinics {
-          i == j or not goes_by(other, compared_name(clinic, site), area)
-        }
-      }
-    }
-  }
-}
-
-// What's wrong with a file that has the right shape. The subject is a clinic, a block or a field.
-pub data Mistake { subject: Text, problem: Problem }
-
-pub type Problem =
-  | unknown_area(Text)
-  | unknown_service(Text)
-  | unknown_block(Text)
-  | no_block
-  | no_services
-  | no_days
-  | name_too_long(first_outside_gsm: Char?)
-  | unnamed_stop
-  | two_places_at_once(Text, Text, Day)
-  | namesake(place: Text, area: Text, other_clinic: Text)
-  | hours_out_of_order
-  | ends_before_start(LocalTime)
-  | no_taxi_entries(area: Text)
-  | no_taxi_days(area: Text)
-  | taxi_hours_out_of_order(area: Text, from: ClockTime, until: ClockTime)
-  | visit_out_of_range(service: Text, minutes: Int)
-
-pub Mistake is Shown {
-  fn text(self) -> LogLine { "{@subject}: {@problem}" }
-}
-
-pub Problem is Shown {
-  fn text(self) -> LogLine {
-    match self {
-      :unknown_area(area) => "{area} isn't in areas"
-      :unknown_service(service) => "{service} isn't in services"
-      :unknown_block(block) => "{block} isn't in power_cuts"
-      :no_block => "a site with services that need power has no power_block"
-      :no_services => "a list of services is empty"
-      :no_days => "a session has no days or dates"
-      :name_too_long(first_outside_gsm) => too_long_text(first_outside_gsm)
-      :unnamed_stop => "a clinic with several sites needs a stop name for each"
-      :two_places_at_once(first, second, day) =>
-        "it can't be at {first} and {second} at the same time, as it is {day}"
-      :namesake(place, area, other) =>
-        "{area} has two entries that are called {place}: this one, and the earlier {other}"
-      :hours_out_of_order => "a session needs opens < queue_cutoff <= closes"
-      :ends_before_start(from) => "the period from {from} has to end after it starts"
-      :no_taxi_entries(area) => "the list for {area} is empty"
-      :no_taxi_days(area) => "an entry for {area} has no days"
-      :taxi_hours_out_of_order(area, from, until) =>
-        "the entry for {area} from {from} until {until} has to end after it starts"
-      :visit_out_of_range(service, minutes) =>
-        "{service} takes {minutes} minutes, and has to take 0 to {max_visit_minutes}"
-    }
-  }
-}
-
-// A character such as a curly apostrophe is hard to spot, and may even be invisible.
-fn too_long_text(first_outside_gsm: Char?) -> LogLine {
-  reason: LogLine = "its name and stop leave no room in a text message for the date and time"
-  char = first_outside_gsm else return reason
-  culprit: LogLine = "{char} (U+{Int(char).hex(4).upper_ascii()})"
-  "{reason}: {culprit} isn't in the GSM alphabet, which lowers the limit from 129 characters to 39"
 }
 
 fn is_code(text: Str) -> Bool {
@@ -228,98 +146,6 @@ fn Draft.check_clinic(self, clinic: Clinic) {
     if closure.services is some(services) {
       @check_services(services)
       if services.is_empty() { fail Problem.no_services }
-    }
-  }
-}
-
-fn name_key(clinic: Clinic, site: Site) -> Text {
-  claim result == compared_name(clinic, site)
-
-  wording.place_name(clinic, site).replace(" ", "").lower_ascii()
-}
-
-// A position in the clinics, and one in that clinic's sites.
-data Listing { clinic: Size, site: Size }
-
-spec fn is_called(clinics: [Clinic], listing: Listing, name: [u8]) -> Bool {
-  clinic = clinics.get(listing.clinic) else return false
-  clinic.sites.get(listing.site) is some(site) and compared_name(clinic, site) == name
-}
-
-spec fn serves(clinics: [Clinic], listing: Listing, area: Str) -> Bool {
-  clinic = clinics.get(listing.clinic) else return false
-  clinic.sites.get(listing.site) is some(site) and site.travel_minutes.has(area)
-}
-
-spec fn are_apart(clinics: [Clinic], listings: [Listing]) -> Bool {
-  every one in listings {
-    every other in listings {
-      every area: Text {
-        one.clinic == other.clinic
-          or not (serves(clinics, one, area) and serves(clinics, other, area))
-      }
-    }
-  }
-}
-
-fn check_names(clinics: [Clinic]) {
-  claim succeeds == has_no_namesakes(clinics)
-
-  // Most names are used once, and looking at every site's areas would nearly double a load's time.
-  for _, listings in listings_by_name(clinics) {
-    if listings.size > 1 { check_areas_are_apart(clinics, listings) }
-  }
-}
-
-fn listings_by_name(clinics: [Clinic]) -> Map<Text, List<Listing>> {
-  claim every name, listings in result {
-    every listing in listings { is_called(clinics, listing, name) }
-  }
-
-  claim every i, clinic in clinics {
-    every j, site in clinic.sites {
-      any name, listings in result {
-        name == compared_name(clinic, site) and listings.has(Listing { clinic: i, site: j })
-      }
-    }
-  }
-
-  var by_name = Map<Text, List<Listing>>()
-  for i, clinic in clinics {
-    for j, site in clinic.sites {
-      by_name.get_or_insert(name_key(clinic, site), []).push(Listing { clinic: i, site: j })
-    }
-  }
-
-  by_name
-}
-
-// Two sites of one entry may share an area, since its closures cover both.
-fn check_areas_are_apart(clinics: [Clinic], listings: [Listing]) {
-  claim succeeds == are_apart(clinics, listings)
-
-  var served_by = Map<Text, Size>()
-  for done, listing in listings {
-    invariant every earlier in listings[..done] {
-      every area: Text {
-        if serves(clinics, earlier, area) { served_by.get(area) == earlier.clinic }
-      }
-    }
-
-    invariant every area, entry in served_by {
-      any earlier in listings { earlier.clinic == entry and serves(clinics, earlier, area) }
-    }
-
-    clinic = clinics[listing.clinic]
-    site = clinic.sites[listing.site]
-    for area, _ in site.travel_minutes {
-      first = served_by.get_or_insert(area, listing.clinic)
-      if first != listing.clinic {
-        fail Mistake {
-          subject: clinic.name,
-          problem: :namesake(wording.place_name(clinic, site), area, clinics[first].name),
-        }
-      }
     }
   }
 }

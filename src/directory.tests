@@ -1,4 +1,4 @@
-import ./helpers { clinic, directory_of, site, taxi_hours }
+import ./helpers { taxi_hours }
 
 const good = `
   {
@@ -100,15 +100,6 @@ test "a name that would have to be cut is refused" {
     `"travel_minutes"`,
     "\"stop\": \"{"ê".repeat(25)}\", \"travel_minutes\"",
   ) fails Mistake { problem: :name_too_long(some('ê')), .. }
-}
-
-test "one entry may list a stop twice, but two entries may not" {
-  school = Site { ..site(10, []), stop: "School" }
-  expect directory_of([clinic("Van", [school, school])]) succeeds
-  expect directory_of([clinic("Van", [school]), clinic("VAN", [school])]) fails Mistake {
-    subject: "VAN",
-    problem: :namesake("VAN at School", "river", "Van"),
-  }
 }
 
 fn parse_with_field(field: Str) -> Directory { parse_with(`"clinics"`, "{field}, \"clinics\"") }

@@ -1,9 +1,10 @@
 // Compares the whole path, from the directory's JSON to the reply, with a model that tries every
 // minute. The model shares no code with the server.
 import random { Rng }
-import ./directory { Mistake }
+import ./directory
 import ./helpers { at }
 import ./live { Edition }
+import ./mistakes { Mistake }
 import ./protocol
 
 // Times are minutes from the start of Monday 27 December 2027, so a world spans a new year and a

@@ -1,8 +1,9 @@
 // Chooses the few trips that get a caller seen soonest.
-import ./directory { Clinic, Directory, Site, compared_name }
+import ./directory { Clinic, Directory, Site }
 import ./journey { Journey, can_get_home }
 import ./limits { Limits }
 import ./local_time { LateMinute, LocalTime, Minute, minutes_per_day }
+import ./namesakes { compared_name }
 import ./schedule { is_closed, is_cut }
 import ./sessions { Stage, is_in_session }
 import ./taxis { Timetable, has_taxi }

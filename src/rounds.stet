@@ -1,8 +1,9 @@
 // Checks that a mobile clinic's round never has it at two stops at once.
 import bitset { BitSet }
 import time
-import ./directory { Problem, Site }
+import ./directory { Site }
 import ./local_time { Weekday, weekday_of }
+import ./mistakes { Problem }
 import ./sessions { Session }
 
 // When two stops clash.
