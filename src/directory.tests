@@ -1,4 +1,5 @@
 import ./helpers { taxi_hours }
+import ./mistakes { Mistake }
 
 const good = `
   {

@@ -1,5 +1,5 @@
 // What can be wrong with a file that has the right shape, and how the log words it.
-import ./directory { max_visit_minutes }
+import ./checks { max_visit_minutes }
 import ./local_time { ClockTime, LocalTime }
 import ./rounds { Day }
 

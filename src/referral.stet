@@ -1,10 +1,11 @@
 // Chooses the few trips that get a caller seen soonest.
+import ./checks { has_known_block }
 import ./directory { Clinic, Directory, Site }
 import ./journey { Journey, can_get_home }
 import ./limits { Limits }
 import ./local_time { LateMinute, LocalTime, Minute, minutes_per_day }
 import ./namesakes { compared_name }
-import ./schedule { is_closed, is_cut }
+import ./schedule { PowerCut, Schedule, is_closed, is_cut }
 import ./sessions { Stage, is_in_session }
 import ./taxis { Timetable, has_taxi }
 
@@ -383,7 +384,7 @@ fn first_trip_to_site(
 
   search_end = min(soonest + search_minutes, arrivals_end)
   journey = Journey { timetable, limits: query.limits, travel, visit }
-  schedule = directory.schedule_at(clinic, site)
+  schedule = schedule_at(directory, clinic, site)
   prove every at: Minute {
     can_finish(directory, query, directory.clinics[clinic], place, at)
       == (schedule.fits_visit(query.services, visit, at) and (visit == 0 or at < arrivals_end))
@@ -396,6 +397,26 @@ fn first_trip_to_site(
   too_late: Minute? = if end < arrival + minutes_per_day { end } else { none }
   home: LateMinute? = if visit > 0 { journey.home_time(arrival) } else { none }
   Trip { clinic, site, departure: arrival - travel, arrival, too_late, home }
+}
+
+fn schedule_at(directory: Directory, clinic: Size, site: Size) -> Schedule {
+  require clinic < directory.clinics.size and site < directory.clinics[clinic].sites.size
+
+  place = directory.clinics[clinic].sites[site]
+  Schedule {
+    sessions: place.sessions,
+    closures: directory.clinics[clinic].closures,
+    power_cuts: power_cuts_at(directory, place),
+    needs_power: place.needs_power,
+  }
+}
+
+fn power_cuts_at(directory: Directory, site: Site) -> [PowerCut] {
+  proved require has_known_block(site, directory.power_cuts)
+  claim never panics
+
+  block = site.power_block else return []
+  directory.power_cuts.get(block) else panic("a Directory has no unknown block")
 }
 
 fn visit_minutes(directory: Directory, query: Query) -> Int {

@@ -25,7 +25,7 @@ proof fn schedule_says_who_can_finish(
   require clinic < directory.clinics.size and site < directory.clinics[clinic].sites.size
 
   spec visit = visit_length(directory, query)
-  spec schedule = directory.schedule_at(clinic, site)
+  spec schedule = schedule_at(directory, clinic, site)
   spec entry = directory.clinics[clinic]
   claim can_finish(directory, query, entry, entry.sites[site], arrival)
     == (schedule.fits_visit(query.services, visit, arrival)
