@@ -9,6 +9,7 @@ import tasks
 import ./live { Live }
 import ./local_time { LocalTime }
 import ./protocol
+import ./requests
 
 // Nothing is saved, only `serve` reads datagrams, and only `handle_datagram` sends them.
 claim never uses files except [files.read]
@@ -54,7 +55,7 @@ fn handle_datagram(socket: net.Socket, datagram: Datagram) {
       and protocol.is_right_reply(edition, local, datagram.bytes, bytes)
   }
 
-  claim Udp.reply.calls.size == Int(protocol.is_request(datagram.bytes.utf8_lossy().word_list()))
+  claim Udp.reply.calls.size == Int(requests.is_request(datagram.bytes.utf8_lossy().word_list()))
 
   now = LocalTime.rounded_up(Clock.now()) else panic("the clock is between 1970 and 9999")
   reply = protocol.answer(Live.current(), now, datagram.bytes) else return

@@ -1,4 +1,4 @@
-import ./directory { Clinic, Draft, Label, Site }
+import ./directory { Clinic, Code, Draft, Label, Site }
 import ./helpers { at, clinic, directory_of, draft_of, session, site, taxi_hours }
 
 fn edition_of(clinics: [Clinic]) -> Edition {
