@@ -10,6 +10,7 @@ import ./live { Live }
 import ./local_time { LocalTime }
 import ./protocol
 import ./requests
+import ./sizes
 
 // Nothing is saved, only `serve` reads datagrams, and only `handle_datagram` sends them.
 claim never uses files except [files.read]
@@ -36,7 +37,7 @@ fn next_datagram(socket: net.Socket) -> tasks.Next<Datagram> {
   }
 
   var bytes = List<u8>()
-  match Udp.receive(socket, edit bytes, protocol.max_request_size) {
+  match Udp.receive(socket, edit bytes, sizes.max_request_size) {
     :ok(_, sender) => :ok(Datagram { sender, bytes })
     :refused | :timed_out => :not_yet
     :closed | :canceled | :malformed => :done

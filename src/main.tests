@@ -44,7 +44,7 @@ pub fn with_server_on(file: Str, scenario: fn()) {
 // Sends a padded datagram, and returns the one that answers it, or nothing.
 pub fn ask(request: Str, console: Str = "console") -> Text {
   udp_connect_to(console, 8090)
-  write_bytes(console, request.pad_end(protocol.min_request_size), 1s).bytes().utf8_lossy()
+  write_bytes(console, request.pad_end(sizes.min_request_size), 1s).bytes().utf8_lossy()
 }
 
 // Starts the server on a file that it has to refuse, and returns its log.
@@ -113,7 +113,7 @@ test "a console is told when the caller can arrive, by the server's clock" {
 test "a datagram that isn't a request gets no reply, and the server carries on" {
   with_server(() => {
     expect ask("ERROR 8 unknown-area\n") == ""
-    expect ask("FIND 9 {"x".repeat(protocol.max_request_size)}") == ""
+    expect ask("FIND 9 {"x".repeat(sizes.max_request_size)}") == ""
     expect ask("FIND 10 coast nurse now") == "ERROR 10 unknown-area\n"
   })
 }

@@ -1,11 +1,9 @@
 // The NOTE lines, which give the counselor what the messages had no room for. A directory's
 // addresses and phone numbers may be of any length, so a reply can't always hold them all.
+import ./sizes { max_times_line_size, max_times_size, note_overhead }
 import ./wording { Message }
 
 part proofs/notes
-
-// What a line takes besides its note. A reply has at most three options.
-const line_overhead = "NOTE 1 \n".size
 
 // The claims are stated in the next six terms, which the code doesn't use.
 spec fn joined(note: [u8], detail: [u8]) -> [u8] {
@@ -32,7 +30,7 @@ pub spec fn is_note(note: [u8], times: [u8], contacts: [List<u8>], spare: Int) -
 }
 
 pub spec fn can_be_noted(message: Message) -> Bool {
-  message.times_left_out.size <= 52
+  message.times_left_out.size <= max_times_size
     and not message.times_left_out.has('\n')
     and message.contacts_left_out.size <= 2
     and every detail in message.contacts_left_out { detail.size > 0 and not detail.has('\n') }
@@ -51,7 +49,7 @@ pub spec fn lines(notes: [Text]) -> [List<u8>] {
 // Returns a note for each message, which is empty if it has nothing to say. `room` is for all their
 // lines, in bytes. Every note has its times, and the contact details share what's left, in order.
 pub fn compose(messages: [Message], room: Int) -> List<Text> {
-  proved require messages.size <= 3, 60 * messages.size <= room
+  proved require messages.size <= 3, max_times_line_size * messages.size <= room
   proved require every message in messages { can_be_noted(message) }
   claim every note in result { not note.has('\n') }
   claim result.size == messages.size
@@ -72,7 +70,7 @@ pub fn compose(messages: [Message], room: Int) -> List<Text> {
     invariant spare == room - messages[..done].sum(each => line_size(each.times_left_out))
 
     if not message.times_left_out.is_empty() {
-      spare -= line_overhead + message.times_left_out.size
+      spare -= note_overhead + message.times_left_out.size
     }
   }
 
@@ -110,7 +108,7 @@ fn note_for(message: Message, edit spare: Int) -> Text {
 
   var note = message.times_left_out
   for detail in message.contacts_left_out {
-    needed = detail.size + if note.is_empty() { line_overhead } else { " ".size }
+    needed = detail.size + if note.is_empty() { note_overhead } else { " ".size }
     if needed > spare { continue }
     note = if note.is_empty() { detail } else { "{note} {detail}" }
     spare -= needed

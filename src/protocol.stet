@@ -5,19 +5,13 @@ import ./local_time { LocalTime, late_time_spelling, late_time_text, time_spelli
 import ./notes
 import ./referral { Query, Trip, are_best, is_hopeless_before }
 import ./requests { Refusal, asks_for, is_request, is_request_id, read_query, refusal_for }
+import ./sizes {
+  max_home_line_size, max_message_line_size, max_reply_size, min_request_size, searched_line_size,
+}
 import ./sms
 import ./wording
 
 part proofs/protocol
-
-pub const max_request_size = 1200
-
-// A sender's address can be forged, so a large reply to a small request could be used to flood
-// someone else. Consoles pad requests to this size, which is over a third of the largest reply.
-pub const min_request_size = 400
-
-// It's all that a console has to read, and three times the smallest request that gets options.
-const max_reply_size = 1200
 
 // The claims are stated in the next twelve terms, which the code doesn't use.
 spec fn is_message_of(line: [u8], directory: Directory, trip: Trip) -> Bool {
@@ -188,7 +182,8 @@ fn trips_reply(edition: Edition, id: Str, trips: [Trip]) -> Text {
   var messages = List<wording.Message>()
   for done, trip in trips {
     invariant reply.ends_with("\n") and lists(reply, first_line, directory, trips[..done], [])
-    invariant reply.size <= first_line.size + 1 + 291 * done and messages.size == done
+    invariant reply.size <= first_line.size + 1 + max_message_line_size * done
+      and messages.size == done
     invariant every i, message in messages { is_left_out_of(message, directory, trips[i]) }
 
     clinic = directory.clinics[trip.clinic]
@@ -219,11 +214,11 @@ fn trips_reply(edition: Edition, id: Str, trips: [Trip]) -> Text {
 fn home_text(trips: [Trip]) -> Text {
   proved require trips.size <= 3
   claim result.bytes.parts('\n') == home_lines(trips) + [[]]
-  claim result.size <= 25 * trips.size
+  claim result.size <= max_home_line_size * trips.size
 
   var text = ""
   for done, trip in trips {
-    invariant text.size <= 25 * done and (text.size == 0 or text.ends_with("\n"))
+    invariant text.size <= max_home_line_size * done and (text.size == 0 or text.ends_with("\n"))
 
     home = trip.home else continue
     line = "HOME {done + 1} {late_time_text(home)}"
@@ -239,7 +234,7 @@ fn none_found_reply(edition: Edition, id: Str, horizon: LocalTime) -> Text {
   spec first_line = status_line(edition, id, 0)
   spec last_line = "SEARCHED " + time_spelling(horizon.minute)
   claim result.bytes.parts('\n') == [first_line, last_line, []]
-  claim result.size <= first_line.size + 27
+  claim result.size <= first_line.size + 1 + searched_line_size
 
   "{status(edition)} {id} 0\nSEARCHED {horizon}\n"
 }

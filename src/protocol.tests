@@ -1,5 +1,6 @@
 import ./directory { Clinic, Code, Draft, Label, Site }
 import ./helpers { at, clinic, directory_of, draft_of, session, site, taxi_hours }
+import ./sizes { max_request_size }
 
 fn edition_of(clinics: [Clinic]) -> Edition {
   Edition { directory: Frozen.of(directory_of(clinics)) }

@@ -5,6 +5,7 @@ import ./local_time {
   LocalTime, Minute, clock_spelling, date_spelling, minutes_per_day, weekday_of, weekday_spelling,
 }
 import ./referral { Trip }
+import ./sizes
 import ./sms
 
 part proofs/wording

@@ -20,5 +20,5 @@ pub proof fn every_note_is_listed(notes: [Text]) {
 pub proof fn note_has_what_fits(note: [u8], times: [u8], contacts: [List<u8>], spare: Int) {
   require is_note(note, times, contacts, spare), contacts.size <= 2
   claim note.starts_with(times)
-  claim every detail in contacts { note.contains(detail) or detail.size + 8 > spare }
+  claim every detail in contacts { note.contains(detail) or detail.size + note_overhead > spare }
 }

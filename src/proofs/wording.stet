@@ -23,7 +23,7 @@ proof fn longest_arrival_settles_it(name: Str, stop: Label?) {
 
 pub proof fn message_is_small(name: Str, stop: Label?, arrival: Minute, text: Str) {
   require sms.is_one_text(text), text.bytes.starts_with(opening(name, stop, arrival))
-  claim text.size <= 290
+  claim text.size <= sizes.max_message_size
 
   spec rest = text.bytes[opening(name, stop, arrival).size..]
   arrival_is_short_and_plain(arrival)
@@ -53,7 +53,7 @@ pub proof fn message_is_one_line(
 
 pub proof fn times_are_one_short_line(name: Str, stop: Label?, trip: Trip) {
   claim not times_spelling(name, stop, trip).has('\n')
-  claim times_spelling(name, stop, trip).size <= 52
+  claim times_spelling(name, stop, trip).size <= sizes.max_times_size
 
   nearby_is_one_line(trip.arrival, trip.departure)
 }
