@@ -1,11 +1,11 @@
-// The NOTE lines, which give the counselor what the messages had no room for. A directory's
-// addresses and phone numbers may be of any length, so a reply can't always hold them all.
+// Decides what goes in the notes, which give the counselor what the messages had no room for. A
+// directory's addresses and phone numbers may be of any length, so a reply can't always hold them.
 import ./sizes { max_times_line_size, max_times_size, note_overhead }
 import ./wording { Message }
 
 part proofs/notes
 
-// The claims are stated in the next six terms, which the code doesn't use.
+// The claims are stated in the next five terms, which the code doesn't use.
 spec fn joined(note: [u8], detail: [u8]) -> [u8] {
   if note.size == 0 or detail.size == 0 { note + detail } else { note + " " + detail }
 }
@@ -34,16 +34,6 @@ pub spec fn can_be_noted(message: Message) -> Bool {
     and not message.times_left_out.has('\n')
     and message.contacts_left_out.size <= 2
     and every detail in message.contacts_left_out { detail.size > 0 and not detail.has('\n') }
-}
-
-pub spec fn lines(notes: [Text]) -> [List<u8>] {
-  last = notes.last() else return []
-  earlier = lines(notes[..notes.size - 1])
-  if last.size == 0 {
-    earlier
-  } else {
-    earlier + ["NOTE " + signed_decimal(notes.size) + " " + last]
-  }
 }
 
 // Returns a note for each message, which is empty if it has nothing to say. `room` is for all their
@@ -115,24 +105,4 @@ fn note_for(message: Message, edit spare: Int) -> Text {
   }
 
   note
-}
-
-pub fn text(notes: [Text]) -> Text {
-  proved require notes.size <= 3
-  proved require every note in notes { not note.has('\n') }
-  claim result.bytes.parts('\n') == lines(notes) + [[]]
-  claim result.size == notes.sum(note => line_size(note))
-  claim result.size == 0 or result.ends_with("\n")
-
-  var written = ""
-  for done, note in notes {
-    invariant written.size == notes[..done].sum(each => line_size(each))
-
-    if note.is_empty() { continue }
-    line = "NOTE {done + 1} {note}"
-    proof add_line(written, line)
-    written.add("{line}\n")
-  }
-
-  written
 }

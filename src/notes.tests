@@ -1,10 +1,12 @@
+import ./replies { note_text }
+
 fn lost(times: Str, contacts: [Text]) -> Message {
   Message { text: "", times_left_out: times, contacts_left_out: contacts }
 }
 
 test "a note has the times and then the contact details, and a message that lost nothing has none" {
   messages = [lost("Leave at 08:00.", ["1 Main Road.", "Tel 1"]), lost("", []), lost("", ["Tel 3"])]
-  expect text(compose(messages, 1000))
+  expect note_text(compose(messages, 1000))
     == "NOTE 1 Leave at 08:00. 1 Main Road. Tel 1\nNOTE 3 Tel 3\n"
 }
 
@@ -32,6 +34,6 @@ test "earlier details come first, but one that doesn't fit keeps out no other" {
     "NOTE 1 Tel 1\n",
     "",
   ] {
-    expect text(compose(messages, lines.size)) == lines
+    expect note_text(compose(messages, lines.size)) == lines
   }
 }
