@@ -3,69 +3,61 @@ import io
 import settings
 import tasks
 import ./directory { Directory }
+import ./watcher { Watcher }
 
 const check_interval = 1s
-
-// An edit is normally loaded within two checks.
-const max_checks_behind = 5
 
 // A request takes the whole edition at once, so it never sees half of an edit.
 pub data Edition {
   directory: Frozen<Directory>,
-  is_stale: Bool = false,      // The file has changed since, and couldn't be loaded.
-  last_stat: io.Stat? = none,  // the file, as the latest check found it
-  checks_behind: Int = 0,      // how many checks in a row have found other contents in it
-  // The last such contents to be overdue. They don't need trying again at each check.
-  tried: Frozen<List<u8>> = Frozen.of([]),
-  contents: Frozen<List<u8>> = Frozen.of([]),
+  // The file may have an edit that the directory lacks. It's broken, empty or missing, or it has
+  // differed for five checks, as even a good file does if it's rewritten too often to be loaded.
+  is_stale: Bool = false,
 }
 
-pub shared port Live = Edition { current, replace_with, mark_stale, note_check }
+// A load replaces both at once. A panic in one of the port's methods would end the server.
+pub type State { edition: Edition, watcher: Watcher }
 
-pub fn Edition.current(self) -> Edition { self }
+pub shared port Live = State { current, replace_with, mark_stale, update_staleness, should_reload }
 
-pub fn Edition.replace_with(edit self, take loaded: Edition) { self = loaded }
+pub fn State.current(self) -> Edition { @edition }
 
-pub fn Edition.mark_stale(edit self) { @is_stale = true }
+pub fn State.replace_with(edit self, take loaded: State) { self = loaded }
 
-// `on_reload` doesn't call `load` for a file that's empty, as a failed export leaves it, for one
-// that's rewritten at every check, or for an edit that keeps the file's size and time. Any of those
-// may be hiding a closure, so this goes by the contents, which are none if they can't be read.
-// Returns true if they're overdue and should be loaded now. It does so once for each new version,
-// since `on_reload` may leave a minute between its tries at a file that was broken.
-pub fn Edition.note_check(edit self, file: io.Stat?, take contents: List<u8>?) -> Bool {
+pub fn State.mark_stale(edit self) { @edition.is_stale = true }
+
+pub fn State.update_staleness(edit self, file: io.Stat?, contents: List<u8>?) {
   // Only a load, or the return of the very bytes that were loaded, can make it fresh again.
-  claim if old @is_stale and not @is_stale { old contents == @contents.value }
+  claim if old @edition.is_stale and not @edition.is_stale { contents == @watcher.loaded }
 
   // Whatever the file's size and time, other contents can't go unmarked for long.
-  claim if old contents != @contents.value {
-    @checks_behind == min(old @checks_behind + 1, 5) and (@is_stale or @checks_behind < 5)
+  claim if contents != @watcher.loaded {
+    @watcher.checks_behind == min(old @watcher.checks_behind + 1, 5)
+      and (@edition.is_stale or @watcher.checks_behind < 5)
   }
 
-  claim never panics  // That would end the server.
+  claim never panics
 
-  is_being_written = file != @last_stat
-  @last_stat = file
-  if contents == @contents.value {
-    (@is_stale, @checks_behind, @tried) = (false, 0, Frozen.of([]))
-    return false
+  match @watcher.compare(file, contents) {
+    :up_to_date => @edition.is_stale = false
+    :awaiting_load => {}
+    :out_of_date => @edition.is_stale = true
   }
-
-  @checks_behind = min(@checks_behind, max_checks_behind - 1) + 1
-  is_overdue = @checks_behind == max_checks_behind
-  if file?.size == 0 or is_overdue { @is_stale = true }
-  if not is_overdue or is_being_written { return false }
-
-  found = contents else []
-  if found == @tried.value { return false }
-  @tried = Frozen.of(found)
-  not @tried.value.is_empty()  // A file that's empty or can't be read has nothing to load.
 }
 
-pub fn load(file: Path) -> Edition {
+pub fn State.should_reload(edit self, file: io.Stat?, take contents: List<u8>?) -> Bool {
+  // Deciding on a reload changes neither the answers nor the count of checks.
+  claim identical(@edition, old @edition)
+  claim @watcher.checks_behind == old @watcher.checks_behind
+  claim never panics
+
+  @watcher.should_reload(file, contents)
+}
+
+pub fn load(file: Path) -> State {
   contents = io.read(file)
   loaded = directory.parse(contents) catch e { fail settings.invalid("--directory", "{e}") }
-  Edition { directory: Frozen.of(loaded), contents: Frozen.of(contents) }
+  State { edition: Edition { directory: Frozen.of(loaded) }, watcher: Watcher.of(contents) }
 }
 
 // Runs until it's canceled. `on_reload` always begins by reading the file, so starting it again
@@ -86,7 +78,8 @@ fn wait_for_missed_edit(file: Path) {
       none
     }
 
-    if Live.note_check(stat, contents) { return }
+    Live.update_staleness(stat, contents)
+    if Live.should_reload(stat, contents) { return }
   }
 }
 
