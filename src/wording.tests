@@ -46,7 +46,7 @@ test "just the times that were left out are kept for the note" {
     == "Leave at 08:00. Be there before 14:00."
 }
 
-test "so are the address and the phone number, each only if it was left out" {
+test "the address and the phone number are each kept for the note only if they were left out" {
   expect morning_message("N".repeat(each(1, 60))).contacts_left_out == []
   expect morning_message("N".repeat(each(61, 77))).contacts_left_out == ["Tel 047 555 0100"]
   expect morning_message("N".repeat(each(78, 129))).contacts_left_out
