@@ -11,6 +11,36 @@ const area_count = 4_500
 const clinic_count = 5_000
 const block_count = 200
 const areas_per_clinic = 50
+const every_day = `"days":["mon","tue","wed","thu","fri","sat","sun"]`
+
+// Writing the directory
+
+// Each item of the last four lists is already JSON.
+data DirectoryFile {
+  valid_until: Text = "2091-01-01T00:00",
+  services: List<Text>,
+  areas: List<Text>,
+  power_cuts: List<Text> = [],
+  taxi_hours: List<Text> = [],
+  visit_minutes: List<Text> = [],
+  clinics: List<Text>,
+}
+
+fn json_texts(texts: [Text]) -> Text { "[{texts.map(text => "\"{text}\"").join(",")}]" }
+
+fn save(file: DirectoryFile) {
+  io.save(
+    "clinics.json",
+    """
+      \{"valid_until":"{file.valid_until}",
+      "services":{json_texts(file.services)},"areas":{json_texts(file.areas)},
+      "power_cuts":\{{file.power_cuts.join(",")}},"taxi_hours":\{{file.taxi_hours.join(",")}},
+      "visit_minutes":\{{file.visit_minutes.join(",")}},"clinics":[{file.clinics.join(",")}]}
+      """,
+  )
+}
+
+fn clock(minute: Int) -> Text { "{(minute / 60).zero_pad(2)}:{(minute % 60).zero_pad(2)}" }
 
 // Three cuts a day, through January 2090.
 fn block_json(block: Int) -> Text {
@@ -22,6 +52,104 @@ fn block_json(block: Int) -> Text {
 
   "\"block-{block}\":[{cuts.join(",")}]"
 }
+
+// Running the server, and asking it
+
+fn launch(program: Str, port: net.Port) -> exec.Child {
+  command =
+    exec.any_program(program, ["--listen", "127.0.0.1:{port}", "--directory", "clinics.json"])
+  :started(server) = exec.start(command, exec.Start { output: :pipe, error: :inherit })
+    else panic("the server didn't start")
+  server
+}
+
+// Returns once the server has loaded clinics.json.
+fn start_server(program: Str, port: net.Port) -> exec.Child {
+  server = launch(program, port)
+  if Exec.stream(server, :output)?.next() is none { panic("the server didn't start") }
+  server
+}
+
+fn stop_server(server: exec.Child) {
+  if exec.stop(server, :term, 10s) is not :exited(0) { panic("the server didn't stop cleanly") }
+}
+
+fn connect(port: net.Port) -> net.Socket {
+  :ok(socket) = Udp.connect("127.0.0.1", port) else panic("there's no socket")
+  socket
+}
+
+fn reply_to(socket: net.Socket, request: Str) -> Text {
+  if Udp.write(socket, request.pad_end(400)) is not :sent { panic("the request wasn't sent") }
+  var reply = List<u8>()
+  received = tasks.limit_waits(30s, () => Udp.receive(socket, edit reply, 65_536))
+  if received is not :ok(_, _) { panic("there was no reply") }
+  reply.utf8_lossy()
+}
+
+// It's for a departure at 08:00 on Monday 2 January 2090.
+fn request_for(id: Int, area: Str, services: Str, limits: Str = "") -> Text {
+  "FIND {id} {area} {services} 2090-01-02T08:00 {limits}"
+}
+
+fn ask(socket: net.Socket, id: Int, area: Str, services: Str, limits: Str = "") -> Text {
+  reply_to(socket, request_for(id, area, services, limits))
+}
+
+fn check_reply(reply: Str, start: Str) {
+  if not reply.starts_with(start) { panic("expected {start}, but got {reply}") }
+}
+
+// Waits for a reload, by asking for at least `least`, and until the reply is one that's wanted.
+fn ask_until(
+  socket: net.Socket,
+  request: Str,
+  limit: Duration = 30s,
+  longest_wait: Duration = 30s,
+  least: Duration = 0s,
+  is_wanted: fn(Str) -> Bool,
+) {
+  start = Clock.monotonic()
+  loop {
+    asked = Clock.monotonic()
+    reply = reply_to(socket, request)
+    if Clock.monotonic() - asked >= longest_wait { panic("a counselor waited for a load") }
+    if asked - start >= limit { panic("after {limit}, the reply to {request} was {reply}") }
+    if is_wanted(reply) and asked - start >= least { return }
+    _ = tasks.sleep(50ms)
+  }
+}
+
+fn wait_for_area(socket: net.Socket, area: Str) {
+  ask_until(socket, request_for(7, area, "xray"), reply => not reply.starts_with("ERROR"))
+}
+
+fn timed(label: Str, work: fn()) {
+  start = Clock.monotonic()
+  work()
+  Console.print("{label}: {Clock.monotonic() - start}")
+}
+
+// Waits until the directory with this area is loaded. Returns the best of many tries, which a busy
+// machine hardly changes.
+fn fruitless_search_time(
+  socket: net.Socket,
+  area: Str,
+  services: Str,
+  limits: Str = "",
+) -> Duration {
+  wait_for_area(socket, area)
+  var best = 30s
+  for _ in 0..30 {
+    start = Clock.monotonic()
+    check_reply(ask(socket, 8, area, services, limits), "OK 8 0\n")
+    best = min(best, Clock.monotonic() - start)
+  }
+
+  best
+}
+
+// The whole country's directory
 
 // Every clinic can be reached from "everywhere", and none has its dentist on a day with X-rays.
 fn clinic_json(clinic: Int, closures: Str) -> Text {
@@ -37,45 +165,64 @@ fn clinic_json(clinic: Int, closures: Str) -> Text {
     """
 }
 
-fn save_directory(closures: Str) {
-  io.save(
-    "clinics.json",
-    """
-      \{"valid_until":"2091-01-01T00:00","services":["nurse","xray","dentist"],
-      "areas":["everywhere",{List.filled_by(area_count, i => "\"area-{i}\"").join(",")}],
-      "power_cuts":\{{List.filled_by(block_count, block_json).join(",")}},
-      "clinics":[{List.filled_by(clinic_count, i => clinic_json(i, closures)).join(",")}]}
-      """,
-  )
+fn save_national_directory(closures: Str) {
+  save(DirectoryFile {
+    services: ["nurse", "xray", "dentist"],
+    areas: ["everywhere"] + List.filled_by(area_count, i => "area-{i}"),
+    power_cuts: List.filled_by(block_count, block_json),
+    clinics: List.filled_by(clinic_count, i => clinic_json(i, closures)),
+  })
 }
 
-// Asks for a departure at 08:00 on Monday 2 January 2090.
-fn ask(socket: net.Socket, id: Int, area: Str, services: Str, limits: Str = "") -> Text {
-  reply_to(socket, "FIND {id} {area} {services} 2090-01-02T08:00 {limits}")
+fn check_many_consoles_are_answered(port: net.Port) {
+  timed("40 consoles, 25 requests each", () => {
+    _ = tasks.map_index(40, console => {
+      socket = connect(port)
+      for turn in 0..25 {
+        id = 1_000 + console * 25 + turn
+        check_reply(
+          ask(socket, id, "area-{id}", "nurse"),
+          "OK {id} 3\nClinic {id}: arrive Mon 2 Jan 2090 08:10.",
+        )
+      }
+    })
+  })
 }
 
-fn reply_to(socket: net.Socket, request: Str) -> Text {
-  if Udp.write(socket, request.pad_end(400)) is not :sent { panic("the request wasn't sent") }
-  var reply = List<u8>()
-  received = tasks.limit_waits(30s, () => Udp.receive(socket, edit reply, 65_536))
-  if received is not :ok(_, _) { panic("there was no reply") }
-  reply.utf8_lossy()
+fn check_fruitless_searches_end(socket: net.Socket) {
+  timed("a fruitless search of one area", () => {
+    check_reply(ask(socket, 1, "area-99", "xray,dentist"), "OK 1 0\n")
+  })
+
+  timed("a fruitless search of every clinic", () => {
+    check_reply(
+      ask(socket, 2, "everywhere", "{"nurse,".repeat(18)}xray,dentist"),
+      "OK 2 0\nSEARCHED 2090-02-06T08:00\n",
+    )
+  })
 }
 
-fn check_reply(reply: Str, start: Str) {
-  if not reply.starts_with(start) { panic("expected {start}, but got {reply}") }
+fn check_closure_is_taken_up(socket: net.Socket) {
+  save_national_directory(closures: `{"from":"2090-01-02T00:00","until":"2090-01-03T00:00"}`)
+  timed("taking up a closure", () => {
+    ask_until(socket, request_for(3, "area-99", "nurse"), reply => not reply.contains("Mon 2 Jan"))
+  })
+
+  check_reply(ask(socket, 4, "area-99", "nurse"), "OK 4 3\nClinic 99: arrive Tue 3 Jan 2090 07:00.")
 }
 
-fn connect(port: net.Port) -> net.Socket {
-  :ok(socket) = Udp.connect("127.0.0.1", port) else panic("there's no socket")
-  socket
+// Reading a pipe would wait for a writer, and that mustn't stop the check on the file.
+fn check_pipe_makes_answers_stale(socket: net.Socket) {
+  :started(mkfifo) = exec.start(exec.any_program("mkfifo", ["pipe"]), exec.Start {})
+    else panic("mkfifo didn't start")
+  _ = Exec.wait(mkfifo)
+  io.rename("pipe", "clinics.json")
+  ask_until(socket, request_for(5, "area-99", "nurse"), reply => not reply.starts_with("OK"))
+  check_reply(ask(socket, 6, "area-99", "nurse"), "STALE 6 3\n")
+  io.remove("clinics.json")
 }
 
-fn timed(label: Str, work: fn()) {
-  start = Clock.monotonic()
-  work()
-  Console.print("{label}: {Clock.monotonic() - start}")
-}
+// Searches that could be slow
 
 // What an operator may leave in the file once it's over.
 type History = nothing | power_cuts | closures | dates | sessions
@@ -107,41 +254,12 @@ fn save_directory_with(history: History) {
       \{"services":["xray"],"dates":[{dates}"2090-01-02"],"opens":"00:00","closes":"24:00"},
       \{"services":["dentist"],"days":["fri"],"opens":"08:00","closes":"12:00"}]}]
     """
-  clinics = List.filled_by(30, i => "\{\"name\":\"Clinic {i}\",{fields}}")
-  io.save(
-    "clinics.json",
-    """
-      \{"valid_until":"2091-01-01T00:00","services":["xray","dentist"],"areas":["{area}"],
-      "power_cuts":\{{block_json(0).replace("[", "[{cuts}")}},
-      "clinics":[{clinics.join(",")}]}
-      """,
-  )
-}
-
-fn wait_for_area(socket: net.Socket, area: Str) {
-  deadline = Clock.monotonic() + 30s
-  while ask(socket, 7, area, "xray").starts_with("ERROR") and Clock.monotonic() < deadline {
-    _ = tasks.sleep(100ms)
-  }
-}
-
-// Waits until the directory with this area is loaded. Returns the best of many tries, which a busy
-// machine hardly changes.
-fn fruitless_search_time(
-  socket: net.Socket,
-  area: Str,
-  services: Str,
-  limits: Str = "",
-) -> Duration {
-  wait_for_area(socket, area)
-  var best = 30s
-  for _ in 0..30 {
-    start = Clock.monotonic()
-    check_reply(ask(socket, 8, area, services, limits), "OK 8 0\n")
-    best = min(best, Clock.monotonic() - start)
-  }
-
-  best
+  save(DirectoryFile {
+    services: ["xray", "dentist"],
+    areas: [area],
+    power_cuts: [block_json(0).replace("[", "[{cuts}")],
+    clinics: List.filled_by(30, i => "\{\"name\":\"Clinic {i}\",{fields}}"),
+  })
 }
 
 // One slow search holds up every console, so a search mustn't slow down as the file gets older.
@@ -154,10 +272,6 @@ fn check_history_is_cheap(socket: net.Socket) {
   Console.print("a fruitless search after ten years of: {times}")
   if times.any(((_, taken)) => taken > times[0].1 * 10) { panic("the past slows a search down") }
 }
-
-const every_day = `"days":["mon","tue","wed","thu","fri","sat","sun"]`
-
-fn clock(minute: Int) -> Text { "{(minute / 60).zero_pad(2)}:{(minute % 60).zero_pad(2)}" }
 
 fn taxi_json(from: Int, until: Int) -> Text {
   "\{{every_day},\"from\":\"{clock(from)}\",\"until\":\"{clock(until)}\"}"
@@ -172,15 +286,15 @@ fn save_strict_directory() {
       "sessions":[\{"services":["nurse","xray"],{every_day},"opens":"00:00","closes":"24:00"}]}]}
     """)
   busy = List.filled_by(720, i => taxi_json(2 * i, 2 * i + 1))
-  io.save(
-    "clinics.json",
-    """
-      \{"valid_until":"2090-02-01T00:00","services":["nurse","xray"],"areas":["busy","remote"],
-      "taxi_hours":\{"busy":[{busy.join(",")}],"remote":[{taxi_json(360, 420)}]},
-      "visit_minutes":\{"nurse":60,"xray":480},"power_cuts":\{{block_json(0)}},
-      "clinics":[{clinics.join(",")}]}
-      """,
-  )
+  save(DirectoryFile {
+    valid_until: "2090-02-01T00:00",
+    services: ["nurse", "xray"],
+    areas: ["busy", "remote"],
+    power_cuts: [block_json(0)],
+    taxi_hours: ["\"busy\":[{busy.join(",")}]", "\"remote\":[{taxi_json(360, 420)}]"],
+    visit_minutes: [`"nurse":60`, `"xray":480`],
+    clinics,
+  })
 }
 
 fn check_strict_searches_are_quick(socket: net.Socket) {
@@ -197,15 +311,12 @@ fn check_strict_searches_are_quick(socket: net.Socket) {
 
 // The directory doesn't limit an address. This one has a megabyte, and the phone number still fits.
 fn check_huge_address_is_left_out(socket: net.Socket) {
-  io.save(
-    "clinics.json",
+  clinic = """
+    \{"name":"Tshiṱavha Clinic","phone":"015 555 0142","sites":[\{
+      "address":"{"Turn left. ".repeat(100_000)}","travel_minutes":\{"wordy":15},"needs_power":[],
+      "sessions":[\{"services":["xray"],{every_day},"opens":"08:00","closes":"16:00"}]}]}
     """
-      \{"valid_until":"2091-01-01T00:00","services":["xray"],"areas":["wordy"],
-      "clinics":[\{"name":"Tshiṱavha Clinic","phone":"015 555 0142","sites":[\{
-        "address":"{"Turn left. ".repeat(100_000)}","travel_minutes":\{"wordy":15},"needs_power":[],
-        "sessions":[\{"services":["xray"],{every_day},"opens":"08:00","closes":"16:00"}]}]}]}
-      """,
-  )
+  save(DirectoryFile { services: ["xray"], areas: ["wordy"], clinics: [clinic] })
   wait_for_area(socket, "wordy")
   timed("a reply for a huge address", () => {
     check_reply(
@@ -219,18 +330,12 @@ fn check_huge_address_is_left_out(socket: net.Socket) {
 // The 1,500 clinics offer the same 380 services, and none offers the 381st.
 fn check_long_lists_are_answered(socket: net.Socket) {
   services = List.filled_by(381, i => i.to_radix(36, 2))
-  quoted = services.map(service => "\"{service}\"")
+  offered = json_texts(services[..380])
   clinics = List.filled_by(1_500, i => """
     \{"name":"Clinic {i}","sites":[\{"travel_minutes":\{"stocked":30},"needs_power":[],"sessions":[
-      \{"services":[{quoted[..380].join(",")}],{every_day},"opens":"08:00","closes":"16:00"}]}]}
+      \{"services":{offered},{every_day},"opens":"08:00","closes":"16:00"}]}]}
     """)
-  io.save(
-    "clinics.json",
-    """
-      \{"valid_until":"2091-01-01T00:00","services":["xray",{quoted.join(",")}],
-      "areas":["stocked"],"clinics":[{clinics.join(",")}]}
-      """,
-  )
+  save(DirectoryFile { services: ["xray"] + services, areas: ["stocked"], clinics })
   wait_for_area(socket, "stocked")
   check_reply(ask(socket, 10, "stocked", services.join(",")), "ERROR 10 bad-request\n")
   timed("a fruitless search for 20 of 380 services", () => {
@@ -238,43 +343,20 @@ fn check_long_lists_are_answered(socket: net.Socket) {
   })
 }
 
-fn launch(program: Str, port: net.Port) -> exec.Child {
-  command =
-    exec.any_program(program, ["--listen", "127.0.0.1:{port}", "--directory", "clinics.json"])
-  :started(server) = exec.start(command, exec.Start { output: :pipe, error: :inherit })
-    else panic("the server didn't start")
-  server
-}
-
-// Returns once the server has loaded clinics.json.
-fn start_server(program: Str, port: net.Port) -> exec.Child {
-  server = launch(program, port)
-  if Exec.stream(server, :output)?.next() is none { panic("the server didn't start") }
-  server
-}
-
-fn stop_server(server: exec.Child) {
-  if exec.stop(server, :term, 10s) is not :exited(0) { panic("the server didn't stop cleanly") }
-}
+// Loads that could be slow
 
 // Each clinic has areas of its own, so they may share names. Returns the best of a few tries.
 fn load_time(program: Str, port: net.Port, name_count: Int) -> Duration {
-  areas = List.filled_by(clinic_count * 10, i => "\"area-{i}\"")
+  areas = List.filled_by(clinic_count * 10, i => "area-{i}")
   clinics = List.filled_by(clinic_count, i => {
-    travel = areas[i * 10..(i + 1) * 10].map(area => "{area}:10").join(",")
+    travel = areas[i * 10..(i + 1) * 10].map(area => "\"{area}\":10").join(",")
     """
       \{"name":"Clinic {i % name_count}",
       "sites":[\{"travel_minutes":\{{travel}},"needs_power":[],"sessions":[]}]}
       """
   })
 
-  io.save(
-    "clinics.json",
-    """
-      \{"valid_until":"2091-01-01T00:00","services":[],"areas":[{areas.join(",")}],
-      "clinics":[{clinics.join(",")}]}
-      """,
-  )
+  save(DirectoryFile { services: [], areas, clinics })
   var best = 30s
   for _ in 0..5 {
     start = Clock.monotonic()
@@ -294,16 +376,16 @@ fn check_shared_names_are_cheap(program: Str, port: net.Port) {
 
 // Each of 500 mobile clinics goes round 20 stops on the weekdays of 2085 and 2086, whose calendars
 // are those of 2029 and 2030. A stop has a session for each of 8 services.
-fn rounds_json() -> Text {
+fn rounds_file() -> DirectoryFile {
   first = time.Date.of(2085, 1, 1) else panic("that's a date")
   days = List
     .filled_by(730, i => time.Date.from_day_number(first.day_number() + i))
     .filter(date => date.weekday() <= 5)
-  services = List.filled_by(8, i => "\"s{i}\"")
+  services = List.filled_by(8, i => "s{i}")
   sessions = List.filled_by(20, stop => {
     dates = days.chunks(20).filter_map(turn => turn.get(stop).map(date => "\"{date}\"")).join(", ")
     hours = `"opens":"09:00","closes":"14:00"`
-    services.map(service => "\{\"services\":[{service}],\"dates\":[{dates}],{hours}}").join(",")
+    services.map(service => "\{\"services\":[\"{service}\"],\"dates\":[{dates}],{hours}}").join(",")
   })
 
   clinics = List.filled_by(500, i => {
@@ -314,33 +396,28 @@ fn rounds_json() -> Text {
     "\{\"name\":\"Mobile {i}\",\"sites\":[{sites.join(",")}]}"
   })
 
-  """
-    \{"valid_until":"2087-01-01T00:00","services":[{services.join(",")}],
-    "areas":[{List.filled_by(500, i => "\"w{i}\"").join(",")}],"clinics":[{clinics.join(",")}]}
-    """
-}
-
-fn with_closure(file: Str, clinic: Str, until: Str) -> Text {
-  closure = "\{\"from\":\"2086-01-09T00:00\",\"until\":\"{until}\"}"
-  file.replace("\"{clinic}\",", "\"{clinic}\",\"closures\":[{closure}],")
-}
-
-// Asks about Mobile 1 for at least `least`, and until the reply is the one that's wanted.
-fn keep_asking(socket: net.Socket, wanted: Str, least: Duration = 0s) {
-  start = Clock.monotonic()
-  loop {
-    asked = Clock.monotonic()
-    reply = reply_to(socket, "FIND 1 w1 s1 2086-01-09T08:00")
-    if Clock.monotonic() - asked >= 3s { panic("a counselor waited for a load") }
-    if asked - start >= 10s { panic("expected {wanted}, but got {reply}") }
-    if reply == wanted and asked - start >= least { return }
-    _ = tasks.sleep(50ms)
+  DirectoryFile {
+    valid_until: "2087-01-01T00:00",
+    services,
+    areas: List.filled_by(500, i => "w{i}"),
+    clinics,
   }
 }
 
+fn DirectoryFile.close(edit self, clinic: Int, until: Str) {
+  closure = "\{\"from\":\"2086-01-09T00:00\",\"until\":\"{until}\"}"
+  @clinics[clinic] = @clinics[clinic].replace(`"sites"`, "\"closures\":[{closure}],\"sites\"")
+}
+
+// Mobile 1's reply has to be the wanted one within ten seconds, and no request may take three.
+fn keep_asking(socket: net.Socket, wanted: Str, least: Duration = 0s) {
+  request = "FIND 1 w1 s1 2086-01-09T08:00"
+  ask_until(socket, request, limit: 10s, longest_wait: 3s, least: least, reply => reply == wanted)
+}
+
 fn check_rounds_silence_nobody(program: Str, port: net.Port) {
-  file = rounds_json()
-  io.save("clinics.json", file)
+  var file = rounds_file()
+  save(file)
   start = Clock.monotonic()
   server = start_server(program, port)
   socket = connect(port)
@@ -350,13 +427,14 @@ fn check_rounds_silence_nobody(program: Str, port: net.Port) {
   Console.print("a first reply from 500 mobile clinics: {taken}")
   if taken >= 3s { panic("mobile rounds slow the start down") }
 
-  closed = with_closure(file, "Mobile 1", until: "2086-01-10T00:00")
   next_stop = "Mobile 1 at Stop 8: arrive Thu 10 Jan {times}"
-  io.save("clinics.json", closed)
+  file.close(clinic: 1, until: "2086-01-10T00:00")
+  save(file)
   keep_asking(socket, "OK 1 1\n{next_stop}")
 
   // A broken file is tried again and again.
-  io.save("clinics.json", with_closure(closed, "Mobile 499", until: "2086-01-09T00:00"))
+  file.close(clinic: 499, until: "2086-01-09T00:00")
+  save(file)
   keep_asking(socket, "STALE 1 1\n{next_stop}", least: 7s)
   stop_server(server)
 }
@@ -396,13 +474,8 @@ fn Round.save(self, has_clash: Bool) {
   sites = List.filled_by(stops.size, i => """
     \{"stop":"Stop {i}","travel_minutes":\{},"needs_power":[],"sessions":[{stops[i]}]}
     """)
-  io.save(
-    "clinics.json",
-    """
-      \{"valid_until":"2091-01-01T00:00","services":["xray"],"areas":[],
-      "clinics":[\{"name":"Van","sites":[{sites.join(",")}]}]}
-      """,
-  )
+  van = "\{\"name\":\"Van\",\"sites\":[{sites.join(",")}]}"
+  save(DirectoryFile { services: ["xray"], areas: [], clinics: [van] })
 }
 
 // Returns whether clinics.json was loaded, or none if the server hadn't decided in three seconds.
@@ -451,58 +524,15 @@ fn check_any_round_is_cheap(program: Str, port: net.Port) {
 fn main() {
   program = Env.get("PROGRAM") else panic("PROGRAM isn't set")
   port = settings.port("PORT") else panic("PORT isn't set")
-  save_directory(closures: "")
+
+  // These share a server, and the first four share its directory.
+  save_national_directory(closures: "")
   server = start_server(program, port)
-
-  timed("40 consoles, 25 requests each", () => {
-    _ = tasks.map_index(40, console => {
-      socket = connect(port)
-      for turn in 0..25 {
-        id = 1_000 + console * 25 + turn
-        check_reply(
-          ask(socket, id, "area-{id}", "nurse"),
-          "OK {id} 3\nClinic {id}: arrive Mon 2 Jan 2090 08:10.",
-        )
-      }
-    })
-  })
-
   socket = connect(port)
-  timed(
-    "a fruitless search of one area",
-    () => check_reply(ask(socket, 1, "area-99", "xray,dentist"), "OK 1 0\n"),
-  )
-  timed("a fruitless search of every clinic", () => {
-    check_reply(
-      ask(socket, 2, "everywhere", "{"nurse,".repeat(18)}xray,dentist"),
-      "OK 2 0\nSEARCHED 2090-02-06T08:00\n",
-    )
-  })
-
-  save_directory(closures: `{"from":"2090-01-02T00:00","until":"2090-01-03T00:00"}`)
-  timed("taking up a closure", () => {
-    deadline = Clock.monotonic() + 30s
-    while ask(socket, 3, "area-99", "nurse").contains("Mon 2 Jan")
-        and Clock.monotonic() < deadline {
-      _ = tasks.sleep(100ms)
-    }
-  })
-
-  check_reply(ask(socket, 4, "area-99", "nurse"), "OK 4 3\nClinic 99: arrive Tue 3 Jan 2090 07:00.")
-
-  // Reading a pipe would wait for a writer, and that mustn't stop the check on the file.
-  :started(mkfifo) = exec.start(exec.any_program("mkfifo", ["pipe"]), exec.Start {})
-    else panic("mkfifo didn't start")
-  _ = Exec.wait(mkfifo)
-  io.rename("pipe", "clinics.json")
-  deadline = Clock.monotonic() + 30s
-  while ask(socket, 5, "area-99", "nurse").starts_with("OK") and Clock.monotonic() < deadline {
-    _ = tasks.sleep(100ms)
-  }
-
-  check_reply(ask(socket, 6, "area-99", "nurse"), "STALE 6 3\n")
-  io.remove("clinics.json")
-
+  check_many_consoles_are_answered(port)
+  check_fruitless_searches_end(socket)
+  check_closure_is_taken_up(socket)
+  check_pipe_makes_answers_stale(socket)
   check_history_is_cheap(socket)
   check_strict_searches_are_quick(socket)
   check_huge_address_is_left_out(socket)
