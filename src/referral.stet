@@ -388,8 +388,6 @@ fn first_trip_to_site(
   prove every at: Minute {
     can_finish(directory, query, directory.clinics[clinic], place, at)
       == (schedule.fits_visit(query.services, visit, at) and (visit == 0 or at < arrivals_end))
-  } by {
-    schedule_says_who_can_finish(directory, query, clinic, site, at)
   }
 
   (arrival, end) =

@@ -103,8 +103,6 @@ pub fn SessionList.within(self, from: Int, until: Minute) -> SessionList {
   (first_day, last_day) = (from / minutes_per_day, until / minutes_per_day)
   var kept = List<Session>(), last_days = List<Int>()
   for done, session in @items {
-    invariant last_days.size == kept.size
-    invariant every i, day in last_days { kept[i].is_over_after(day) }
     invariant every at in from..until {
       every service: Text {
         every stage: Stage {

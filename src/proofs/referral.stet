@@ -14,20 +14,3 @@ pub proof fn no_trips_means_no_help(directory: Directory, query: Query, trips: [
   require are_best(directory, query, trips), trips.size == 0
   claim is_hopeless_before(directory, query, search_horizon(directory, query).minute)
 }
-
-proof fn schedule_says_who_can_finish(
-  directory: Directory,
-  query: Query,
-  clinic: Size,
-  site: Size,
-  arrival: Minute,
-) {
-  require clinic < directory.clinics.size and site < directory.clinics[clinic].sites.size
-
-  spec visit = visit_length(directory, query)
-  spec schedule = schedule_at(directory, clinic, site)
-  spec entry = directory.clinics[clinic]
-  claim can_finish(directory, query, entry, entry.sites[site], arrival)
-    == (schedule.fits_visit(query.services, visit, arrival)
-      and (visit <= 0 or arrival + visit <= directory.valid_until.minute))
-}

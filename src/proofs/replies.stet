@@ -124,8 +124,11 @@ proof fn parts_make_an_offer(
   claim tells_every_time(whole, trips)
   claim every i, trip in trips { tells_contacts(whole, i + 1, directory, trip) }
 
+  // Each part ends with a line break, so the whole has just the lines of the three.
   add_lines(head, noted)
-  add_lines(head + noted, homes)
+  add_lines(head + noted, homes)  // The HOME lines come last.
+
+  // With the notes' own details, that's all that `offers` asks for.
   prove lists(whole, first_line, directory, trips, note_lines(texts) + home_lines(trips))
   notes_tell_the_rest(whole, first_line, directory, trips, texts)
 }
