@@ -28,7 +28,6 @@ None.
 - An unknown or empty item in a request's list counts toward its 20 services.
 - If two clinics or two stops tie on the arrival, the shorter ride wins. If that ties too, the one
   that's first in the file wins.
-- Public holidays aren't built in. Enter them as closures.
 - A text message holds 160 GSM characters, or 70 if any is outside that alphabet, as ê, š and ṱ are.
 - Details are added to a message in this order, each only if it fits whole: when to leave, "Be there
   before", the address and the phone number. In a message or a note, one that doesn't fit doesn't

@@ -179,6 +179,18 @@ if it has one. Those are compared with spaces removed and A to Z taken as a to z
 cleverer**. So "St Mary's" and "St. Mary's" count as different, as do straight and curly
 apostrophes, or "É" and "é". Sites that share no area may share a name.
 
+## Known limits
+- An `ERROR` doesn't say that the directory is stale. If a broken edit adds an area or extends
+  `valid_until`, counselors get a plain `unknown-area` or `no-schedule` until the file is corrected.
+- A public holiday is an ordinary day, unless it's entered as a closure.
+- A name, a stop or an address is sent as it's written, so "Riverside HIV Clinic" tells anyone who
+  sees the caller's phone what the visit may be for.
+- Two entries whose names only look alike both load, and closing one leaves the other on offer. The
+  difference may be impossible to see, as with a no-break space, or ṱ written as two code points.
+- A mobile clinic should be one entry with several sites. If each stop is an entry of its own, a
+  closure covers only that stop, and nothing notices if two stops are at the same time.
+- A name that has only invisible characters, such as a soft hyphen, isn't refused as blank.
+
 ## What's proved, and what isn't
 **Proved,** for any datagram, any time on the clock and whichever directory is loaded:
 - A datagram that isn't a request gets no reply, and a bad request gets the error for its first
