@@ -41,5 +41,3 @@ None.
   five seconds later, as when it's rewritten in place every second. An edit that keeps the file's
   size and time is loaded just after that, or at the next check if the answers have been stale for
   that long. Putting back the contents that were loaded ends the mark.
-- The server exits with 2 if an option or the directory is bad at startup, and with 0 on SIGTERM.
-  SIGHUP reloads the directory at once.

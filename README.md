@@ -1,20 +1,29 @@
 # Open Clinic Referral
 
-A UDP directory for health hotline counselors. A console sends an area, the services needed and an
-earliest departure. The server answers with up to three clinics that will be offering all of them
-when the caller could get there, each worded as one text message. It offers only trips that the
-caller can finish and get home from.
+This is a server for counselors on a South African health hotline, who don't want to send anyone on a
+wasted taxi ride. A counselor's console sends it a UDP datagram with the caller's area, the services
+that they need and the earliest that they can leave. The server answers with up to three clinics that
+will be offering all of those when the caller gets there, each worded as one text message. It offers
+only trips that the caller can finish and get home from.
+
+It reads the clinics, their hours and closures, the power cuts and the travel times from one JSON
+file, which is called the directory.
 
 ## Try it
-Build it with `stet build`, and start it on the made-up clinics in demo/:
+From the top of this project, build the server and start it on the made-up clinics in demo/:
 
+    stet build
     tmp/main --listen 127.0.0.1:7400 --directory demo/clinics.json
 
-Then ask, from bash:
+It prints `listening on 127.0.0.1:7400`, and keeps that terminal busy until you stop it with Ctrl-C.
+So open a second terminal, and send it a request from bash:
 
     exec 3<>/dev/udp/127.0.0.1/7400
     printf '%-400s' 'FIND 1 ward-12 hiv-test 2030-01-09T08:00' >&3
     dd bs=1200 count=1 status=none <&3
+
+That asks where a caller from ward-12 can get an HIV test, if they can leave on 9 January 2030 at
+08:00. The `printf` pads the request to the 400 bytes that the server needs.
 
 The reply is:
 
@@ -24,12 +33,28 @@ The reply is:
     Tshiṱavha Clinic: arrive Thu 10 Jan 2030 08:00. Leave at 07:45.
     NOTE 3 Be there before 16:00.
 
+The `NOTE` is for the counselor to read aloud, since the third message had no room for it.
+
 Ask for `hiv-test,xray`, and the one option is Riverside at 10:30, after its power cut.
 
 The demo has no taxi hours or visit lengths. So an option may mean leaving at 04:00, or arriving a
 minute before the door shuts. [Which trips are offered](#which-trips-are-offered) adds them.
 
+## Running it
 There's no sign-in or encryption, so run it on the hotline's private network.
+
+The server needs both `--listen` and `--directory`. If an option or the directory is bad at startup,
+it says why and exits with 2. It exits with 0 on SIGTERM, and SIGHUP reloads the directory at once.
+
+It works on one thing at a time, so every console waits during a load or a slow search. These times
+were measured on one machine, and are only a guide:
+- A directory of 5,000 clinics takes about 70 MB of memory, and loads in about 50 ms. The server then
+  answers a few thousand requests a second, or fewer if the file keeps years of old power cuts.
+- A load takes more time and memory as the file grows. A 36 MB file took half a second, and a 285 MB
+  one took 3 s and 3.7 GB.
+- A search is slowest when it finds nothing. That takes a few milliseconds in an area with 100
+  clinics, but took about 2 s for 20 services in an area with 1,500 clinics that each offer 380.
+- A search that takes 10 s is stopped, and gets no reply.
 
 ## The protocol
 A request is one datagram, **padded with spaces to between 400 and 1,200 bytes**:
@@ -192,78 +217,81 @@ apostrophes, or "É" and "é". Sites that share no area may share a name.
 - A name that has only invisible characters, such as a soft hyphen, isn't refused as blank.
 
 ## What's proved, and what isn't
-**Proved,** for any datagram, any time on the clock and whichever directory is loaded:
-- A datagram that isn't a request gets no reply, and a bad request gets the error for its first
-  fault. No search is for more than 20 services. Working out a reply never panics or hangs.
-- A good request's trips are for the area and all the services that it names. They leave no earlier
-  than it asked, and no earlier than now.
-- At each trip's arrival time, every requested service is in session, before its queue cutoff, not
-  closed and not stopped by a power cut. The arrival is the departure plus the travel time.
-- Each trip has a taxi out, time for the whole visit and a taxi home, by the three rules above, and
-  is within the caller's limits.
+`stet prove` checks the proofs, and `stet test --scripts` runs the tests.
+
+### Proved
+These hold for any datagram, any time on the clock and whichever directory is loaded.
+
+**If the directory is right, a caller can make the trip and be seen.**
+- A trip is for the area and all the services that the request names. It leaves no earlier than the
+  request asked, and no earlier than now. Its arrival is its departure plus the travel time.
+- On arrival, every requested service is in session, before its queue cutoff, not closed and not
+  stopped by a power cut.
+- The trip has a taxi out, time for the whole visit and a taxi home, by the three rules in
+  [Which trips are offered](#which-trips-are-offered), and it's within the caller's limits.
+
+**A caller doesn't miss a sooner trip.**
 - There are at most three trips, soonest first, each to a different entry in `clinics`.
 - Each clinic is offered at its soonest trip that keeps those rules and limits, and leaves within
   the five weeks. One that has such a trip is left out only if three others are at least as soon.
-- A trip has a `HOME` line just when its visit is longer than 0 minutes. It gives the end of the
-  first ride home after the visit.
-- An `OK` or `STALE` reply has a `SEARCHED` line just when it has no trips. It gives the time
+- An `OK` or `STALE` reply has a `SEARCHED` line just when it has no trips. The line has the time
   described above, and no trip that keeps the rules and limits arrives before then.
-- Each trip has a message, which fits one text message. It begins with the clinic's whole name, the
-  stop, the date and the arrival time. A detail is left out of it only if it doesn't fit whole.
-- A message has only fixed words, the trip's date and times, and the clinic's name, stop, address
-  and phone number. So it names a service only if one of those four does.
-- "Leave at" is the trip's departure, and "Be there before" is the minute that's described above.
-  The first, and the second if the trip has one, are always in its message or its note. So a caller
-  who would be turned away by arriving less than a day late is always warned.
-- The site's address and the clinic's phone number are in the message or the note too, unless adding
-  one to the note would take the reply over 1,200 bytes.
+
+**The caller and the counselor are told what they need.**
+- Each trip has a message that fits one text message. It begins with the clinic's whole name, the
+  stop, the date and the arrival time, and leaves out a detail only if that doesn't fit whole.
+- The message or its note always has "Leave at", which is the trip's departure. One of them also has
+  the "Be there before" that's described above, if there is one. So a caller who would be turned
+  away by arriving less than a day late is always warned.
+- One of them has the site's address and the clinic's phone number too, unless adding that to the
+  note would take the reply over 1,200 bytes.
 - A note has only details that its own option's message left out, each whole and in order. An option
   that lost nothing has no note.
+- A trip has a `HOME` line just when its visit is longer than 0 minutes. It gives the end of the
+  first ride home after the visit.
+
+**The server never adds a service's name to a message.** A message has only fixed words, the trip's
+date and times, and the clinic's name, stop, address and phone number. So it names a service only if
+one of those four does.
+
+**Some mistakes in the directory can't be loaded.**
 - A directory is refused if a name and stop leave no room for the date and time, or if a site needs
   power and has no known block.
-- In a directory that's loaded, no entry in `clinics` is at two stops at once. If a file is refused
-  for that, the two stops that were found do clash on the day that was found. Stops of different
-  entries aren't compared, even if the entries share a name.
+- No loaded entry in `clinics` is at two stops at once. If a file is refused for that, the two stops
+  that were found do clash on the day that was found. Stops of different entries aren't compared.
 - No area's callers are sent to two entries by the same name, and no directory is wrongly refused
   for that. Names are compared as described above, so two that only look alike count as different.
-- A datagram is read just as it arrived. The server tries to send one reply to each request that it
-  handles, and only to its sender. No reply is over three times the size of its request, or over
-  1,200 bytes.
 
-**Checked by the compiler:** the code that sees requests can't log, print or save anything. The
-program writes no files, and sends no datagrams but those replies.
+**A bad or forged datagram can't crash a search, or draw a much larger reply.**
+- A datagram is read just as it arrived. One that isn't a request gets no reply, and a bad request
+  gets the error for its first fault.
+- Working out a reply never panics or hangs, and no search is for more than 20 services.
+- The server tries to send one reply to each request that it handles, and only to its sender. No
+  reply is over three times the size of its request, or over 1,200 bytes.
 
-**Where the proofs stop:** they begin with the decoded JSON, the bytes from the socket and the
-clock's reading, and they end when a reply is handed to the socket. So they say nothing of a closure
-in an edit that hasn't been loaded, or of how soon a reply comes. They rely on Stet's own library,
-including its calendar, and on a request not running out of memory or time. They also trust three of
-the program's tables, which are only tested: the GSM alphabet, the spelling of the error codes, and
-which day each of `mon` to `sun` means.
+### Where the proofs stop
+They begin with the decoded JSON, the bytes from the socket and the clock's reading, and they end
+when a reply is handed to the socket. So they say nothing of a closure in an edit that hasn't been
+loaded, or of how soon a reply comes. They rely on Stet's own library, including its calendar, and on
+a request not running out of memory or time. They also trust three of the program's tables, which are
+only tested: the GSM alphabet, the spelling of the error codes, and which day each of `mon` to `sun`
+means.
 
-**Checked on every request:** the clock is between 1970 and 9999. If it isn't, there's no reply.
+The compiler checks that the code that sees requests can't log, print or save anything. It also
+checks that the program writes no files, and sends no datagrams but its replies.
 
-**Only tested:**
-- Reading the file: decoding it, accepting a good one, refusing its other mistakes (such as a
-  misspelled name or an empty list of taxis), what the log says of a refusal, and how long a load
-  takes.
-- Making a reply: breaking ties, which addresses and phone numbers get the room in a full reply, and
-  how long a search takes.
-- Running the server: starting and stopping, reloading, when answers become stale, dropping a
-  datagram that's too long, and handing each one to a worker.
+The server checks on every request that its clock is between 1970 and 9999. If it isn't, there's no
+reply.
 
-Tests also compare the replies from random directories with a model that tries every minute. Those
-have mobile rounds, two areas, names up to the limit in several alphabets, more than five weeks of
-schedule, taxi hours, visit lengths, limits, and addresses that overfill a reply.
+### Only tested
+- The rest of reading the file is only tested. That's decoding it, accepting a good one, refusing its
+  other mistakes (such as a misspelled name or an empty list of taxis) and what the log says.
+- In a reply, only tests check how ties are broken, and which addresses and phone numbers get the
+  room when it's full.
+- Running the server is only tested. That's starting and stopping, reloading, when answers become
+  stale, dropping a datagram that's too long, and handing each one to a worker.
+- Tests of the built server check that large directories load quickly and are searched quickly.
 
-With 5,000 clinics, the server used about 70 MB and answered about 4,000 requests a second. A search
-that found nothing took 2 ms for an area with 100 clinics, and 0.1 s for one with all 5,000.
-Keeping a year of old power cuts hardly changed those searches, but brought it down to 1,500
-requests a second and took 120 MB. Those clinics load in about 50 ms. Comparing their names adds
-up to a tenth, or a third if they all share names. A 36 MB file of 500 mobile clinics, with two years
-of dates, loads in under half a second. Consoles wait for a load to end.
-
-With taxi hours, visits and limits, finding nothing among 100 clinics also took about 2 ms, even
-with 720 taxi entries. It took 55 ms with 48 sessions a day at each, and 75 ms with a power cut
-every hour. A search is slower if the clinics have long lists of services. Finding nothing for 20
-services took about 2 s in an area with 1,500 clinics that each offer 380. Other consoles wait
-meanwhile, and a search that takes 10 s is stopped with no reply.
+Tests also compare the replies from random directories with a slow model that tries every minute.
+Those directories have mobile rounds, long names in several alphabets, taxi hours, visit lengths and
+addresses that overfill a reply.
